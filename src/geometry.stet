@@ -1,0 +1,43 @@
+// Points and rectangles, measured in character cells. x runs to the right and y runs down.
+
+// A place on the sky, a pixel of the camera, or a step from one to another.
+pub data Point { x: Int, y: Int }
+
+pub const origin = Point { x: 0, y: 0 }
+
+pub fn Point.plus(self, step: Point) -> Point { Point { x: @x + step.x, y: @y + step.y } }
+
+pub fn Point.minus(self, step: Point) -> Point { Point { x: @x - step.x, y: @y - step.y } }
+
+pub fn Point.times(self, factor: Int) -> Point { Point { x: @x * factor, y: @y * factor } }
+
+// Whether this step goes no further than `reach`, in either direction along each axis.
+pub fn Point.is_within(self, reach: Point) -> Bool {
+  -reach.x <= @x <= reach.x and -reach.y <= @y <= reach.y
+}
+
+// A rectangle that extends by `reach` on each side of its center cell.
+pub data Area { center: Point, reach: Point }
+
+pub fn Area.has(self, point: Point) -> Bool { point.minus(@center).is_within(@reach) }
+
+pub fn Area.width(self) -> Int { 2 * @reach.x + 1 }
+
+pub fn Area.height(self) -> Int { 2 * @reach.y + 1 }
+
+// Every cell, a row at a time.
+pub fn Area.points(self) -> List<Point> {
+  var points = List<Point>()
+  for y in -@reach.y..=@reach.y {
+    for x in -@reach.x..=@reach.x { points.push(@center.plus(Point { x, y })) }
+  }
+
+  points
+}
+
+test "an area includes its edges and no more" {
+  area = Area { center: Point { x: 10, y: -5 }, reach: Point { x: 2, y: 1 } }
+  expect area.width() == 5 and area.height() == 3
+  expect area.points().size == 15 and area.points().all(point => area.has(point))
+  expect not area.has(Point { x: 13, y: -5 }) and not area.has(Point { x: 10, y: -7 })
+}
