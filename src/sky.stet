@@ -1,6 +1,7 @@
 // The one sky that every field is drawn from. It has no edges: whether a place has a star follows
 // from the seed and the place alone.
 import random
+import ./asteroid { Asteroid }
 import ./calendar { Time }
 import ./geometry { Point }
 
@@ -21,7 +22,7 @@ pub fn Star.light(self, time: Time) -> Light {
   }
 }
 
-pub data Sky { seed: u64 }
+pub data Sky { seed: u64, asteroids: List<Asteroid> = [] }
 
 // What a place holds, for a roll from 0 to 999.
 table shine_for(roll: Int) -> Shine? {

@@ -1,0 +1,98 @@
+// The one camera, and the plates that it takes. A plate only records when and where the telescope
+// pointed. What's on it is always worked out from the sky and the camera, so plates can't disagree.
+import ./asteroid { Asteroid }
+import ./calendar { Hour, Night, Time }
+import ./geometry { Area, Point, origin }
+import ./sky { Light, Sky, Star }
+
+// What the screen shows of a plate. Pixels are counted from the middle of the camera.
+pub const field = Area { center: origin, reach: Point { x: 24, y: 8 } }
+
+// A faulty pixel, which glows whatever the camera points at.
+pub data Defect { pixel: Point, light: Light }
+
+pub data Camera { defects: List<Defect> }
+
+// `center` is the place on the sky that falls on the camera's middle pixel.
+pub data Plate { time: Time, center: Point }
+
+pub type StartHour = Hour where it < 8
+
+// Two plates, taken an hour apart. The telescope is moved by `nudge` between them, which is what
+// gives a faulty pixel away.
+pub data Pair { night: Night, hour: StartHour, center: Point, nudge: Point }
+
+pub type Side = first | second
+
+pub fn Pair.plate(self, side: Side) -> Plate {
+  match side {
+    :first => Plate { time: Time { night: @night, hour: @hour }, center: @center }
+    :second => Plate { time: Time { night: @night, hour: @hour + 1 }, center: @center.plus(@nudge) }
+  }
+}
+
+// What's held still on the screen while the plates of a pair blink.
+pub type Alignment = stars | camera
+
+// The place on the sky that's shown at this cell of the field.
+pub fn Pair.place_shown(self, side: Side, alignment: Alignment, cell: Point) -> Point {
+  match alignment {
+    :stars => @center.plus(cell)
+    :camera => @plate(side).center.plus(cell)
+  }
+}
+
+// Anything that can put a speck on a plate.
+pub type Source = asteroid(Asteroid) | star(Star) | defect(Defect)
+
+// Where on the sky it seems to be.
+pub fn Source.place_on(self, plate: Plate) -> Point {
+  match self {
+    :asteroid(rock) => rock.place_at(plate.time)
+    :star(star) => star.place
+    :defect(defect) => plate.center.plus(defect.pixel)
+  }
+}
+
+// How far it seems to move across the sky between the plates.
+pub fn Source.motion_in(self, pair: Pair) -> Point {
+  @place_on(pair.plate(:second)).minus(@place_on(pair.plate(:first)))
+}
+
+pub fn Source.light(self, time: Time) -> Light {
+  match self {
+    :asteroid(rock) => rock.light
+    :star(star) => star.light(time)
+    :defect(defect) => defect.light
+  }
+}
+
+// Everything that lights up this place on the plate.
+pub fn Camera.sources_at(self, sky: Sky, plate: Plate, place: Point) -> List<Source> {
+  // A plate shows each asteroid, star and faulty pixel where it is, and shows nothing else.
+  claim every source: Source {
+    result.has(source) == match source {
+      :asteroid(rock) => sky.asteroids.has(rock) and rock.place_at(plate.time) == place
+      :star(star) => sky.star_at(place) == star
+      :defect(defect) => @defects.has(defect) and defect.pixel == place.minus(plate.center)
+    }
+  }
+
+  pixel = place.minus(plate.center)
+  rocks = sky.asteroids.filter(rock => rock.place_at(plate.time) == place)
+  defects = @defects.filter(defect => defect.pixel == pixel)
+  var sources =
+    rocks.map(rock => Source.asteroid(rock)) + defects.map(defect => Source.defect(defect))
+  if sky.star_at(place) is some(star) { sources.push(:star(star)) }
+  sources
+}
+
+// Whatever is in the sky, and wherever the telescope points, the three kinds of speck behave in
+// three different ways.
+pub proof fn specks_can_be_told_apart(source: Source, pair: Pair) {
+  claim match source {
+    :asteroid(rock) => source.motion_in(pair) == rock.motion and rock.motion != origin
+    :star(_) => source.motion_in(pair) == origin
+    :defect(_) => source.motion_in(pair) == pair.nudge
+  }
+}
