@@ -96,3 +96,22 @@ pub proof fn specks_can_be_told_apart(source: Source, pair: Pair) {
     :defect(_) => source.motion_in(pair) == pair.nudge
   }
 }
+
+const nudges = [
+  Point { x: 2, y: 1 },
+  Point { x: -3, y: 0 },
+  Point { x: 1, y: -1 },
+  Point { x: -2, y: -1 },
+  Point { x: 3, y: 1 },
+  Point { x: -1, y: 1 },
+  Point { x: 2, y: 0 },
+]
+
+// The telescope takes its nudges in turn. It skips one that equals the motion being looked for,
+// since an asteroid would then keep to one pixel, just as a faulty pixel does.
+pub fn nudge_for(turn: u8, motion: Point) -> Point {
+  claim result != motion and result != origin
+
+  nudge = nudges[turn % nudges.size]
+  if nudge != motion { nudge } else { nudges[(Int(turn) + 1) % nudges.size] }
+}

@@ -1,0 +1,157 @@
+// Makes up a week from a seed: the sky, the camera, the weather, and the specks that the automatic
+// survey flags at the start of each night.
+import random { Rng }
+import ./asteroid { Asteroid, Family }
+import ./calendar { Night, Time, night_count }
+import ./camera { Camera, Defect, Pair, Side, Source, field, nudge_for }
+import ./geometry { Point, origin }
+import ./sky { Sky }
+import ./weather { Forecast, draw_forecast }
+
+// Enough for every faulty pixel in the queue to be a different one.
+const defect_count = 12
+
+// Specks keep this close to the middle of the field, so that they're on the screen in both plates.
+const speck_reach = field.reach.minus(Point { x: 7, y: 3 })
+
+// Specks are further apart on the sky than any asteroid travels in a week.
+const speck_spacing = 5000
+
+// How near to an asteroid another one passes.
+const passing_reach = Point { x: 10, y: 3 }
+
+pub data Speck { source: Source, pair: Pair }
+
+pub data Survey { sky: Sky, camera: Camera, forecast: Forecast, specks: List<Speck> }
+
+type Kind = asteroid(Family) | variable | defect(Defect)
+
+pub fn Survey.new(seed: u64) -> Survey {
+  var rng = random.new(seed)
+  forecast = draw_forecast(edit rng)
+  camera = draw_camera(edit rng)
+  var survey = Survey { sky: Sky { seed }, camera, forecast, specks: [] }
+  var unused_defects = copy camera.defects
+
+  // Sunday has no new specks, since it would be too late to confirm one.
+  for night in 0..night_count - 1 {
+    if forecast[night] == :overcast { continue }
+    can_return = forecast[night + 1] != :overcast
+    for kind in draw_queue(edit rng, edit unused_defects, can_return) {
+      survey.add_speck(edit rng, kind, night)
+    }
+  }
+
+  survey
+}
+
+fn draw_point(edit rng: Rng, reach: Point) -> Point {
+  Point { x: rng.between(-reach.x, reach.x), y: rng.between(-reach.y, reach.y) }
+}
+
+fn draw_camera(edit rng: Rng) -> Camera {
+  var defects = List<Defect>()
+  while defects.size < defect_count {
+    pixel = draw_point(edit rng, speck_reach)
+    is_crowded = defects.any(other => other.pixel.minus(pixel).is_within(Point { x: 3, y: 1 }))
+    if not is_crowded { defects.push(Defect { pixel, light: rng.between(1, 3) }) }
+  }
+
+  Camera { defects }
+}
+
+// A night has two asteroids, a variable star, a faulty pixel, and one more of any kind.
+fn draw_queue(edit rng: Rng, edit unused_defects: List<Defect>, can_return: Bool) -> List<Kind> {
+  var queue = List<Kind>()
+  for roll in [0, 0, 1, 2, rng.below(3)] {
+    queue.push(match roll {
+      0 => :asteroid(draw_family(edit rng, can_return))
+      1 => :variable
+      else => :defect(unused_defects.pop() else panic("five nights use ten defects at most"))
+    })
+  }
+
+  rng.shuffle(edit queue)
+  queue
+}
+
+// A near-Earth asteroid is lost after one night, so there's none unless the telescope can return to
+// it tomorrow.
+fn draw_family(edit rng: Rng, can_return: Bool) -> Family {
+  match rng.below(4) {
+    0 if can_return => :near_earth
+    1 => :trojan
+    else => :main_belt
+  }
+}
+
+// An asteroid of this family that's at `place` at this time.
+fn draw_asteroid(edit rng: Rng, family: Family, place: Point, time: Time) -> Asteroid {
+  speed = match family {
+    :trojan => Point { x: 1, y: 1 }
+    :main_belt => Point { x: 2, y: 1 }
+    :near_earth => Point { x: rng.between(3, 4), y: 2 }
+  }
+
+  x = if rng.chance(0.5) { speed.x } else { -speed.x }
+  motion = Point { x, y: rng.between(-speed.y, speed.y) }
+  veer = draw_point(edit rng, family.spread)
+  rock = Asteroid { start: origin, motion, veer, light: rng.between(1, 3) }
+  Asteroid { ..rock, start: place.minus(rock.place_at(time)) }
+}
+
+// Other asteroids that cross this one's path on later nights, in the hours kept for follow-ups.
+// Each moves differently from it, so a careful player can tell them apart.
+fn draw_passers_by(edit rng: Rng, rock: Asteroid, first_night: Night) -> List<Asteroid> {
+  var passers_by = List<Asteroid>()
+  for night in first_night + 1..night_count {
+    time = Time { night, hour: 3 }
+    place = rock.place_at(time).plus(draw_point(edit rng, passing_reach))
+    family: Family = if rng.chance(0.5) { :trojan } else { :main_belt }
+    other = draw_asteroid(edit rng, family, place, time)
+    if other.motion != rock.motion and rng.chance(0.7) { passers_by.push(other) }
+  }
+
+  passers_by
+}
+
+// Tries one place on the sky after another, until the speck stands clear of everything else.
+fn Survey.add_speck(edit self, edit rng: Rng, kind: Kind, night: Night) {
+  loop {
+    place = Point { x: rng.below(speck_spacing), y: speck_spacing * @specks.size }
+    source: Source = match kind {
+      :asteroid(family) =>
+        :asteroid(draw_asteroid(edit rng, family, place, Time { night, hour: 0 }))
+      :defect(defect) => :defect(defect)
+      :variable => {
+        star = @sky.star_at(place) else continue
+        if star.shine is :steady(_) { continue }
+        :star(star)
+      }
+    }
+
+    var nearby = Sky { seed: @sky.seed }, motion = origin
+    if source is :asteroid(rock) {
+      nearby.asteroids = [rock] + draw_passers_by(edit rng, rock, night)
+      motion = rock.motion
+    }
+
+    pixel = if kind is :defect(defect) { defect.pixel } else { draw_point(edit rng, speck_reach) }
+    nudge = nudge_for(u8(rng.below(256)), motion)
+    speck = Speck { source, pair: Pair { night, hour: 0, center: place.minus(pixel), nudge } }
+    if speck.stands_clear(nearby, @camera) {
+      @sky.asteroids.extend(nearby.asteroids)
+      @specks.push(speck)
+      return
+    }
+  }
+}
+
+// Whether nothing else shines, on either plate, where the speck is or where it goes.
+fn Speck.stands_clear(self, sky: Sky, camera: Camera) -> Bool {
+  plates = Side.all.map(side => @pair.plate(side))
+  places = plates.map(plate => @source.place_on(plate))
+  plates.all(plate => places.all(place => {
+    camera.sources_at(sky, plate, place).all(source => source == @source)
+  }))
+}

@@ -1,0 +1,52 @@
+import ./camera { Alignment }
+
+test "a seed always gives the same week, and another seed a different one" {
+  expect Survey.new(7) == Survey.new(7) and Survey.new(7) != Survey.new(8)
+}
+
+test "each night has five specks of all three kinds, unless it's overcast or Sunday" (seed: u64) {
+  survey = Survey.new(seed)
+  for night in 0..night_count {
+    specks = survey.specks.filter(speck => speck.pair.night == night)
+    if night == 6 or survey.forecast[night] == :overcast {
+      expect specks.is_empty()
+      continue
+    }
+
+    expect specks.size == 5
+    expect specks.count(speck => speck.source is :asteroid(_)) >= 2
+    expect specks.any(speck => speck.source is :defect(_))
+    expect specks.any(speck => speck.source is :star(_))
+  }
+}
+
+test "nothing is in the queue twice" (seed: u64) {
+  specks = Survey.new(seed).specks
+  for speck in specks {
+    expect specks.count(other => other.source == speck.source) == 1
+  }
+}
+
+test "every speck is alone in its cell and on the screen, in both plates" (seed: u64) {
+  survey = Survey.new(seed)
+  for speck in survey.specks {
+    for side in Side.all {
+      plate = speck.pair.plate(side)
+      place = speck.source.place_on(plate)
+      expect survey.camera.sources_at(survey.sky, plate, place) == [speck.source]
+      for alignment in Alignment.all {
+        expect field.has(place.minus(speck.pair.place_shown(side, alignment, origin)))
+      }
+    }
+  }
+}
+
+test "every speck behaves as its own kind does, and as no other" (seed: u64) {
+  for speck in Survey.new(seed).specks {
+    (source, pair) = (speck.source, speck.pair)
+    motion = source.motion_in(pair)
+    changes = source.light(pair.plate(:first).time) != source.light(pair.plate(:second).time)
+    expect changes == (source is :star(_)) and (motion == origin) == (source is :star(_))
+    expect (motion == pair.nudge) == (source is :defect(_))
+  }
+}
