@@ -24,9 +24,11 @@ pub data Pair { night: Night, hour: StartHour, center: Point, nudge: Point }
 
 pub type Side = first | second
 
+pub fn Pair.start(self) -> Time { Time { night: @night, hour: @hour } }
+
 pub fn Pair.plate(self, side: Side) -> Plate {
   match side {
-    :first => Plate { time: Time { night: @night, hour: @hour }, center: @center }
+    :first => Plate { time: @start(), center: @center }
     :second => Plate { time: Time { night: @night, hour: @hour + 1 }, center: @center.plus(@nudge) }
   }
 }

@@ -20,7 +20,11 @@ const speck_spacing = 5000
 // How near to an asteroid another one passes.
 const passing_reach = Point { x: 10, y: 3 }
 
+// Something that was seen on a pair of plates.
 pub data Speck { source: Source, pair: Pair }
+
+// Where on the sky it is in the first plate.
+pub fn Speck.place(self) -> Point { @source.place_on(@pair.plate(:first)) }
 
 pub data Survey { sky: Sky, camera: Camera, forecast: Forecast, specks: List<Speck> }
 
