@@ -1,16 +1,30 @@
 // The rules of the game: one week of nights, and what the player may do in it.
-import ./calendar { Night, night_count }
-import ./camera { Defect }
-import ./survey { Survey }
+import ./calendar { Night, Time, night_count }
+import ./camera { Alignment, Defect, Pair, Side, Source, field, nudge_for }
+import ./geometry { Area, Point }
+import ./survey { Speck, Survey }
 import ./trail { Trail }
 
 // What the player gets for rightly discarding a faulty pixel or a variable star.
 pub const discard_points = 1
 
+// The survey has the telescope until then. After that, a follow-up starts each hour.
+const first_follow_up_hour = 2
+
 pub table Refusal | message: Str {
   closed          | "That case is closed."
+  searching       | "Finish the search first."
   already_logged  | "That's in the logbook already."
+  linked_tonight  | "You've linked that one tonight. Its last sighting has to be on another night."
+  too_late        | "That one needs two more sightings, and there's only one night left."
+  no_exposures    | "There are no exposures left tonight."
 }
+
+// A follow-up exposure that the player is looking through.
+pub data Search { case: Size, pair: Pair, area: Area }
+
+// What came of marking a cell.
+pub type Verdict = empty_sky | linked | wrong(Source)
 
 // A case is known by its position in `trails`.
 pub type Week {
@@ -18,11 +32,31 @@ pub type Week {
   pub readonly trails: List<Trail>,
   pub readonly night: Night = 0,
   pub readonly is_over: Bool = false,
+  // Every follow-up exposure of the week.
+  pub readonly exposures: List<Pair> = [],
+  pub readonly search: Search? = none,
   // The faulty pixels that the player has identified.
   pub readonly known_defects: List<Defect> = [],
 }
   // Nothing that the player does changes the sky, the camera or the weather.
   claim every method { @survey == old @survey }
+  // No night has more follow-up exposures than it allows.
+  claim every night in 0..night_count {
+    @exposures.count(pair => pair.night == night) <= @survey.forecast[night].allowance
+  }
+  // Every linked sighting was paid for with an exposure, and is of an asteroid that's in the sky.
+  claim every trail in @trails {
+    every i in 1..trail.sightings.size {
+      @exposures.has(trail.sightings[i].pair)
+        and trail.sightings[i].source is :asteroid(rock)
+        and @survey.sky.asteroids.has(rock)
+    }
+  }
+  claim if @search is some(search) {
+    search.case < @trails.size
+      and @trails[search.case].can_use(search.pair)
+      and @exposures.has(search.pair)
+  }
 
 pub fn Week.new(take survey: Survey) -> Week {
   trails = survey.specks.map(speck => Trail.new(speck))
@@ -42,19 +76,122 @@ pub fn Week.open_cases(self) -> List<Size> {
   queue + logbook
 }
 
+fn Week.refusal_to_handle(self, case: Size) -> Refusal? {
+  if @search is not none { :searching } else if not @is_open(case) { :closed } else { none }
+}
+
 pub fn Week.log(edit self, case: Size) {
-  if not @is_open(case) { fail Refusal.closed }
+  if @refusal_to_handle(case) is some(refusal) { fail refusal }
   if @trails[case].status(@night) == :logged { fail Refusal.already_logged }
   @trails[case].log()
 }
 
 pub fn Week.discard(edit self, case: Size) {
-  if not @is_open(case) { fail Refusal.closed }
+  if @refusal_to_handle(case) is some(refusal) { fail refusal }
   @trails[case].discard()
   if @trails[case].subject() is :defect(defect) { @known_defects.push_unique(defect) }
 }
 
+fn Week.exposures_taken(self) -> Size { @exposures.count(pair => pair.night == @night) }
+
+pub fn Week.exposures_left(self) -> Int { @survey.forecast[@night].allowance - @exposures_taken() }
+
+pub fn Week.refusal_to_follow_up(self, case: Size) -> Refusal? {
+  if @refusal_to_handle(case) is some(refusal) { return refusal }
+  trail = @trails[case]
+  if trail.was_linked_on(@night) { return :linked_tonight }
+  if trail.sightings.size == 1 and @night == night_count - 1 { return :too_late }
+  if @exposures_left() == 0 { :no_exposures } else { none }
+}
+
+// Spends an exposure on the middle of the case's search area, and logs the case if it's new.
+pub fn Week.follow_up(edit self, case: Size) {
+  claim fails == ((old self).refusal_to_follow_up(case) is not none)
+  claim if fails { identical(self, old self) }
+  claim if succeeds {
+    @search is some(search)
+      and search.case == case
+      and search.pair.night == @night
+      and @exposures == old @exposures + [search.pair]
+  }
+
+  // The whole search area is in the field.
+  claim if succeeds {
+    @search is some(search)
+      and search.area == (old @trails)[case].search_area(search.pair.start())
+      and search.area.center == search.pair.center
+      and search.area.reach.is_within(field.reach)
+  }
+
+  // What's being looked for can't keep to one pixel, as a faulty pixel would.
+  claim if succeeds and @search is some(search) {
+    search.pair.nudge != (old @trails)[case].motion()
+  }
+
+  if @refusal_to_follow_up(case) is some(refusal) { fail refusal }
+  hour = first_follow_up_hour + @exposures_taken()
+  area = @trails[case].search_area(Time { night: @night, hour })
+  nudge = nudge_for(u8(@night + hour), @trails[case].motion())
+  pair = Pair { night: @night, hour, center: area.center, nudge }
+  @trails[case].log()
+  @exposures.push(pair)
+  @search = Search { case, pair, area }
+}
+
+// Everything that the screen shows at this cell of the field, on one plate of a pair.
+pub fn Week.sources_shown(
+  self,
+  pair: Pair,
+  side: Side,
+  alignment: Alignment,
+  cell: Point,
+) -> List<Source> {
+  @survey.camera.sources_at(@survey.sky, pair.plate(side), pair.place_shown(side, alignment, cell))
+}
+
+// Whether the asteroid that's being searched for shows at this cell, on either plate.
+spec fn Week.is_target_at(self, search: Search, alignment: Alignment, cell: Point) -> Bool {
+  pair = search.pair
+  @trails[search.case].subject() is :asteroid(rock)
+    and @survey.sky.asteroids.has(rock)
+    and (rock.place_at(pair.plate(:first).time) == pair.place_shown(:first, alignment, cell)
+      or rock.place_at(pair.plate(:second).time) == pair.place_shown(:second, alignment, cell))
+}
+
+// The player says that the speck at this cell is the one being searched for. The plates blink, so
+// it may be on either. Marking anything but empty sky ends the search.
+pub fn Week.mark(edit self, alignment: Alignment, cell: Point) -> Verdict {
+  require @search is not none
+  claim if old @search is some(search) {
+    (result == :linked) == (old self).is_target_at(search, alignment, cell)
+  }
+
+  claim if old @search is some(search) {
+    @trails[search.case].sightings.size
+      == (old @trails)[search.case].sightings.size + if result == :linked { 1 } else { 0 }
+  }
+
+  claim (@search is none) == (result != :empty_sky)
+
+  search = @search else panic("it's required")
+  sources = @sources_shown(search.pair, :first, alignment, cell)
+    + @sources_shown(search.pair, :second, alignment, cell)
+  first = sources.first() else return :empty_sky
+
+  // If the right speck lies on top of another, the player has the benefit of the doubt.
+  subject = @trails[search.case].subject()
+  source = if sources.has(subject) { subject } else { first }
+  @search = none
+  if @trails[search.case].link(Speck { source, pair: search.pair }) { return :linked }
+  if source is :defect(defect) { @known_defects.push_unique(defect) }
+  :wrong(source)
+}
+
+// The exposure stays spent.
+pub fn Week.give_up_search(edit self) { @search = none }
+
 pub fn Week.end_night(edit self) {
+  @search = none
   if @night < night_count - 1 { @night += 1 } else { @is_over = true }
 }
 

@@ -71,3 +71,106 @@ test "the week ends after seven nights" {
   week.end_night()
   expect week.is_over and week.open_cases().is_empty()
 }
+
+fn Week.current_search(self) -> Search { @search else panic("there's no search") }
+
+// The cell at which the search shows this source.
+fn Week.cell_of(self, source: Source, side: Side = :first, alignment: Alignment = :stars) -> Point {
+  pair = @current_search().pair
+  source.place_on(pair.plate(side)).minus(pair.place_shown(side, alignment, origin))
+}
+
+fn Week.find_again(edit self, case: Size) {
+  @follow_up(case)
+  expect @mark(:stars, @cell_of(@trails[case].subject())) == :linked
+}
+
+test "two follow-ups on different nights earn a discovery" {
+  var week = small_week()
+  week.find_again(rock_case)
+  expect week.follow_up(rock_case) fails :linked_tonight
+  expect week.score() == 0
+  week.end_night()
+  week.find_again(rock_case)
+  expect week.trails[rock_case].status(week.night) == :discovered and week.score() == 10
+  expect week.follow_up(rock_case) fails :closed
+  expect week.discard(rock_case) fails :closed
+}
+
+test "the asteroid can be marked on either plate, in either alignment" {
+  var week = small_week()
+  week.log(rock_case)
+  week.end_night()
+  week.follow_up(rock_case)
+  expect week.cell_of(:asteroid(rock)) == rock.veer
+  alignment = each(Alignment.all)
+  expect week.mark(alignment, week.cell_of(:asteroid(rock), each(Side.all), alignment)) == :linked
+}
+
+test "empty sky can be marked for free, but a wrong speck ends the search" {
+  var week = small_week()
+  week.follow_up(rock_case)
+  expect week.mark(:stars, Point { x: 1, y: 0 }) == :empty_sky and week.search is not none
+  expect week.mark(:stars, defect.pixel) == :wrong(:defect(defect)) and week.search is none
+  expect week.exposures_left() == 1 and week.known_defects == [defect]
+  week.find_again(rock_case)
+}
+
+test "finding the same faulty pixel again isn't a sighting" {
+  var week = small_week()
+  week.follow_up(defect_case)
+  expect week.mark(:camera, defect.pixel) == :wrong(:defect(defect))
+  expect week.trails[defect_case].sightings.size == 1
+}
+
+test "exposures run out, and those that are left over aren't carried to the next night" {
+  var week = small_week()
+  for _ in 0..2 {
+    week.follow_up(rock_case)
+    week.give_up_search()
+  }
+
+  expect week.follow_up(variable_case) fails :no_exposures
+  week.end_night()
+  expect week.exposures_left() == 3
+  week.end_night()
+  expect week.follow_up(rock_case) fails :no_exposures
+}
+
+test "nothing else can be done to a case during a search" {
+  var week = small_week()
+  week.follow_up(rock_case)
+  expect week.discard(rock_case) fails :searching
+  expect week.log(defect_case) fails :searching
+  expect week.follow_up(defect_case) fails :searching
+}
+
+test "a cold trail can't be followed up" {
+  var week = small_week()
+  week.log(rock_case)
+  for _ in 0..3 { week.end_night() }
+  expect week.follow_up(rock_case) fails :closed
+}
+
+test "Sunday's exposures aren't wasted on a trail that can't be finished" {
+  survey = Survey { ..small_week().survey, specks: [flagged(:asteroid(rock), 5)] }
+  var week = Week.new(survey)
+  for _ in 0..5 { week.end_night() }
+  week.log(0)
+  week.end_night()
+  expect week.follow_up(0) fails :too_late
+}
+
+test "any asteroid in the queue can be discovered, by a player who follows it alone" (seed: u64) {
+  start = Week.new(Survey.new(seed))
+  for case, trail in start.trails {
+    if trail.subject() is not :asteroid(_) { continue }
+    var week = copy start
+    while not week.is_over {
+      if week.refusal_to_follow_up(case) is none { week.find_again(case) }
+      week.end_night()
+    }
+
+    expect week.score() == trail.family().points
+  }
+}
