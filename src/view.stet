@@ -1,36 +1,69 @@
 // What the screen shows, and what each key does.
 import extra/term_ui as ui
 import extra/tui { Style }
-import ./app { App }
-import ./calendar { Time }
-import ./geometry { Area, Point, origin }
+import ./app { App, Tone }
+import ./comparator
+import ./panels
 
 const blink_period = 500ms
-const field = Area { center: origin, reach: Point { x: 24, y: 8 } }
 
-table glyph(light: Int) -> Str {
-  1    => "·"
-  2    => "+"
-  3    => "*"
-  4    => "#"
-  else => "@"
+// The game's own size. It's drawn in the middle of a larger terminal.
+const columns = 80
+const rows = 24
+
+table tone_style(tone: Tone) -> Style {
+  :plain => Style {}
+  :good  => Style { color: :green, bold: true }
+  :bad   => Style { color: :red, bold: true }
 }
 
 // This runs again after every key or timer, so the state changes only inside a handler.
 pub fn show(edit app: App) {
-  time = Time { night: 0, hour: if app.shows_second { 1 } else { 0 } }
-  ui.label(time.label())
-  ui.canvas((edit frame) => {
-    for place in field.points() {
-      star = app.sky.star_at(place) else continue
-      cell = place.plus(field.reach)
-      frame.put(cell.x, cell.y, glyph(star.light(time)), Style {})
+  ui.with_size((width, height) => {
+    if width < columns or height < rows {
+      ui.text("Please make the terminal at least {columns} by {rows}, or press q to quit.")
+      if ui.is_pressed(:char('q')) { ui.quit() }
+      return
     }
+
+    padding = ((width - columns) / 2, (height - rows) / 2)
+    ui.column(height: :fill, padding: padding, () => observatory(edit app))
+  })
+}
+
+fn observatory(edit app: App) {
+  panels.header(app.week)
+  ui.row(height: :fixed(comparator.height), () => {
+    ui.canvas(width: :fixed(comparator.width), (edit frame) => match app.slide() {
+      some(slide) => app.comparator.draw(edit frame, app.week, slide)
+      none => comparator.draw_empty(edit frame, "No open cases. Press n to end the night.")
+    })
+
+    ui.column(width: :fill, () => {
+      panels.case_list(app.week, app.selected)
+      if app.selected_case() is some(case) { panels.case_details(app.week, case) }
+    })
   })
 
-  if app.is_blinking and ui.every("blink", blink_period) { app.flip() }
-  if ui.is_pressed(:char(' '), help: "flip") { app.flip_by_hand() }
-  if ui.is_pressed(:char('b'), help: "blink") { app.is_blinking = not app.is_blinking }
+  ui.column(height: :fixed(2), () => ui.text(app.notice.text, style: tone_style(app.notice.tone)))
+  desk_keys(edit app)
+  comparator_keys(edit app)
   if ui.is_pressed(:char('q'), help: "quit") { ui.quit() }
   ui.key_help()
+}
+
+fn desk_keys(edit app: App) {
+  if ui.is_pressed(:up) { app.move_selection(-1) }
+  if ui.is_pressed(:down) { app.move_selection(1) }
+  if ui.is_pressed(:char('d'), help: "discard") { app.discard() }
+  if ui.is_pressed(:char('l'), help: "log") { app.log() }
+  if ui.is_pressed(:char('n'), help: "end night") { app.end_night() }
+}
+
+fn comparator_keys(edit app: App) {
+  edit blinker = app.comparator
+  if blinker.is_blinking and ui.every("blink", blink_period) { blinker.flip() }
+  if ui.is_pressed(:char('a'), help: "align") { blinker.switch_alignment() }
+  if ui.is_pressed(:char(' '), help: "flip") { blinker.flip_by_hand() }
+  if ui.is_pressed(:char('b')) { blinker.is_blinking = not blinker.is_blinking }
 }

@@ -96,11 +96,27 @@ fn Week.exposures_taken(self) -> Size { @exposures.count(pair => pair.night == @
 
 pub fn Week.exposures_left(self) -> Int { @survey.forecast[@night].allowance - @exposures_taken() }
 
+fn is_too_late(trail: Trail, night: Night) -> Bool {
+  trail.sightings.size == 1 and night == night_count - 1
+}
+
+// The last night on which an open case could be followed up, going by the forecast.
+pub fn Week.last_chance(self, case: Size) -> Night? {
+  trail = @trails[case]
+  for night in reverse @night..night_count {
+    left = if night == @night { @exposures_left() } else { @survey.forecast[night].allowance }
+    is_barred = trail.was_linked_on(night) or is_too_late(trail, night)
+    if left > 0 and trail.is_warm(night) and not is_barred { return night }
+  }
+
+  none
+}
+
 pub fn Week.refusal_to_follow_up(self, case: Size) -> Refusal? {
   if @refusal_to_handle(case) is some(refusal) { return refusal }
   trail = @trails[case]
   if trail.was_linked_on(@night) { return :linked_tonight }
-  if trail.sightings.size == 1 and @night == night_count - 1 { return :too_late }
+  if is_too_late(trail, @night) { return :too_late }
   if @exposures_left() == 0 { :no_exposures } else { none }
 }
 

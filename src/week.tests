@@ -174,3 +174,16 @@ test "any asteroid in the queue can be discovered, by a player who follows it al
     expect week.score() == trail.family().points
   }
 }
+
+test "the last chance for a trail allows for the weather, and for the exposures that are spent" {
+  var week = small_week()
+  week.log(rock_case)
+  expect week.last_chance(rock_case) == 1  // It's still warm on Wednesday, but that's overcast.
+  week.end_night()
+  for _ in 0..3 {
+    week.follow_up(tuesday_case)
+    week.give_up_search()
+  }
+
+  expect week.last_chance(rock_case) is none and week.last_chance(tuesday_case) == 3
+}

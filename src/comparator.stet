@@ -1,0 +1,116 @@
+// The blink comparator: draws one plate of a pair at a time, in a frame.
+import extra/tui { Color, Frame, Style }
+import ./calendar { Time }
+import ./camera { Alignment, Pair, Side, Source, field }
+import ./geometry { Area, Point, origin }
+import ./week { Week }
+
+// The field and its border.
+pub const width = field.width() + 2
+pub const height = field.height() + 2
+
+const night_sky = Color.numbered(16)
+const area_tint = Color.numbered(17)
+const speck_tint = Color.numbered(25)
+const border_style = Style { color: :numbered(67), background: night_sky }
+const area_style = Style { color: :numbered(39), background: night_sky }
+const label_style = Style { color: :numbered(252), background: night_sky }
+
+pub data Comparator { side: Side = :first, alignment: Alignment = :stars, is_blinking: Bool = true }
+
+pub fn Comparator.flip(edit self) {
+  @side = if @side == :first { :second } else { :first }
+}
+
+pub fn Comparator.flip_by_hand(edit self) {
+  @is_blinking = false
+  @flip()
+}
+
+pub fn Comparator.switch_alignment(edit self) {
+  @alignment = if @alignment == :stars { :camera } else { :stars }
+}
+
+// What to put in the comparator. `area` is shaded, and the cell at `focus` is picked out. Both are
+// in the field's cells, and stay put on the screen while the plates blink.
+pub data Slide { title: Text, pair: Pair, area: Area, focus: Point }
+
+// Only brightness decides how a thing is drawn, so its looks don't say what it is.
+table glyph(light: Int) -> (Str, u8) {
+  0    => (" ", 252)
+  1    => ("·", 250)
+  2    => ("+", 252)
+  3    => ("*", 255)
+  4    => ("#", 230)
+  else => ("@", 228)
+}
+
+fn look(sources: [Source], time: Time, week: Week) -> (Str, u8) {
+  if sources is [:defect(defect)] and week.known_defects.has(defect) { return ("×", 167) }
+  glyph(sources.sum(source => source.light(time)))
+}
+
+fn put(edit frame: Frame, cell: Point, text: Str, style: Style) {
+  frame.put(cell.x + field.reach.x + 1, cell.y + field.reach.y + 1, text, style)
+}
+
+pub fn Comparator.draw(self, edit frame: Frame, week: Week, slide: Slide) {
+  draw_border(edit frame)
+  time = slide.pair.plate(@side).time
+  for cell in field.points() {
+    (text, color) = look(week.sources_shown(slide.pair, @side, @alignment, cell), time, week)
+    background = if slide.area.has(cell) { area_tint } else { night_sky }
+    var style = Style { color: :numbered(color), background }
+    if cell == slide.focus {
+      style = Style { ..style, background: speck_tint, underline: true }
+    }
+
+    put(edit frame, cell, text, style)
+    if text == " " and corner(slide.area, cell) is some(mark) {
+      put(edit frame, cell, mark, Style { ..style, color: area_style.color })
+    }
+  }
+
+  // These point at the focus on a terminal that has no colors.
+  put(edit frame, Point { x: -field.reach.x - 1, y: slide.focus.y }, ">", area_style)
+  put(edit frame, Point { x: field.reach.x + 1, y: slide.focus.y }, "<", area_style)
+  @draw_labels(edit frame, slide.title, time)
+}
+
+fn corner(area: Area, cell: Point) -> Str? {
+  offset = cell.minus(area.center)
+  if offset.x.abs() != area.reach.x or offset.y.abs() != area.reach.y { return none }
+  if offset.y < 0 {
+    return if offset.x < 0 { "┌" } else { "┐" }
+  }
+
+  if offset.x < 0 { "└" } else { "┘" }
+}
+
+fn draw_border(edit frame: Frame) {
+  line = "─".repeat(field.width())
+  frame.put(0, 0, "╭{line}╮", border_style)
+  for row in 1..height - 1 {
+    frame.put(0, row, "│{" ".repeat(field.width())}│", border_style)
+  }
+
+  frame.put(0, height - 1, "╰{line}╯", border_style)
+}
+
+fn Comparator.draw_labels(self, edit frame: Frame, title: Str, time: Time) {
+  plate = if @side == :first { "[A] B " } else { " A [B]" }
+  put_label(edit frame, 0, title, "{plate} {time.label()}")
+  pace = if @is_blinking { "blinking" } else { "paused" }
+  put_label(edit frame, height - 1, "{@alignment.name} held still", pace)
+}
+
+fn put_label(edit frame: Frame, row: Int, left: Str, right: Str) {
+  frame.put(2, row, " {left} ", label_style)
+  frame.put(width - right.char_count() - 4, row, " {right} ", label_style)
+}
+
+// The comparator with nothing in it.
+pub fn draw_empty(edit frame: Frame, message: Str) {
+  draw_border(edit frame)
+  put(edit frame, Point { ..origin, x: -message.char_count() / 2 }, message, label_style)
+}

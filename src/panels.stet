@@ -1,0 +1,122 @@
+// The text around the comparator: the week so far, the open cases, and the selected one's details.
+import extra/term_ui as ui
+import extra/tui { Run, Style }
+import ./app { case_name }
+import ./calendar { Night, night_count, night_name }
+import ./geometry { Area, Point, origin }
+import ./trail { Trail, sightings_needed }
+import ./week { Week }
+
+pub const muted = Style { dim: true }
+pub const heading = Style { color: :cyan, bold: true }
+const urgent = Style { color: :yellow, bold: true }
+
+// Rows of the case list, inside its border.
+const list_rows = 9
+
+fn gauge(filled: Int, total: Int, full: Str, empty: Str) -> Text {
+  full.repeat(filled) + empty.repeat(total - filled)
+}
+
+pub fn header(week: Week) {
+  allowance = week.survey.forecast[week.night].allowance
+  exposures = if allowance == 0 {
+    "none"
+  } else {
+    gauge(week.exposures_left(), allowance, "■", "□")
+  }
+
+  found = week.trails.count(trail => trail.status(week.night) == :discovered)
+  ui.row(() => {
+    ui.label("BLINK AND FIND IT", style: heading)
+    ui.spacer()
+    ui.label("Exposures ")
+    ui.label(exposures.pad_end(4), style: urgent)
+    ui.label("  Discoveries {found}   Score {week.score()}")
+  })
+
+  var runs: List<Run> = [Run { text: "Forecast ", style: muted }]
+  for night in 0..night_count {
+    count = week.survey.forecast[night].allowance
+    mark = if count == 0 { "---" } else { "■".repeat(count).pad_end(3) }
+    style = Style { dim: night < week.night, reverse: night == week.night }
+    runs.extend([Run { text: " " }, Run { text: " {night_name(night)} {mark} ", style }])
+  }
+
+  ui.styled_text(runs, wraps: false)
+}
+
+fn case_row(week: Week, case: Size) -> Run {
+  trail = week.trails[case]
+  name = "{case_name(case)} {gauge(trail.sightings.size, sightings_needed, "●", "○")}"
+  if trail.status(week.night) == :queued { return Run { text: "{name} new speck" } }
+
+  (deadline, style) = match week.last_chance(case) {
+    none => ("too late", muted)
+    some(night) if night == week.night => ("tonight!", urgent)
+    some(night) => ("by {night_name(night)}", Style { color: :cyan })
+  }
+
+  family = if trail.motion() == origin { "no motion" } else { trail.family().title }
+  Run { text: "{name} {family.pad_end(10)} {deadline}", style }
+}
+
+pub fn case_list(week: Week, selected: Size) {
+  cases = week.open_cases()
+  first = max(selected - list_rows + 1, 0)
+  title = if cases.size > list_rows { "Cases {selected + 1}/{cases.size}" } else { "Cases" }
+  ui.panel("{title} ↑↓", height: :fixed(list_rows + 2), () => {
+    for position in first..min(first + list_rows, cases.size) {
+      row = case_row(week, cases[position])
+      ui.label(row.text, style: Style { ..row.style, reverse: position == selected })
+    }
+  })
+}
+
+fn motion_text(motion: Point) -> Text {
+  var parts = List<Text>()
+  if motion.x != 0 {
+    parts.push("{motion.x.abs()} {if motion.x < 0 { "left" } else { "right" }}")
+  }
+
+  if motion.y != 0 {
+    parts.push("{motion.y.abs()} {if motion.y < 0 { "up" } else { "down" }}")
+  }
+
+  if parts.is_empty() { "none" } else { parts.join(", ") }
+}
+
+fn area_text(trail: Trail, night: Night) -> Text {
+  if not trail.is_warm(night) { return "cold" }
+  area = Area { center: origin, reach: trail.reach(night) }
+  "{area.width()} × {area.height()}"
+}
+
+fn fact(name: Str, value: Str) {
+  ui.styled_text([Run { text: name.pad_end(10), style: muted }, Run { text: value }], wraps: false)
+}
+
+pub fn case_details(week: Week, case: Size) {
+  trail = week.trails[case]
+  ui.panel(case_name(case), height: :fill, () => {
+    if trail.status(week.night) == :queued {
+      ui.label("Changes in place?")
+      ui.label("  A variable star.", style: muted)
+      ui.label("Stays with the camera?")
+      ui.label("  A faulty pixel.", style: muted)
+      ui.label("Moves against both?")
+      ui.label("  An asteroid!", style: muted)
+      return
+    }
+
+    fact("Seen", trail.sightings.map(sighting => night_name(sighting.pair.night)).join(", "))
+    fact("A to B", motion_text(trail.motion()))
+    fact("If real", "{trail.family().points} points")
+    ui.label("Search area", style: muted)
+    fact(
+      " tonight",
+      if trail.was_linked_on(week.night) { "linked" } else { area_text(trail, week.night) },
+    )
+    if week.night < night_count - 1 { fact(" tomorrow", area_text(trail, week.night + 1)) }
+  })
+}
