@@ -1,9 +1,9 @@
 // The state of the interface, and what the player can do to it.
 import ./asteroid { top_speed }
 import ./calendar { night_name }
-import ./camera { Source }
+import ./camera { Source, field }
 import ./comparator { Comparator, Slide }
-import ./geometry { Area }
+import ./geometry { Area, Point, origin }
 import ./survey { Survey }
 import ./week { Week, discard_points }
 
@@ -12,13 +12,19 @@ pub type Tone = plain | good | bad
 // What the game last had to say.
 pub data Notice { text: Text, tone: Tone = :plain }
 
+// A box that takes every key until it's closed.
+pub type Dialog = discovery(case: Size)
+
 pub data App {
   seed: u32,
   week: Week,
   // A position in the week's open cases.
   selected: Size = 0,
   comparator: Comparator = Comparator {},
+  // The cell of the field that the player is pointing at, during a search.
+  cursor: Point = origin,
   notice: Notice,
+  dialog: Dialog? = none,
 }
 
 pub fn App.new(seed: u32) -> App {
@@ -39,8 +45,14 @@ fn describe(source: Source) -> Str {
 
 pub fn App.selected_case(self) -> Size? { @week.open_cases().get(@selected) }
 
-// The selected case's latest sighting.
+// The exposure that's being searched, or else the selected case's latest sighting.
 pub fn App.slide(self) -> Slide? {
+  if @week.search is some(search) {
+    area = Area { ..search.area, center: origin }
+    title = "{case_name(search.case)} follow-up"
+    return Slide { title, pair: search.pair, area, focus: @cursor, has_cursor: true }
+  }
+
   case = try @selected_case()
   latest = @week.trails[case].latest()
   focus = latest.place().minus(latest.pair.center)
@@ -58,6 +70,10 @@ fn App.say(edit self, tone: Tone, text: Str) { @notice = Notice { text, tone } }
 fn App.select(edit self, position: Int) {
   @selected = position.clamp(0, max(@week.open_cases().size - 1, 0))
   @comparator = Comparator { is_blinking: @comparator.is_blinking }
+}
+
+fn App.select_case(edit self, case: Size) {
+  @select(@week.open_cases().find(case) else panic("only an open case is selected"))
 }
 
 pub fn App.move_selection(edit self, step: Int) { @select(@selected + step) }
@@ -83,6 +99,63 @@ pub fn App.discard(edit self) {
     :defect(_) => @say(:good, "Right: {truth}. It will show as × from now on. +{discard_points}")
   }
 
+  @select(@selected)
+}
+
+pub fn App.follow_up(edit self) {
+  case = @selected_case() else return
+  @week.follow_up(case) catch refusal { return @say(:bad, refusal.message) }
+  @select_case(case)
+  @cursor = origin
+  @say(
+    :plain,
+    "If {case_name(case)} is real, it's in the shaded area. Put the cursor on it, on either plate, and press Enter. You get one try.",
+  )
+}
+
+pub fn App.move_cursor(edit self, step: Point) {
+  moved = @cursor.plus(step)
+  reach = field.reach
+  @cursor = Point { x: moved.x.clamp(-reach.x, reach.x), y: moved.y.clamp(-reach.y, reach.y) }
+}
+
+pub fn App.mark(edit self) {
+  case = @week.search?.case else return
+  match @week.mark(@comparator.alignment, @cursor) {
+    :empty_sky => return @say(:plain, "That's empty sky, on both plates. Keep looking.")
+    :linked => @announce_link(case)
+    :wrong(source) => {
+      what = if source == @week.trails[case].subject() {
+        "That's {case_name(case)} itself, but it's only {describe(source)}. Press d to discard it."
+      } else if source is :asteroid(_) {
+        "That's a different asteroid, which is in the catalog already. Check its step from A to B."
+      } else {
+        "That's {describe(source)}, and the exposure is spent."
+      }
+
+      @say(:bad, "No link. {what}")
+    }
+  }
+
+  @select(if @week.is_open(case) { @selected } else { 0 })
+}
+
+fn App.announce_link(edit self, case: Size) {
+  trail = @week.trails[case]
+  if trail.status(@week.night) == :discovered {
+    @dialog = :discovery(case)
+    @say(:good, "{case_name(case)} is a discovery! +{@week.points_for(trail)}")
+  } else {
+    @say(
+      :good,
+      "Linked! {case_name(case)} is real. Find it once more, on a later night, and it's yours.",
+    )
+  }
+}
+
+pub fn App.give_up_search(edit self) {
+  @week.give_up_search()
+  @say(:plain, "Nothing linked. Either you missed it, or it never was an asteroid.")
   @select(@selected)
 }
 

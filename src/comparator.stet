@@ -12,8 +12,10 @@ pub const height = field.height() + 2
 const night_sky = Color.numbered(16)
 const area_tint = Color.numbered(17)
 const speck_tint = Color.numbered(25)
+const area_color: u8 = 39
 const border_style = Style { color: :numbered(67), background: night_sky }
-const area_style = Style { color: :numbered(39), background: night_sky }
+const pointer_style = Style { color: :numbered(area_color), background: night_sky }
+const cursor_style = Style { color: :numbered(214), background: night_sky, reverse: true }
 const label_style = Style { color: :numbered(252), background: night_sky }
 
 pub data Comparator { side: Side = :first, alignment: Alignment = :stars, is_blinking: Bool = true }
@@ -33,7 +35,17 @@ pub fn Comparator.switch_alignment(edit self) {
 
 // What to put in the comparator. `area` is shaded, and the cell at `focus` is picked out. Both are
 // in the field's cells, and stay put on the screen while the plates blink.
-pub data Slide { title: Text, pair: Pair, area: Area, focus: Point }
+pub data Slide { title: Text, pair: Pair, area: Area, focus: Point, has_cursor: Bool = false }
+
+fn Slide.style_at(self, cell: Point, color: Color) -> Style {
+  if cell != @focus {
+    Style { color, background: if @area.has(cell) { area_tint } else { night_sky } }
+  } else if @has_cursor {
+    cursor_style
+  } else {
+    Style { color, background: speck_tint, underline: true }
+  }
+}
 
 // Only brightness decides how a thing is drawn, so its looks don't say what it is.
 table glyph(light: Int) -> (Str, u8) {
@@ -58,22 +70,14 @@ pub fn Comparator.draw(self, edit frame: Frame, week: Week, slide: Slide) {
   draw_border(edit frame)
   time = slide.pair.plate(@side).time
   for cell in field.points() {
-    (text, color) = look(week.sources_shown(slide.pair, @side, @alignment, cell), time, week)
-    background = if slide.area.has(cell) { area_tint } else { night_sky }
-    var style = Style { color: :numbered(color), background }
-    if cell == slide.focus {
-      style = Style { ..style, background: speck_tint, underline: true }
-    }
-
-    put(edit frame, cell, text, style)
-    if text == " " and corner(slide.area, cell) is some(mark) {
-      put(edit frame, cell, mark, Style { ..style, color: area_style.color })
-    }
+    var (text, color) = look(week.sources_shown(slide.pair, @side, @alignment, cell), time, week)
+    if text == " " and corner(slide.area, cell) is some(mark) { (text, color) = (mark, area_color) }
+    put(edit frame, cell, text, slide.style_at(cell, :numbered(color)))
   }
 
   // These point at the focus on a terminal that has no colors.
-  put(edit frame, Point { x: -field.reach.x - 1, y: slide.focus.y }, ">", area_style)
-  put(edit frame, Point { x: field.reach.x + 1, y: slide.focus.y }, "<", area_style)
+  put(edit frame, Point { x: -field.reach.x - 1, y: slide.focus.y }, ">", pointer_style)
+  put(edit frame, Point { x: field.reach.x + 1, y: slide.focus.y }, "<", pointer_style)
   @draw_labels(edit frame, slide.title, time)
 }
 

@@ -2,6 +2,7 @@
 import extra/term_ui as ui
 import extra/tui { Run, Style }
 import ./app { case_name }
+import ./asteroid { top_speed }
 import ./calendar { Night, night_count, night_name }
 import ./geometry { Area, Point, origin }
 import ./trail { Trail, sightings_needed }
@@ -83,7 +84,7 @@ fn motion_text(motion: Point) -> Text {
     parts.push("{motion.y.abs()} {if motion.y < 0 { "up" } else { "down" }}")
   }
 
-  if parts.is_empty() { "none" } else { parts.join(", ") }
+  if parts.is_empty() { "no motion" } else { parts.join(", ") }
 }
 
 fn area_text(trail: Trail, night: Night) -> Text {
@@ -118,5 +119,34 @@ pub fn case_details(week: Week, case: Size) {
       if trail.was_linked_on(week.night) { "linked" } else { area_text(trail, week.night) },
     )
     if week.night < night_count - 1 { fact(" tomorrow", area_text(trail, week.night + 1)) }
+  })
+}
+
+// Reminds the player what they're searching for.
+pub fn wanted_poster(trail: Trail) {
+  ui.panel("Wanted", height: :fixed(list_rows + 2), () => {
+    ui.text("With the stars held still, it takes this step:")
+    ui.spacer()
+    ui.canvas(height: :fixed(2 * top_speed.y + 1), (edit frame) => {
+      middle = Point { x: frame.columns / 2, y: top_speed.y }
+      for dot in Area { center: middle, reach: top_speed }.points() {
+        frame.put(dot.x, dot.y, "·", muted)
+      }
+
+      end = middle.plus(trail.motion())
+      frame.put(end.x, end.y, "B", urgent)
+      frame.put(middle.x, middle.y, "A", urgent)
+    })
+
+    ui.label(motion_text(trail.motion()), style: urgent, align: :center)
+  })
+}
+
+pub fn search_help() {
+  ui.panel("Searching", height: :fill, () => {
+    fact("Arrows", "move the cursor")
+    fact("Shift", "moves it faster")
+    ui.spacer()
+    ui.text("Faulty pixels all take the same step. Look for the odd one out.", style: muted)
   })
 }

@@ -1,8 +1,10 @@
 // What the screen shows, and what each key does.
 import extra/term_ui as ui
-import extra/tui { Style }
-import ./app { App, Tone }
+import extra/tui { Key, Style }
+import ./app { App, Dialog, Tone }
 import ./comparator
+import ./geometry { Point }
+import ./pages
 import ./panels
 
 const blink_period = 500ms
@@ -40,16 +42,35 @@ fn observatory(edit app: App) {
     })
 
     ui.column(width: :fill, () => {
-      panels.case_list(app.week, app.selected)
-      if app.selected_case() is some(case) { panels.case_details(app.week, case) }
+      if app.week.search is some(search) {
+        panels.wanted_poster(app.week.trails[search.case])
+        panels.search_help()
+      } else {
+        panels.case_list(app.week, app.selected)
+        if app.selected_case() is some(case) { panels.case_details(app.week, case) }
+      }
     })
   })
 
   ui.column(height: :fixed(2), () => ui.text(app.notice.text, style: tone_style(app.notice.tone)))
-  desk_keys(edit app)
+  if app.week.search is none { desk_keys(edit app) } else { search_keys(edit app) }
   comparator_keys(edit app)
   if ui.is_pressed(:char('q'), help: "quit") { ui.quit() }
   ui.key_help()
+  if app.dialog is some(dialog) { show_dialog(edit app, dialog) }
+}
+
+fn show_dialog(edit app: App, dialog: Dialog) {
+  match dialog {
+    :discovery(case) => ui.dialog("discovery", "Discovery!", () => {
+      pages.discovery(app, case)
+      if ui.is_pressed(:enter, help: "back to the telescope") or ui.is_pressed(:escape) {
+        app.dialog = none
+      }
+
+      ui.key_help()
+    })
+  }
 }
 
 fn desk_keys(edit app: App) {
@@ -57,7 +78,27 @@ fn desk_keys(edit app: App) {
   if ui.is_pressed(:down) { app.move_selection(1) }
   if ui.is_pressed(:char('d'), help: "discard") { app.discard() }
   if ui.is_pressed(:char('l'), help: "log") { app.log() }
+  if ui.is_pressed(:char('f'), help: "follow up") { app.follow_up() }
   if ui.is_pressed(:char('n'), help: "end night") { app.end_night() }
+}
+
+const cursor_steps: [(Key, Point); 4] = [
+  (:left, Point { x: -1, y: 0 }),
+  (:right, Point { x: 1, y: 0 }),
+  (:up, Point { x: 0, y: -1 }),
+  (:down, Point { x: 0, y: 1 }),
+]
+
+const shift_factor = 4
+
+fn search_keys(edit app: App) {
+  for (key, step) in cursor_steps {
+    if ui.is_pressed(key) { app.move_cursor(step) }
+    if ui.is_pressed(key, mods: :shift) { app.move_cursor(step.times(shift_factor)) }
+  }
+
+  if ui.is_pressed(:enter, help: "that's it") { app.mark() }
+  if ui.is_pressed(:char('x'), help: "give up") { app.give_up_search() }
 }
 
 fn comparator_keys(edit app: App) {

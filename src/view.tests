@@ -2,6 +2,12 @@
 import ./camera { Source }
 import ./geometry { Point }
 
+const up = "\x1b[A"
+const down = "\x1b[B"
+const right = "\x1b[C"
+const left = "\x1b[D"
+const shift_right = "\x1b[1;2C"
+
 type Player { app: App, session: ui.Session = ui.Session.new((80, 24)) }
 
 fn Player.new(seed: u32) -> Player { Player { app: App.new(seed) } }
@@ -30,8 +36,6 @@ test "the plates blink by themselves, until one is flipped by hand" {
   _ = player.press("b")
   expect player.wait(blink_period).contains("Mon 22:00")
 }
-
-const down = "\x1b[B"
 
 // The character that the comparator shows at this cell of the field.
 fn shown_at(screen: Str, cell: Point) -> Char {
@@ -94,4 +98,57 @@ test "a terminal that's too small says so" {
   var player = Player.new(1)
   player.session.resize((79, 24))
   expect player.press("d").contains("at least 80 by 24") and player.app.week.score() == 0
+}
+
+// The keys that take the cursor from the middle of the field to this cell.
+fn keys_to(cell: Point) -> Text {
+  across = if cell.x < 0 { left } else { right }
+  along = if cell.y < 0 { up } else { down }
+  across.repeat(cell.x.abs()) + along.repeat(cell.y.abs())
+}
+
+// Follows up the selected case, and marks its subject. Returns the screen after that.
+fn Player.find_again(edit self) -> Text {
+  screen = @press("f")
+  search = @app.week.search else panic("it was refused")
+  subject = @app.week.trails[search.case].subject()
+  cell = subject.place_on(search.pair.plate(:first)).minus(search.pair.center)
+  expect shown_at(screen, cell) != ' '
+  @press(keys_to(cell) + "\r")
+}
+
+test "an asteroid is found on two nights, and gets a name" {
+  var player = Player.new(1)
+  screen = player.find_again()
+  expect screen.contains("Linked! S01") and screen.contains("Exposures ■□")
+  expect player.press("f").contains("You've linked that one tonight.")
+  expect player.press("nf").contains("There are no exposures left tonight.")
+  _ = player.press("n" + down.repeat(5))
+  expect player.find_again().contains("Deadline")
+  after = player.press("\r")
+  expect after.contains("Discoveries 1   Score 10") and not after.contains("S01 ●")
+}
+
+test "a search shows the step to look for, and giving up leaves the exposure spent" {
+  var player = Player.new(1)
+  screen = player.press("f")
+  expect screen.contains("····A·B··") and screen.contains("2 right")
+  expect player.press("dlfn").contains("S01 follow-up")
+  after = player.press("x")
+  expect after.contains("Exposures ■□") and after.contains("S01 ●○○ main belt")
+}
+
+test "following up a variable star shows what it is" {
+  var player = Player.new(1)
+  player.select(source => source is :star(_))
+  expect player.find_again().contains("it's only a variable star")
+  expect player.press("d").contains("Score 1")
+}
+
+test "the cursor stops at the edge of the field" {
+  var player = Player.new(1)
+  _ = player.press("f" + shift_right + up)
+  expect player.focus() == Point { x: 4, y: -1 }
+  _ = player.press(shift_right.repeat(9) + up.repeat(20))
+  expect player.focus() == Point { x: 24, y: -8 }
 }
