@@ -13,7 +13,7 @@ pub type Tone = plain | good | bad
 pub data Notice { text: Text, tone: Tone = :plain }
 
 // A box that takes every key until it's closed.
-pub type Dialog = discovery(case: Size)
+pub type Dialog = help | discovery(case: Size) | end_night | quit
 
 pub data App {
   seed: u32,
@@ -24,7 +24,7 @@ pub data App {
   // The cell of the field that the player is pointing at, during a search.
   cursor: Point = origin,
   notice: Notice,
-  dialog: Dialog? = none,
+  dialog: Dialog? = :help,
 }
 
 pub fn App.new(seed: u32) -> App {
@@ -157,6 +157,26 @@ pub fn App.give_up_search(edit self) {
   @week.give_up_search()
   @say(:plain, "Nothing linked. Either you missed it, or it never was an asteroid.")
   @select(@selected)
+}
+
+// What the player would lose by ending the night now.
+pub fn App.losses_at_dawn(self) -> List<Text> {
+  var losses = List<Text>()
+  cases = @week.open_cases()
+  queued = cases.count(case => @week.trails[case].status(@week.night) == :queued)
+  if queued > 0 {
+    losses.push("{queued.with_noun("speck", "specks")} still in the queue")
+  }
+
+  if cases.any(case => @week.refusal_to_follow_up(case) is none) {
+    losses.push(@week.exposures_left().with_noun("unused exposure", "unused exposures"))
+  }
+
+  losses
+}
+
+pub fn App.ask_to_end_night(edit self) {
+  if @losses_at_dawn().is_empty() { @end_night() } else { @dialog = :end_night }
 }
 
 pub fn App.end_night(edit self) {

@@ -104,7 +104,7 @@ fn draw_border(edit frame: Frame) {
 fn Comparator.draw_labels(self, edit frame: Frame, title: Str, time: Time) {
   plate = if @side == :first { "[A] B " } else { " A [B]" }
   put_label(edit frame, 0, title, "{plate} {time.label()}")
-  pace = if @is_blinking { "blinking" } else { "paused" }
+  pace = if @is_blinking { "blinking" } else { "paused, b resumes" }
   put_label(edit frame, height - 1, "{@alignment.name} held still", pace)
 }
 

@@ -1,6 +1,6 @@
 // The game's longer texts.
 import extra/term_ui as ui
-import extra/tui { Style }
+import extra/tui { Run, Style }
 import ./app { App, case_name }
 import ./panels { heading, muted }
 
@@ -15,6 +15,32 @@ const asteroid_names = [
 
 fn asteroid_name(app: App, case: Size) -> Str {
   asteroid_names[(case + app.seed) % asteroid_names.size]
+}
+
+fn entry(name: Str, meaning: Str) {
+  ui.styled_text([Run { text: "  {name.pad_end(15)}", style: heading }, Run { text: meaning }])
+}
+
+pub fn help() {
+  ui.text(
+    "You have one week at the campus telescope. Each night brings a queue of suspicious specks, each on two plates taken an hour apart. Blink them:"
+  )
+  entry("Variable star", "changes in place.")
+  entry("Faulty pixel", "jumps, but stays put when you hold the camera still.")
+  entry("Asteroid", "jumps whichever you hold still. These are the prize.")
+  ui.label("")
+  ui.text(
+    "Three linked sightings of an asteroid earn a discovery. The queue gives you the first. The others cost an exposure each, on two different nights. Every night that you wait, the search area grows, until the trail goes cold."
+  )
+  ui.label("")
+  entry("space  b", "Flip by hand. Start or stop the blinking.")
+  entry("a", "Align the plates on the stars or on the camera.")
+  entry("up  down", "Choose a case.")
+  entry("d", "Discard it. Junk earns a point.")
+  entry("l", "Log it for later. What's left in the queue is lost at dawn.")
+  entry("f", "Follow it up: spend an exposure, and find it again.")
+  entry("n", "End the night. Unused exposures are lost.")
+  ui.label("")
 }
 
 pub fn discovery(app: App, case: Size) {

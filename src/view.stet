@@ -55,22 +55,47 @@ fn observatory(edit app: App) {
   ui.column(height: :fixed(2), () => ui.text(app.notice.text, style: tone_style(app.notice.tone)))
   if app.week.search is none { desk_keys(edit app) } else { search_keys(edit app) }
   comparator_keys(edit app)
-  if ui.is_pressed(:char('q'), help: "quit") { ui.quit() }
+  if ui.is_pressed(:char('?'), help: "help") { app.dialog = :help }
+  if ui.is_pressed(:char('q'), help: "quit") { app.dialog = :quit }
   ui.key_help()
   if app.dialog is some(dialog) { show_dialog(edit app, dialog) }
 }
 
 fn show_dialog(edit app: App, dialog: Dialog) {
   match dialog {
+    :help => ui.dialog("help", "Blink and Find It", width: :fixed(columns - 2), () => {
+      pages.help()
+      wait_for_enter(edit app)
+    })
     :discovery(case) => ui.dialog("discovery", "Discovery!", () => {
       pages.discovery(app, case)
-      if ui.is_pressed(:enter, help: "back to the telescope") or ui.is_pressed(:escape) {
-        app.dialog = none
+      wait_for_enter(edit app)
+    })
+    :end_night => ui.dialog("end night", "End the night?", () => {
+      if is_confirmed(edit app, "You'll lose {app.losses_at_dawn().join(" and ")}.") {
+        app.end_night()
       }
-
-      ui.key_help()
+    })
+    :quit => ui.dialog("quit", "Quit?", () => {
+      if is_confirmed(edit app, "The week isn't saved.") { ui.quit() }
     })
   }
+}
+
+fn wait_for_enter(edit app: App) {
+  if ui.is_pressed(:enter, help: "to the telescope") or ui.is_pressed(:escape) { app.dialog = none }
+  if ui.is_pressed(:char('q')) { app.dialog = :quit }
+  ui.key_help()
+}
+
+// Returns true when the player says yes. Either answer closes the dialog.
+fn is_confirmed(edit app: App, warning: Str) -> Bool {
+  ui.column(padding: (1, 1), () => ui.text(warning))
+  is_yes = ui.is_pressed(:char('y'), help: "yes")
+  is_no = ui.is_pressed(:char('n'), help: "no") or ui.is_pressed(:escape)
+  if is_yes or is_no { app.dialog = none }
+  ui.key_help()
+  is_yes
 }
 
 fn desk_keys(edit app: App) {
@@ -79,7 +104,7 @@ fn desk_keys(edit app: App) {
   if ui.is_pressed(:char('d'), help: "discard") { app.discard() }
   if ui.is_pressed(:char('l'), help: "log") { app.log() }
   if ui.is_pressed(:char('f'), help: "follow up") { app.follow_up() }
-  if ui.is_pressed(:char('n'), help: "end night") { app.end_night() }
+  if ui.is_pressed(:char('n'), help: "end night") { app.ask_to_end_night() }
 }
 
 const cursor_steps: [(Key, Point); 4] = [

@@ -10,7 +10,8 @@ const shift_right = "\x1b[1;2C"
 
 type Player { app: App, session: ui.Session = ui.Session.new((80, 24)) }
 
-fn Player.new(seed: u32) -> Player { Player { app: App.new(seed) } }
+// A player who has closed the opening help.
+fn Player.new(seed: u32) -> Player { Player { app: App { ..App.new(seed), dialog: none } } }
 
 fn Player.screen(edit self) -> Text {
   @session.render((edit provider) => with ui.View = edit provider { show(edit @app) }).text()
@@ -90,8 +91,8 @@ test "the logbook shows a trail's deadline and search area, until it goes cold" 
   var player = Player.new(1)
   screen = player.press("l" + down.repeat(4))
   expect screen.contains("S01 ●○○ main belt  by Wed") and screen.contains("tomorrow 27 × 9")
-  expect player.press("nn").contains("S01 ●○○ main belt  tonight!")
-  expect player.press("n").contains("Gone cold: S01.")
+  expect player.press("nyn").contains("S01 ●○○ main belt  tonight!")
+  expect player.press("ny").contains("Gone cold: S01.")
 }
 
 test "a terminal that's too small says so" {
@@ -122,7 +123,7 @@ test "an asteroid is found on two nights, and gets a name" {
   screen = player.find_again()
   expect screen.contains("Linked! S01") and screen.contains("Exposures ■□")
   expect player.press("f").contains("You've linked that one tonight.")
-  expect player.press("nf").contains("There are no exposures left tonight.")
+  expect player.press("nyf").contains("There are no exposures left tonight.")
   _ = player.press("n" + down.repeat(5))
   expect player.find_again().contains("Deadline")
   after = player.press("\r")
@@ -151,4 +152,29 @@ test "the cursor stops at the edge of the field" {
   expect player.focus() == Point { x: 4, y: -1 }
   _ = player.press(shift_right.repeat(9) + up.repeat(20))
   expect player.focus() == Point { x: 24, y: -8 }
+}
+
+test "the game opens with all of its help, which ? brings back" {
+  var player = Player { app: App.new(1) }
+  screen = player.press("d")
+  expect screen.contains("You have one week") and screen.contains("enter to the telescope")
+  expect not player.press("\r").contains("You have one week") and player.app.week.score() == 0
+  expect player.press("?").contains("You have one week")
+}
+
+test "ending the night asks first only if something would be lost" {
+  var player = Player.new(1)
+  expect player.press("ln").contains("4 specks still in the queue")
+  expect player.app.losses_at_dawn() == ["4 specks still in the queue", "2 unused exposures"]
+  _ = player.press("n")
+  expect player.app.week.night == 0
+  expect player.press("dddddn").contains("Tue night is overcast")
+}
+
+test "quitting asks first" {
+  var player = Player.new(1)
+  _ = player.press("qn")
+  expect not player.session.has_quit()
+  _ = player.press("qy")
+  expect player.session.has_quit()
 }
