@@ -33,6 +33,8 @@ pub fn App.new(seed: u32) -> App {
   App { seed, week: Week.new(Survey.new(seed)), notice: Notice { text } }
 }
 
+pub fn App.start_next_week(edit self) { self = App { ..App.new(@seed +% 1), dialog: none } }
+
 pub fn case_name(case: Size) -> Text { "S{(case + 1).zero_pad(2)}" }
 
 fn describe(source: Source) -> Str {
@@ -182,6 +184,8 @@ pub fn App.ask_to_end_night(edit self) {
 pub fn App.end_night(edit self) {
   were_open = @week.open_cases()
   @week.end_night()
+  if @week.is_over { return }
+
   night = @week.night
   weather = @week.survey.forecast[night]
   fresh = @week.trails.count(trail => trail.status(night) == :queued)

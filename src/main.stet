@@ -7,6 +7,7 @@ import screen_io { ScreenIo }
 import terminal
 import extra/term_ui as ui
 import ./app { App }
+import ./pages
 import ./view
 
 // Blink and Find It: hunt for asteroids during one week at the campus telescope.
@@ -43,8 +44,7 @@ fn main() -> u8 {
     return io.report(1, "blink: can't use the terminal: {e}")
   }
 
-  match ending {
-    :quit => 0
-    :interrupted => 130  // as a shell reports Ctrl-C
-  }
+  if ending is :interrupted { return 130 }  // This is how a shell reports Ctrl-C.
+  Console.print(pages.summary(app))
+  0
 }

@@ -36,3 +36,16 @@ test "it says so if there's no terminal" {
   Terminal.attached = false
   expect main() == 1 and Log.lines.any(line => line.contains("can't use the terminal"))
 }
+
+test "--seed chooses the week, and the result is printed at the end" {
+  run_as_written()
+  Env.arguments = ["--seed", "4294967295"]
+  Stdin.after(1s, "\rqy")
+  expect main() == 0
+  expect Stdout.out.ends_with("0 discoveries and 0 points, with --seed 4294967295\n")
+}
+
+test "a seed that's out of range is refused" {
+  Env.arguments = ["--seed", each("-1", "4294967296", "moon")]
+  expect main() == 2
+}

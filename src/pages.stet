@@ -2,7 +2,8 @@
 import extra/term_ui as ui
 import extra/tui { Run, Style }
 import ./app { App, case_name }
-import ./panels { heading, muted }
+import ./panels { heading, muted, sightings_gauge }
+import ./trail { Status }
 
 // There's one for each speck of a week.
 const asteroid_names = [
@@ -58,4 +59,51 @@ pub fn discovery(app: App, case: Size) {
     ui.label(asteroid_name(app, case), style: heading, align: :center)
     ui.label("({trail.family().title}, {trail.family().points} points)", align: :center)
   })
+}
+
+table supervisor_says(discoveries: Int) -> Str {
+  0     => "The sky will still be there next term. Some of it, anyway."
+  1..=2 => "That's more than I found in my first week. Don't repeat that."
+  3..=4 => "Good, steady work. You may have the chair that doesn't squeak."
+  5..=6 => "I've started on the paper. Your name goes first."
+  else  => "Not one exposure wasted. Keep the key to the dome."
+}
+
+table fate(status: Status) -> Str {
+  :discovered                          => "discovered"
+  :discarded                           => "thrown away"
+  :cold                                => "its trail went cold"
+  :logged                              => "the week ran out"
+  :overwritten or :queued or :upcoming => "left in the queue"
+}
+
+// Tells what became of every real asteroid in the queue.
+pub fn report(app: App) {
+  week = app.week
+  ui.label("")
+  ui.label(summary(app), style: heading)
+  ui.label("“{supervisor_says(week.discovery_count())}”", style: Style { italic: true })
+  ui.label("")
+  for case, trail in week.trails {
+    if trail.subject() is not :asteroid(_) { continue }
+    status = trail.status(week.night)
+    start = "{case_name(case)}  {sightings_gauge(trail)}  {trail.family().title.pad_end(12)}"
+    if status == :discovered {
+      name = asteroid_name(app, case).pad_end(22)
+      ui.label("{start}{name}+{week.points_for(trail)}", style: Style { color: :green })
+    } else {
+      ui.label(start + fate(status), style: muted)
+    }
+  }
+
+  junk = week.trails.filter(trail => trail.subject() is not :asteroid(_))
+  sorted = junk.count(trail => trail.status(week.night) == :discarded)
+  points = junk.sum(trail => week.points_for(trail))
+  ui.label("")
+  ui.label("{"Junk discarded: {sorted} of {junk.size}".pad_end(44)}+{points}")
+}
+
+pub fn summary(app: App) -> Text {
+  discoveries = app.week.discovery_count().with_noun("discovery", "discoveries")
+  "{discoveries} and {app.week.score().with_noun("point", "points")}, with --seed {app.seed}"
 }

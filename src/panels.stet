@@ -27,13 +27,12 @@ pub fn header(week: Week) {
     gauge(week.exposures_left(), allowance, "■", "□")
   }
 
-  found = week.trails.count(trail => trail.status(week.night) == :discovered)
   ui.row(() => {
     ui.label("BLINK AND FIND IT", style: heading)
     ui.spacer()
     ui.label("Exposures ")
     ui.label(exposures.pad_end(4), style: urgent)
-    ui.label("  Discoveries {found}   Score {week.score()}")
+    ui.label("  Discoveries {week.discovery_count()}   Score {week.score()}")
   })
 
   var runs: List<Run> = [Run { text: "Forecast ", style: muted }]
@@ -47,9 +46,13 @@ pub fn header(week: Week) {
   ui.styled_text(runs, wraps: false)
 }
 
+pub fn sightings_gauge(trail: Trail) -> Text {
+  gauge(trail.sightings.size, sightings_needed, "●", "○")
+}
+
 fn case_row(week: Week, case: Size) -> Run {
   trail = week.trails[case]
-  name = "{case_name(case)} {gauge(trail.sightings.size, sightings_needed, "●", "○")}"
+  name = "{case_name(case)} {sightings_gauge(trail)}"
   if trail.status(week.night) == :queued { return Run { text: "{name} new speck" } }
 
   (deadline, style) = match week.last_chance(case) {

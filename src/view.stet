@@ -29,8 +29,17 @@ pub fn show(edit app: App) {
     }
 
     padding = ((width - columns) / 2, (height - rows) / 2)
-    ui.column(height: :fill, padding: padding, () => observatory(edit app))
+    ui.column(height: :fill, padding: padding, () => {
+      if app.week.is_over { report(edit app) } else { observatory(edit app) }
+    })
   })
+}
+
+fn report(edit app: App) {
+  ui.panel("The week's report", height: :fixed(rows - 1), padding: (2, 0), () => pages.report(app))
+  if ui.is_pressed(:char('r'), help: "play another week") { app.start_next_week() }
+  if ui.is_pressed(:char('q'), help: "quit") { ui.quit() }
+  ui.key_help()
 }
 
 fn observatory(edit app: App) {

@@ -1,6 +1,7 @@
 // A Session runs the view with no terminal.
 import ./camera { Source }
 import ./geometry { Point }
+import ./survey { Survey }
 
 const up = "\x1b[A"
 const down = "\x1b[B"
@@ -177,4 +178,27 @@ test "quitting asks first" {
   expect not player.session.has_quit()
   _ = player.press("qy")
   expect player.session.has_quit()
+}
+
+test "the report says what became of each asteroid, and r starts another week" {
+  var player = Player.new(1)
+  _ = player.find_again()
+  _ = player.press(up.repeat(3) + "d" + "nyn" + down.repeat(5))
+  _ = player.find_again()
+  screen = player.press("\r" + "ny".repeat(5))
+  expect screen.contains("1 discovery and 10 points, with --seed 1")
+  expect screen.contains("S01  ●●●  main belt   Deadline              +10")
+  expect screen.contains("S03  ●○○  Trojan      thrown away")
+  expect screen.contains("left in the queue") and screen.contains("Junk discarded: 0 of")
+  expect player.press("r").contains("Score 0") and player.app.seed == 2
+}
+
+test "the report has room for a week with every asteroid that the survey can flag" {
+  seed = List.filled_by(2000, i => i).first_where(number => {
+    Survey.new(u32(number)).specks.count(speck => speck.source is :asteroid(_)) == 15
+  })
+
+  var player = Player.new(u32(seed else panic("no week has 15 asteroids")))
+  screen = player.press("ny".repeat(7))
+  expect screen.count("left in the queue") == 15 and screen.contains("Junk discarded: 0 of 10")
 }

@@ -219,4 +219,8 @@ pub fn Week.points_for(self, trail: Trail) -> Int {
   }
 }
 
+pub fn Week.discovery_count(self) -> Size {
+  @trails.count(trail => trail.status(@night) == :discovered)
+}
+
 pub fn Week.score(self) -> Int { @trails.sum(trail => @points_for(trail)) }
