@@ -109,10 +109,8 @@ pub fn App.follow_up(edit self) {
   @week.follow_up(case) catch refusal { return @say(:bad, refusal.message) }
   @select_case(case)
   @cursor = origin
-  @say(
-    :plain,
-    "If {case_name(case)} is real, it's in the shaded area. Put the cursor on it, on either plate, and press Enter. You get one try.",
-  )
+  advice = "Put the cursor on it, on either plate, and press Enter. You get one try."
+  @say(:plain, "If {case_name(case)} is real, it's in the shaded area. {advice}")
 }
 
 pub fn App.move_cursor(edit self, step: Point) {
@@ -147,11 +145,13 @@ fn App.announce_link(edit self, case: Size) {
   if trail.status(@week.night) == :discovered {
     @dialog = :discovery(case)
     @say(:good, "{case_name(case)} is a discovery! +{@week.points_for(trail)}")
-  } else {
+  } else if @week.last_chance(case) is some(night) {
     @say(
       :good,
-      "Linked! {case_name(case)} is real. Find it once more, on a later night, and it's yours.",
+      "Linked! {case_name(case)} is real. Find it on another night, by {night_name(night)}.",
     )
+  } else {
+    @say(:bad, "Linked! {case_name(case)} is real, but it will go cold before the clouds clear.")
   }
 }
 
@@ -189,8 +189,9 @@ pub fn App.end_night(edit self) {
   night = @week.night
   weather = @week.survey.forecast[night]
   fresh = @week.trails.count(trail => trail.status(night) == :queued)
-  var text = "{night_name(night)} night is {weather.name}: "
-    + "{weather.allowance.with_noun("exposure", "exposures")}, and {fresh} new specks."
+  exposures = weather.allowance.with_noun("exposure", "exposures")
+  var text = "{night_name(night)} night is {weather.name}: {exposures}, and {fresh} new specks."
+  if weather == :overcast { text.add(" The dome stays shut, so press n.") }
 
   cold = were_open.filter(case => @week.trails[case].status(night) == :cold)
   if not cold.is_empty() {

@@ -3,6 +3,7 @@ import extra/tui { Color, Frame, Style }
 import ./calendar { Time }
 import ./camera { Alignment, Pair, Side, Source, field }
 import ./geometry { Area, Point, origin }
+import ./survey { Speck }
 import ./week { Week }
 
 // The field and its border.
@@ -56,6 +57,9 @@ table glyph(light: Int) -> (Str, u8) {
   4    => ("#", 230)
   else => ("@", 228)
 }
+
+// How a speck is drawn in its first plate, if nothing else is in its cell.
+pub fn likeness(speck: Speck) -> Str { glyph(speck.source.light(speck.pair.start())).0 }
 
 fn look(sources: [Source], time: Time, week: Week) -> (Str, u8) {
   if sources is [:defect(defect)] and week.known_defects.has(defect) { return ("×", 167) }

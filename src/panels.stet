@@ -4,6 +4,7 @@ import extra/tui { Run, Style }
 import ./app { case_name }
 import ./asteroid { top_speed }
 import ./calendar { Night, night_count, night_name }
+import ./comparator { likeness }
 import ./geometry { Area, Point, origin }
 import ./trail { Trail, sightings_needed }
 import ./week { Week }
@@ -128,8 +129,11 @@ pub fn case_details(week: Week, case: Size) {
 // Reminds the player what they're searching for.
 pub fn wanted_poster(trail: Trail) {
   ui.panel("Wanted", height: :fixed(list_rows + 2), () => {
+    ui.styled_text([
+      Run { text: "It looks like " },
+      Run { text: likeness(trail.latest()), style: urgent },
+    ])
     ui.text("With the stars held still, it takes this step:")
-    ui.spacer()
     ui.canvas(height: :fixed(2 * top_speed.y + 1), (edit frame) => {
       middle = Point { x: frame.columns / 2, y: top_speed.y }
       for dot in Area { center: middle, reach: top_speed }.points() {
@@ -150,6 +154,6 @@ pub fn search_help() {
     fact("Arrows", "move the cursor")
     fact("Shift", "moves it faster")
     ui.spacer()
-    ui.text("Faulty pixels all take the same step. Look for the odd one out.", style: muted)
+    ui.text("Faulty pixels jump too, and other asteroids pass by. Check the step.", style: muted)
   })
 }

@@ -122,7 +122,7 @@ fn Player.find_again(edit self) -> Text {
 test "an asteroid is found on two nights, and gets a name" {
   var player = Player.new(1)
   screen = player.find_again()
-  expect screen.contains("Linked! S01") and screen.contains("Exposures ■□")
+  expect screen.contains("Find it on another night, by Wed.") and screen.contains("Exposures ■□")
   expect player.press("f").contains("You've linked that one tonight.")
   expect player.press("nyf").contains("There are no exposures left tonight.")
   _ = player.press("n" + down.repeat(5))
@@ -134,7 +134,9 @@ test "an asteroid is found on two nights, and gets a name" {
 test "a search shows the step to look for, and giving up leaves the exposure spent" {
   var player = Player.new(1)
   screen = player.press("f")
-  expect screen.contains("····A·B··") and screen.contains("2 right")
+  expect screen.contains("····A·B··")
+    and screen.contains("2 right")
+    and screen.contains("It looks like *")
   expect player.press("dlfn").contains("S01 follow-up")
   after = player.press("x")
   expect after.contains("Exposures ■□") and after.contains("S01 ●○○ main belt")
@@ -201,4 +203,20 @@ test "the report has room for a week with every asteroid that the survey can fla
   var player = Player.new(u32(seed else panic("no week has 15 asteroids")))
   screen = player.press("ny".repeat(7))
   expect screen.count("left in the queue") == 15 and screen.contains("Junk discarded: 0 of 10")
+}
+
+test "a link that can't be finished before the clouds says so" {
+  // This week has a near-Earth asteroid on Monday, and is overcast on Wednesday.
+  seed = List.filled_by(200, i => u32(i)).first_where(number => {
+    week = App.new(number).week
+    first = week.trails[0]
+    first.subject() is :asteroid(_)
+      and first.family() == :near_earth
+      and week.survey.forecast[2] == :overcast
+  })
+
+  var player = Player.new(seed else panic("no week is like that"))
+  _ = player.press("lny" + down.repeat(5))
+  screen = player.find_again()
+  expect screen.contains("it will go cold") and screen.contains("near-Earth too late")
 }
