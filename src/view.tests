@@ -220,3 +220,30 @@ test "a link that can't be finished before the clouds says so" {
   screen = player.find_again()
   expect screen.contains("it will go cold") and screen.contains("near-Earth too late")
 }
+
+test "no keys break the screen, or lose the selection" (seed: u32, choices: List<u8>) {
+  var player = Player.new(seed)
+  _ = player.screen()
+  for choice in choices.first_items(100) {
+    events = player.session.active_events()
+    player.session.send_event(events[choice % events.size])
+    screen = player.screen()
+    expect not screen.contains("…")
+    expect player.app.selected_case() is not none or player.app.week.open_cases().is_empty()
+  }
+}
+
+test "a screen of any size can be drawn" (width: u8, height: u8) {
+  var player = Player { app: App.new(1) }
+  player.session.resize((Int(width), Int(height)))
+  _ = player.screen()
+  _ = player.press("\rf")
+}
+
+test "a long logbook scrolls to the selected case" {
+  var player = Player.new(1)
+  screen = player.press("lllllnyn" + down.repeat(9))
+  expect screen.contains("Cases 10/10")
+    and screen.contains("S05 ●")
+    and not screen.contains("S06 ●")
+}

@@ -187,3 +187,73 @@ test "the last chance for a trail allows for the weather, and for the exposures 
 
   expect week.last_chance(rock_case) is none and week.last_chance(tuesday_case) == 3
 }
+
+type Move = log(u8) | discard(u8) | find(u8) | guess(u8, i8, i8) | give_up(u8) | end_night
+
+// The player's own tally, kept from the brief's words.
+type Tally { exposures: [Int; 7] = [0; 7], links: Map<Size, Int> = Map() }
+
+fn Week.pick(self, choice: u8) -> Size {
+  cases = @open_cases()
+  if cases.is_empty() { choice % @trails.size } else { cases[choice % cases.size] }
+}
+
+fn Week.try_search(edit self, edit tally: Tally, case: Size, cell: Point?) {
+  @follow_up(case) catch _ { return }
+  tally.exposures[@night] += 1
+  if cell is some(marked) and @mark(:stars, marked) == :linked { tally.links.increment(case) }
+  @give_up_search()
+}
+
+// Where a follow-up of this case would show its subject.
+fn Week.peek(self, case: Size) -> Point? {
+  var trial = copy self
+  trial.follow_up(case) catch _ { return none }
+  trial.cell_of(trial.trails[case].subject())
+}
+
+test "no way of playing overspends a night, or discovers junk" (seed: u64, moves: List<Move>) {
+  var week = Week.new(Survey.new(seed)), tally = Tally {}
+  for move in moves {
+    match move {
+      :log(choice) => week.log(week.pick(choice)) catch _ {}
+      :discard(choice) => week.discard(week.pick(choice)) catch _ {}
+      :find(choice) => week.try_search(edit tally, week.pick(choice), week.peek(week.pick(choice)))
+      :guess(choice, x, y) => week.try_search(edit tally, week.pick(choice), Point { x, y })
+      :give_up(choice) => week.try_search(edit tally, week.pick(choice), none)
+      :end_night => week.end_night()
+    }
+
+    for night, spent in tally.exposures { expect spent <= week.survey.forecast[night].allowance }
+    for case, trail in week.trails {
+      links = tally.links.get(case) else 0
+      expect (trail.status(week.night) == :discovered) == (links == 2)
+      expect links == 0 or trail.subject() is :asteroid(_)
+    }
+  }
+}
+
+// Never misses, and spends each exposure on the asteroid that's nearest to a discovery.
+fn play_well(seed: u64) -> Week {
+  var week = Week.new(Survey.new(seed))
+  while not week.is_over {
+    for case in week.open_cases() {
+      if week.trails[case].subject() is not :asteroid(_) { week.discard(case) }
+    }
+
+    for case in week.open_cases().sorted_by(each_case => -week.trails[each_case].sightings.size) {
+      if week.refusal_to_follow_up(case) is none { week.find_again(case) }
+      if week.trails[case].status(week.night) == :queued { week.log(case) }
+    }
+
+    week.end_night()
+  }
+
+  week
+}
+
+test "a good player makes several discoveries, but never has time for every asteroid" {
+  week = play_well(u64(each(0..100)))
+  expect 4 <= week.discovery_count() <= 7
+  expect week.trails.count(trail => trail.subject() is :asteroid(_)) >= 10
+}

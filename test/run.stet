@@ -1,6 +1,4 @@
 // Types into the built program, PROGRAM, on a terminal of its own, and checks what it draws.
-//
-// Keep this to starting, a key or two and quitting. Test whole screens with a ui.Session.
 import exec
 import net
 import settings
@@ -32,7 +30,13 @@ fn main() {
   terminal.add("\r".bytes)
   wait_for(terminal, edit screen, "Mon 21:00")
   wait_for(terminal, edit screen, "Mon 22:00")
-  terminal.add("qy".bytes)
+
+  // Spend an exposure, give up the search, and sleep through the rest of the week.
+  terminal.add("f".bytes)
+  wait_for(terminal, edit screen, "S01 follow-up")
+  terminal.add("x{"ny".repeat(7)}".bytes)
+  wait_for(terminal, edit screen, "0 discoveries and 0 points")
+  terminal.add("q".bytes)
 
   // Read to the end, since it can't end while the terminal's buffer is full.
   while tasks.limit_waits(10s, () => terminal.next()) is not none {}
