@@ -22,26 +22,34 @@ fn entry(name: Str, meaning: Str) {
   ui.styled_text([Run { text: "  {name.pad_end(15)}", style: heading }, Run { text: meaning }])
 }
 
+const premise = """
+  You have one week at the campus telescope. Each night brings a queue of
+  suspicious specks, each on two plates taken an hour apart. Blink them:
+  """
+
+const goal = """
+  Three linked sightings of an asteroid earn a discovery. The queue gives you
+  the first. The others cost an exposure each, on two different nights. The
+  search area grows every night that you wait, until the trail goes cold.
+  """
+
 pub fn help() {
-  ui.text(
-    "You have one week at the campus telescope. Each night brings a queue of suspicious specks, each on two plates taken an hour apart. Blink them:"
-  )
+  ui.label("")
+  ui.text(premise)
+  ui.label("")
   entry("Variable star", "changes in place.")
   entry("Faulty pixel", "jumps, but stays put when you hold the camera still.")
   entry("Asteroid", "jumps whichever you hold still. These are the prize.")
   ui.label("")
-  ui.text(
-    "Three linked sightings of an asteroid earn a discovery. The queue gives you the first. The others cost an exposure each, on two different nights. Every night that you wait, the search area grows, until the trail goes cold."
-  )
+  ui.text(goal)
   ui.label("")
   entry("space  b", "Flip by hand. Start or stop the blinking.")
   entry("a", "Align the plates on the stars or on the camera.")
   entry("up  down", "Choose a case.")
   entry("d", "Discard it. Junk earns a point.")
-  entry("l", "Log it for later. What's left in the queue is lost at dawn.")
+  entry("l", "Log it for later. The rest of the queue is lost at dawn.")
   entry("f", "Follow it up: spend an exposure, and find it again.")
   entry("n", "End the night. Unused exposures are lost.")
-  ui.label("")
 }
 
 pub fn discovery(app: App, case: Size) {

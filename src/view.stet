@@ -66,16 +66,22 @@ fn observatory(edit app: App) {
   comparator_keys(edit app)
   if ui.is_pressed(:char('?'), help: "help") { app.dialog = :help }
   if ui.is_pressed(:char('q'), help: "quit") { app.dialog = :quit }
-  ui.key_help()
-  if app.dialog is some(dialog) { show_dialog(edit app, dialog) }
+  if app.dialog is some(dialog) { show_dialog(edit app, dialog) } else { ui.key_help() }
 }
 
 fn show_dialog(edit app: App, dialog: Dialog) {
   match dialog {
-    :help => ui.dialog("help", "Blink and Find It", width: :fixed(columns - 2), () => {
-      pages.help()
-      wait_for_enter(edit app)
-    })
+    :help => ui.dialog(
+      "help",
+      "Blink and Find It",
+      width: :fixed(columns),
+      height: :fixed(rows),
+      () => {
+        pages.help()
+        ui.spacer()
+        wait_for_enter(edit app)
+      },
+    )
     :discovery(case) => ui.dialog("discovery", "Discovery!", () => {
       pages.discovery(app, case)
       wait_for_enter(edit app)
