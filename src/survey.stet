@@ -53,12 +53,16 @@ fn draw_point(edit rng: Rng, reach: Point) -> Point {
   Point { x: rng.between(-reach.x, reach.x), y: rng.between(-reach.y, reach.y) }
 }
 
+// The middle pixel is sound, since that's where an asteroid falls in every follow-up that's taken
+// on the night of its first sighting.
 fn draw_camera(edit rng: Rng) -> Camera {
   var defects = List<Defect>()
   while defects.size < defect_count {
     pixel = draw_point(edit rng, speck_reach)
     is_crowded = defects.any(other => other.pixel.minus(pixel).is_within(Point { x: 3, y: 1 }))
-    if not is_crowded { defects.push(Defect { pixel, light: rng.between(1, 3) }) }
+    if pixel != origin and not is_crowded {
+      defects.push(Defect { pixel, light: rng.between(1, 3) })
+    }
   }
 
   Camera { defects }

@@ -50,3 +50,9 @@ test "every speck behaves as its own kind does, and as no other" (seed: u64) {
     expect (motion == pair.nudge) == (source is :defect(_))
   }
 }
+
+// Seed 4 used to have one there, which hid the asteroid in half of that week's follow-ups.
+test "the camera's middle pixel is never faulty" {
+  defects = Survey.new(u64(each(0..100))).camera.defects
+  expect defects.size == defect_count and defects.all(defect => defect.pixel != origin)
+}
