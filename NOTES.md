@@ -17,3 +17,20 @@
    and marking the asteroid links it.
 6. I can tell what a speck is by looking: an asteroid moves against both the stars and the camera, a
    faulty pixel stays with the camera, and a variable star changes in place.
+
+## Other rules
+- Every week has the same weather in a different order: three nights with 3 exposures, two with 2,
+  one with 1 and one that's overcast. Monday has 2 and Sunday has 3. Unused exposures are lost.
+- Five specks arrive each night, except on the overcast night and on Sunday. At least two are
+  asteroids. A near-Earth asteroid never arrives on the night before the overcast one.
+- One exposure gives a pair of plates. Following up a queued speck also logs it.
+- Marking empty sky is free. Marking a wrong speck ends the search and says what it was, but the
+  case stays open, and may be followed up again that night. A faulty pixel that's marked shows as ×.
+- Other asteroids cross the follow-up fields. They take a different step, and can't be discovered.
+- In a follow-up, the asteroid may lie on top of a star or a faulty pixel. Their light adds up, and
+  marking that cell counts as marking the asteroid.
+- The logbook gives a speck's family by its apparent step, so logged junk has one too.
+- A logged case can still be discarded, and junk still earns its point.
+- On Sunday, a follow-up is refused for a case that has only one sighting.
+- "Mon 01:00" means the small hours of Monday night.
+- Nothing is saved. Quitting prints the score and the seed. "Play another week" uses the next seed.
