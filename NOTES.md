@@ -34,3 +34,5 @@
 - On Sunday, a follow-up is refused for a case that has only one sighting.
 - "Mon 01:00" means the small hours of Monday night.
 - Nothing is saved. Quitting prints the score and the seed. "Play another week" uses the next seed.
+- The shading and the cursor stay put on the screen. So with the camera held still, plate B may show
+  the asteroid just outside the shading, or off the edge. Plate A always shows it inside.
