@@ -16,6 +16,8 @@ pub data Camera { defects: List<Defect> }
 // `center` is the place on the sky that falls on the camera's middle pixel.
 pub data Plate { time: Time, center: Point }
 
+pub fn Plate.shows(self, rock: Asteroid) -> Bool { field.has(rock.place_at(@time).minus(@center)) }
+
 pub type StartHour = Hour where it < 8
 
 // Two plates, taken an hour apart. The telescope is moved by `nudge` between them, which is what
@@ -109,11 +111,21 @@ const nudges = [
   Point { x: 2, y: 0 },
 ]
 
-// The telescope takes its nudges in turn. It skips one that equals the motion being looked for,
-// since an asteroid would then keep to one pixel, just as a faulty pixel does.
-pub fn nudge_for(turn: u8, motion: Point) -> Point {
+// The telescope takes its nudges in turn, starting from this first plate. It skips one that equals
+// the motion being looked for, or that of any asteroid in the field, since an asteroid would then
+// keep to one pixel, just as a faulty pixel does.
+pub fn nudge_for(turn: u8, motion: Point, sky: Sky, plate: Plate) -> Point {
   claim result != motion and result != origin
+  claim every rock in sky.asteroids {
+    if plate.shows(rock) { result != rock.motion }
+  }
 
-  nudge = nudges[turn % nudges.size]
-  if nudge != motion { nudge } else { nudges[(Int(turn) + 1) % nudges.size] }
+  in_view = sky.asteroids.filter(rock => plate.shows(rock))
+  for skipped in 0..nudges.size {
+    nudge = nudges[(turn + skipped) % nudges.size]
+    if nudge != motion and in_view.all(rock => nudge != rock.motion) { return nudge }
+  }
+
+  // No asteroid moves straight up or down.
+  Point { x: 0, y: if motion.y > 0 { -1 } else { 1 } }
 }

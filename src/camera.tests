@@ -45,3 +45,15 @@ test "a star stays with the sky, and jumps against the camera" {
   expect cells_of(:star(star), each(Side.all), :stars) == [(cell.x, cell.y)]
   expect cells_of(:star(star), :second, :camera) == [(cell.x - 3, cell.y - 1)]
 }
+
+test "the telescope skips the step of each asteroid in the field, and of none outside it" {
+  plate = pair.plate(:first)
+  inside = Asteroid { ..rock, start: Point { x: 124, y: 208 }, motion: nudges[1] }
+  outside = Asteroid { ..rock, start: Point { x: 125, y: 208 }, motion: nudges[2] }
+  expect nudge_for(0, nudges[0], Sky { seed: 1, asteroids: [inside, outside] }, plate) == nudges[2]
+}
+
+test "if asteroids take every one of its nudges, the telescope moves straight up or down" {
+  sky = Sky { seed: 1, asteroids: nudges.map(motion => Asteroid { ..rock, motion }) }
+  expect nudge_for(0, origin, sky, pair.plate(:first)) == Point { x: 0, y: 1 }
+}

@@ -1,7 +1,7 @@
 // The rules of the game: one week of nights, and what the player may do in it.
 import ./calendar { Night, Time, night_count }
-import ./camera { Alignment, Defect, Pair, Side, Source, field, nudge_for }
-import ./geometry { Area, Point }
+import ./camera { Alignment, Defect, Pair, Plate, Side, Source, field, nudge_for }
+import ./geometry { Area, Point, origin }
 import ./survey { Speck, Survey }
 import ./trail { Trail }
 
@@ -144,10 +144,19 @@ pub fn Week.follow_up(edit self, case: Size) {
     search.pair.nudge != (old @trails)[case].motion()
   }
 
+  // Nor can any asteroid in the field. And a faulty pixel can't keep still, as a star would.
+  claim if succeeds and @search is some(search) {
+    search.pair.nudge != origin and every rock in @survey.sky.asteroids {
+      if search.pair.plate(:first).shows(rock) { search.pair.nudge != rock.motion }
+    }
+  }
+
   if @refusal_to_follow_up(case) is some(refusal) { fail refusal }
   hour = first_follow_up_hour + @exposures_taken()
-  area = @trails[case].search_area(Time { night: @night, hour })
-  nudge = nudge_for(u8(@night + hour), @trails[case].motion())
+  time = Time { night: @night, hour }
+  area = @trails[case].search_area(time)
+  plate = Plate { time, center: area.center }
+  nudge = nudge_for(u8(@night + hour), @trails[case].motion(), @survey.sky, plate)
   pair = Pair { night: @night, hour, center: area.center, nudge }
   @trails[case].log()
   @exposures.push(pair)

@@ -257,3 +257,36 @@ test "a good player makes several discoveries, but never has time for every aste
   expect 4 <= week.discovery_count() <= 7
   expect week.trails.count(trail => trail.subject() is :asteroid(_)) >= 10
 }
+
+// The first follow-up that each case could have on each night, if it were logged and left alone.
+fn every_search(seed: u64) -> List<Week> {
+  var week = Week.new(Survey.new(seed)), searches = List<Week>()
+  while not week.is_over {
+    for case in week.open_cases() {
+      if week.trails[case].status(week.night) == :queued { week.log(case) }
+      var trial = copy week
+      trial.follow_up(case) catch _ { continue }
+      searches.push(trial)
+    }
+
+    week.end_night()
+  }
+
+  searches
+}
+
+// The asteroids that the screen shows on a pair's first plate.
+fn Week.asteroids_on(self, pair: Pair) -> List<Asteroid> {
+  @survey.sky.asteroids.filter(other => field.has(other.place_at(pair.start()).minus(pair.center)))
+}
+
+// Each of these weeks used to have a passer-by that did: 0 and 6 in a follow-up, and 26 and 41 in
+// the queue.
+test "no asteroid in view stays with the camera, as a faulty pixel does" {
+  for week in every_search(each(0, 6, 26, 41)) {
+    search = week.current_search()
+    for pair in [search.pair, week.trails[search.case].latest().pair] {
+      expect week.asteroids_on(pair).all(other => other.motion != pair.nudge)
+    }
+  }
+}
