@@ -111,6 +111,8 @@ fn draw_asteroid(edit rng: Rng, family: Family, place: Point, time: Time) -> Ast
 // Other asteroids that cross this one's path on later nights, in the hours kept for follow-ups.
 // Each moves differently from it, so a careful player can tell them apart.
 fn draw_passers_by(edit rng: Rng, rock: Asteroid, first_night: Night) -> List<Asteroid> {
+  claim every other in result { other.motion != rock.motion }
+
   var passers_by = List<Asteroid>()
   for night in first_night + 1..night_count {
     time = Time { night, hour: 3 }

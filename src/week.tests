@@ -290,3 +290,44 @@ test "no asteroid in view stays with the camera, as a faulty pixel does" {
     }
   }
 }
+
+test "only the wanted asteroid takes the wanted step, anywhere in a follow-up" (seed: u64) {
+  for week in every_search(seed) {
+    search = week.current_search()
+    trail = week.trails[search.case]
+    look_alikes = week.asteroids_on(search.pair).filter(other => other.motion == trail.motion())
+    expect look_alikes == if trail.subject() is :asteroid(wanted) { [wanted] } else { [] }
+  }
+}
+
+test "another asteroid crosses about two in three of the follow-ups that are put off" {
+  var put_off = 0, crossed = 0
+  for seed in 0..20 {
+    for week in every_search(u64(seed)) {
+      search = week.current_search()
+      trail = week.trails[search.case]
+      if trail.subject() is not :asteroid(_) or trail.latest().pair.night == week.night { continue }
+      put_off += 1
+      if week.asteroids_on(search.pair).size > 1 { crossed += 1 }
+    }
+  }
+
+  // One is drawn for 70% of nights, and 1 in 12 of those is dropped for taking the wanted step.
+  expect 58 <= 100 * crossed / put_off <= 72
+}
+
+test "marking a passer-by ends the search, and links nothing" {
+  passer_by = Asteroid {
+    start: Point { x: 1, y: 5 },
+    motion: Point { x: 1, y: 0 },
+    veer: origin,
+    light: 2,
+  }
+
+  survey = Survey { ..small_week().survey, sky: Sky { seed: 1, asteroids: [rock, passer_by] } }
+  var week = Week.new(Survey { ..survey, specks: [flagged(:asteroid(rock), 0)] })
+  week.follow_up(rock_case)
+  expect week.mark(:stars, week.cell_of(:asteroid(passer_by))) == :wrong(:asteroid(passer_by))
+  expect week.search is none and week.trails[rock_case].sightings.size == 1
+  week.find_again(rock_case)
+}
