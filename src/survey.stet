@@ -30,7 +30,22 @@ pub data Survey { sky: Sky, camera: Camera, forecast: Forecast, specks: List<Spe
 
 type Kind = asteroid(Family) | variable | defect(Defect)
 
+// Whether the asteroids in the queue are all in the sky, where a follow-up can find them again.
+pub spec fn Survey.flags_real_asteroids(self) -> Bool {
+  every speck in @specks {
+    if speck.source is :asteroid(rock) { @sky.asteroids.has(rock) }
+  }
+}
+
+// Whether the nudge tells a faulty pixel from a star, and an asteroid from a faulty pixel.
+spec fn Speck.can_be_told_apart(self) -> Bool {
+  @pair.nudge != origin and if @source is :asteroid(rock) { @pair.nudge != rock.motion }
+}
+
 pub fn Survey.new(seed: u64) -> Survey {
+  claim result.flags_real_asteroids()
+  claim every speck in result.specks { speck.can_be_told_apart() }
+
   var rng = random.new(seed)
   forecast = draw_forecast(edit rng)
   camera = draw_camera(edit rng)
@@ -127,6 +142,10 @@ fn draw_passers_by(edit rng: Rng, rock: Asteroid, first_night: Night) -> List<As
 
 // Tries one place on the sky after another, until the speck stands clear of everything else.
 fn Survey.add_speck(edit self, edit rng: Rng, kind: Kind, night: Night) {
+  claim if (old self).flags_real_asteroids() { @flags_real_asteroids() }
+  claim @specks.size == old @specks.size + 1 and (old @specks).is_prefix_of(@specks)
+  claim @specks[@specks.size - 1].can_be_told_apart()
+
   loop {
     place = Point { x: rng.below(speck_spacing), y: speck_spacing * @specks.size }
     source: Source = match kind {

@@ -52,6 +52,10 @@ pub type Week {
         and @survey.sky.asteroids.has(rock)
     }
   }
+  // Every case that's an asteroid is in the sky, so a follow-up can show it.
+  claim every trail in @trails {
+    if trail.subject() is :asteroid(rock) { @survey.sky.asteroids.has(rock) }
+  }
   claim if @search is some(search) {
     search.case < @trails.size
       and @trails[search.case].can_use(search.pair)
@@ -59,6 +63,8 @@ pub type Week {
   }
 
 pub fn Week.new(take survey: Survey) -> Week {
+  proved require survey.flags_real_asteroids()
+
   trails = survey.specks.map(speck => Trail.new(speck))
   Week { survey, trails }
 }
@@ -178,7 +184,6 @@ pub fn Week.sources_shown(
 spec fn Week.is_target_at(self, search: Search, alignment: Alignment, cell: Point) -> Bool {
   pair = search.pair
   @trails[search.case].subject() is :asteroid(rock)
-    and @survey.sky.asteroids.has(rock)
     and (rock.place_at(pair.plate(:first).time) == pair.place_shown(:first, alignment, cell)
       or rock.place_at(pair.plate(:second).time) == pair.place_shown(:second, alignment, cell))
 }
