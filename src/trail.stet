@@ -1,5 +1,5 @@
 // A case: one speck from the survey, and the sightings that have been linked to it since.
-import ./asteroid { Family, family_for, top_speed }
+import ./asteroid { Asteroid, Family, family_for, top_speed }
 import ./calendar { Night, Time }
 import ./camera { Pair, Source, field }
 import ./geometry { Area, Point }
@@ -26,6 +26,8 @@ pub type Trail { pub readonly sightings: List<Speck>, decision: Decision = :unde
       and @sightings[i].source == @sightings[0].source
       and @sightings[i - 1].pair.start().hours() < @sightings[i].pair.start().hours()
   }
+  // The third is on a later night than the second.
+  claim if @sightings.size == 3 { @sightings[1].pair.night < @sightings[2].pair.night }
 
 pub fn Trail.new(speck: Speck) -> Trail {
   require speck.pair.hour == 0
@@ -112,6 +114,28 @@ pub proof fn asteroid_is_in_search_area(trail: Trail, pair: Pair) {
 
   if trail.subject() is :asteroid(rock) {
     nights = pair.night - trail.latest().pair.night
+    prove rock.veer.times(nights).is_within(family_for(rock.motion).spread.times(nights))
+  }
+}
+
+// This works out the asteroid's place by itself, in arithmetic that can't overflow.
+pub spec fn is_in_area(rock: Asteroid, area: Area, night: Int, hour: Int) -> Bool {
+  hours = 24 * night + hour
+  x = rock.start.x + rock.motion.x * hours + rock.veer.x * night - area.center.x
+  y = rock.start.y + rock.motion.y * hours + rock.veer.y * night - area.center.y
+  -area.reach.x <= x <= area.reach.x and -area.reach.y <= y <= area.reach.y
+}
+
+// This is `asteroid_is_in_search_area`, in the form that a claim on a type needs.
+pub proof fn area_holds_asteroid(trail: Trail, time: Time, area: Area) {
+  require trail.latest().pair.night <= time.night and area == trail.search_area(time)
+  claim if trail.subject() is :asteroid(rock) {
+    is_in_area(rock, area, time.night, time.hour)
+      and is_in_area(rock, area, time.night, time.hour + 1)
+  }
+
+  if trail.subject() is :asteroid(rock) {
+    nights = time.night - trail.latest().pair.night
     prove rock.veer.times(nights).is_within(family_for(rock.motion).spread.times(nights))
   }
 }

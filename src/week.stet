@@ -3,7 +3,7 @@ import ./calendar { Night, Time, night_count }
 import ./camera { Alignment, Defect, Pair, Plate, Side, Source, field, nudge_for }
 import ./geometry { Area, Point, origin }
 import ./survey { Speck, Survey }
-import ./trail { Trail }
+import ./trail { Trail, area_holds_asteroid, is_in_area }
 
 // What the player gets for rightly discarding a faulty pixel or a variable star.
 pub const discard_points = 1
@@ -40,6 +40,19 @@ pub type Week {
 }
   // Nothing that the player does changes the sky, the camera or the weather.
   claim every method { @survey == old @survey }
+  // A night that has ended never comes back, and a spent exposure is never refunded or booked to
+  // another night.
+  claim every method {
+    old @night <= @night
+      and (old @exposures).is_prefix_of(@exposures)
+      and every i in old @exposures.size..@exposures.size { @exposures[i].night == old @night }
+  }
+  // No case changes what it is or loses a sighting, so a discovery is never taken away.
+  claim every method {
+    @trails.size == old @trails.size and every case in 0..@trails.size {
+      (old @trails)[case].sightings.is_prefix_of(@trails[case].sightings)
+    }
+  }
   // No night has more follow-up exposures than it allows.
   claim every night in 0..night_count {
     @exposures.count(pair => pair.night == night) <= @survey.forecast[night].allowance
@@ -60,6 +73,22 @@ pub type Week {
     search.case < @trails.size
       and @trails[search.case].can_use(search.pair)
       and @exposures.has(search.pair)
+      and search.pair.night == @night
+  }
+  // For as long as a search lasts, its area is the trail's own, and fits in the middle of the
+  // field.
+  claim if @search is some(search) {
+    search.case < @trails.size
+      and search.area.reach == @trails[search.case].reach(@night)
+      and search.area.center == search.pair.center
+      and search.area.reach.is_within(field.reach)
+  }
+  // The asteroid is in that area on both plates.
+  claim if @search is some(search) and search.case < @trails.size {
+    if @trails[search.case].subject() is :asteroid(rock) {
+      is_in_area(rock, search.area, @night, search.pair.hour)
+        and is_in_area(rock, search.area, @night, search.pair.hour + 1)
+    }
   }
 
 pub fn Week.new(take survey: Survey) -> Week {
@@ -119,6 +148,16 @@ pub fn Week.last_chance(self, case: Size) -> Night? {
 }
 
 pub fn Week.refusal_to_follow_up(self, case: Size) -> Refusal? {
+  // A follow-up is refused for these reasons, and for no other.
+  claim (result is none)
+    == (@search is none
+      and not @is_over
+      and @trails[case].status(@night) is :queued | :logged
+      and not (@trails[case].sightings.size == 2
+        and @trails[case].sightings[1].pair.night == @night)
+      and not (@trails[case].sightings.size == 1 and @night == 6)
+      and @exposures.count(pair => pair.night == @night) < @survey.forecast[@night].allowance)
+
   if @refusal_to_handle(case) is some(refusal) { return refusal }
   trail = @trails[case]
   if trail.was_linked_on(@night) { return :linked_tonight }
@@ -164,6 +203,7 @@ pub fn Week.follow_up(edit self, case: Size) {
   plate = Plate { time, center: area.center }
   nudge = nudge_for(u8(@night + hour), @trails[case].motion(), @survey.sky, plate)
   pair = Pair { night: @night, hour, center: area.center, nudge }
+  proof area_holds_asteroid(@trails[case], time, area)
   @trails[case].log()
   @exposures.push(pair)
   @search = Search { case, pair, area }
