@@ -25,4 +25,6 @@ test "every week has 14 exposures and one overcast night" (seed: u64) {
   forecast = draw_forecast(edit rng)
   expect forecast.sum(weather => weather.allowance) == 14
   expect forecast.count(weather => weather == :overcast) == 1
+  expect forecast.map(weather => weather.allowance).sorted() == [0, 1, 2, 2, 3, 3, 3]
+  expect forecast[0].allowance == 2 and forecast[6].allowance == 3
 }

@@ -265,7 +265,21 @@ pub fn Week.end_night(edit self) {
   if @night < night_count - 1 { @night += 1 } else { @is_over = true }
 }
 
+// What a case has earned, going by the table in README.md.
+spec fn earnings(trail: Trail, night: Night) -> Int {
+  :asteroid(rock) = trail.subject()
+    else return if trail.status(night) == :discarded { 1 } else { 0 }
+  if trail.sightings.size < 3 { return 0 }
+  match rock.motion.x.abs() {
+    1 => 15
+    2 => 10
+    else => 25
+  }
+}
+
 pub fn Week.points_for(self, trail: Trail) -> Int {
+  claim result == earnings(trail, @night)
+
   match trail.status(@night) {
     :discovered => trail.family().points
     :discarded if trail.subject() is not :asteroid(_) => discard_points
@@ -274,7 +288,13 @@ pub fn Week.points_for(self, trail: Trail) -> Int {
 }
 
 pub fn Week.discovery_count(self) -> Size {
+  claim result == @trails.count(trail => trail.sightings.size == 3)
+
   @trails.count(trail => trail.status(@night) == :discovered)
 }
 
-pub fn Week.score(self) -> Int { @trails.sum(trail => @points_for(trail)) }
+pub fn Week.score(self) -> Int {
+  claim result == @trails.sum(trail => earnings(trail, @night))
+
+  @trails.sum(trail => @points_for(trail))
+}

@@ -97,6 +97,28 @@ test "two follow-ups on different nights earn a discovery" {
   expect week.discard(rock_case) fails :closed
 }
 
+test "a discovery is worth what README.md says, and waits as long" {
+  (columns, title, points, nights) = each(
+    (1, "Trojan", 15, 3),
+    (2, "main belt", 10, 2),
+    (3, "near-Earth", 25, 1),
+    (4, "near-Earth", 25, 1),
+  )
+  wanted = Asteroid { ..rock, motion: Point { x: columns * each(1, -1), y: 1 }, veer: origin }
+  var week = Week.new(Survey {
+    sky: Sky { seed: 1, asteroids: [wanted] },
+    camera: Camera { defects: [] },
+    forecast: [:clear; 7],
+    specks: [flagged(:asteroid(wanted), 0)],
+  })
+
+  week.find_again(0)
+  expect week.trails[0].family().title == title and week.last_chance(0) == nights
+  for _ in 0..nights { week.end_night() }
+  week.find_again(0)
+  expect week.score() == points and week.discovery_count() == 1
+}
+
 test "the asteroid can be marked on either plate, in either alignment" {
   var week = small_week()
   week.log(rock_case)
