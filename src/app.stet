@@ -5,6 +5,7 @@ import ./camera { Source, field }
 import ./comparator { Comparator, Slide }
 import ./geometry { Area, Point, origin }
 import ./survey { Survey }
+import ./trail { is_in_area }
 import ./week { Week, discard_points }
 
 pub type Tone = plain | good | bad
@@ -49,6 +50,25 @@ pub fn App.selected_case(self) -> Size? { @week.open_cases().get(@selected) }
 
 // The exposure that's being searched, or else the selected case's latest sighting.
 pub fn App.slide(self) -> Slide? {
+  // A search shows its own exposure and the cursor, and shades all of tonight's search area.
+  claim if @week.search is some(search) {
+    result is some(slide)
+      and slide.pair == search.pair
+      and slide.has_cursor
+      and slide.focus == @cursor
+      and slide.area == Area { center: origin, reach: @week.trails[search.case].reach(@week.night) }
+      and slide.area.reach.is_within(field.reach)
+  }
+
+  // With the stars held still, a real asteroid is in the shading on both plates.
+  claim if @week.search is some(search) and result is some(slide) {
+    shaded = Area { ..slide.area, center: slide.pair.center.plus(slide.area.center) }
+    if @week.trails[search.case].subject() is :asteroid(rock) {
+      is_in_area(rock, shaded, slide.pair.night, slide.pair.hour)
+        and is_in_area(rock, shaded, slide.pair.night, slide.pair.hour + 1)
+    }
+  }
+
   if @week.search is some(search) {
     area = Area { ..search.area, center: origin }
     title = "{case_name(search.case)} follow-up"
@@ -114,12 +134,24 @@ pub fn App.follow_up(edit self) {
 }
 
 pub fn App.move_cursor(edit self, step: Point) {
+  // The cursor can go to any cell of the field, and can't leave it.
+  claim field.has(@cursor)
+  claim if field.has((old @cursor).plus(step)) { @cursor == (old @cursor).plus(step) }
+
   moved = @cursor.plus(step)
   reach = field.reach
   @cursor = Point { x: moved.x.clamp(-reach.x, reach.x), y: moved.y.clamp(-reach.y, reach.y) }
 }
 
 pub fn App.mark(edit self) {
+  // It links a sighting exactly when the asteroid shows under the cursor, with the plates aligned
+  // as the player has them.
+  claim if old @week.search is some(search) {
+    is_right = (old @week).is_target_at(search, old @comparator.alignment, old @cursor)
+    @week.trails[search.case].sightings.size
+      == (old @week).trails[search.case].sightings.size + if is_right { 1 } else { 0 }
+  }
+
   case = @week.search?.case else return
   match @week.mark(@comparator.alignment, @cursor) {
     :empty_sky => return @say(:plain, "That's empty sky, on both plates. Keep looking.")

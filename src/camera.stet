@@ -40,6 +40,10 @@ pub type Alignment = stars | camera
 
 // The place on the sky that's shown at this cell of the field.
 pub fn Pair.place_shown(self, side: Side, alignment: Alignment, cell: Point) -> Point {
+  // Holding the stars still shows one place on both plates, and holding the camera shows one pixel.
+  claim if alignment == :stars { result.minus(@center) == cell }
+  claim if alignment == :camera { result.minus(@plate(side).center) == cell }
+
   match alignment {
     :stars => @center.plus(cell)
     :camera => @plate(side).center.plus(cell)

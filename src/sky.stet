@@ -36,6 +36,8 @@ table shine_for(roll: Int) -> Shine? {
 }
 
 pub fn Sky.star_at(self, place: Point) -> Star? {
+  claim if result is some(star) { star.place == place }
+
   var rng = random.stream(@seed, (place.y <<% 32) +% place.x)
   Star { place, shine: try shine_for(rng.below(1000)) }
 }

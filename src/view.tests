@@ -1,5 +1,5 @@
 // A Session runs the view with no terminal.
-import ./camera { Source }
+import ./camera { Alignment, Side, Source }
 import ./geometry { Point }
 import ./survey { Survey }
 
@@ -129,6 +129,18 @@ test "an asteroid is found on two nights, and gets a name" {
   expect player.find_again().contains("Deadline")
   after = player.press("\r")
   expect after.contains("Discoveries 1   Score 10") and not after.contains("S01 ●")
+}
+
+test "a right mark links, on either plate, whatever is held still" {
+  (alignment, side) = (each(Alignment.all), each(Side.all))
+  var player = Player.new(1)
+  _ = player.press(if alignment == :stars { "f" } else { "fa" })
+  screen = player.press(if side == :first { "" } else { " " })
+  pair = (player.app.week.search else panic("it was refused")).pair
+  place = player.app.week.trails[0].subject().place_on(pair.plate(side))
+  cell = place.minus(pair.plate(if alignment == :stars { :first } else { side }).center)
+  expect shown_at(screen, cell) != ' '
+  expect player.press(keys_to(cell) + "\r").contains("Linked! S01 is real.")
 }
 
 test "a search shows the step to look for, and giving up leaves the exposure spent" {

@@ -221,7 +221,7 @@ pub fn Week.sources_shown(
 }
 
 // Whether the asteroid that's being searched for shows at this cell, on either plate.
-spec fn Week.is_target_at(self, search: Search, alignment: Alignment, cell: Point) -> Bool {
+pub spec fn Week.is_target_at(self, search: Search, alignment: Alignment, cell: Point) -> Bool {
   pair = search.pair
   @trails[search.case].subject() is :asteroid(rock)
     and (rock.place_at(pair.plate(:first).time) == pair.place_shown(:first, alignment, cell)
