@@ -70,19 +70,43 @@ fn put(edit frame: Frame, cell: Point, text: Str, style: Style) {
   frame.put(cell.x + field.reach.x + 1, cell.y + field.reach.y + 1, text, style)
 }
 
+spec fn is_speck(text: Str) -> Bool {
+  text == "·" or text == "+" or text == "*" or text == "#" or text == "@"
+}
+
+// The character for one cell of the field, and its color.
+fn Comparator.look_at(self, week: Week, slide: Slide, cell: Point) -> (Str, u8) {
+  spec plate = slide.pair.plate(@side)
+  spec place = slide.pair.place_shown(@side, @alignment, cell)
+  spec has_asteroid = any rock in week.survey.sky.asteroids { rock.place_at(plate.time) == place }
+  spec has_star = week.survey.sky.star_at(place) is not none
+  spec pixel = place.minus(plate.center)
+  spec has_defect = any defect in week.survey.camera.defects { defect.pixel == pixel }
+
+  // On every slide, a cell shows something exactly when something is there.
+  claim (is_speck(result.0) or result.0 == "×") == (has_asteroid or has_star or has_defect)
+
+  // A cross is always a faulty pixel that the player knows, and never hides anything in the sky.
+  claim if result.0 == "×" {
+    not has_asteroid and not has_star and any defect in week.known_defects { defect.pixel == pixel }
+  }
+
+  sources = week.sources_shown(slide.pair, @side, @alignment, cell)
+  if sources.is_empty() and corner(slide.area, cell) is some(mark) { return (mark, area_color) }
+  look(sources, slide.pair.plate(@side).time, week)
+}
+
 pub fn Comparator.draw(self, edit frame: Frame, week: Week, slide: Slide) {
   draw_border(edit frame)
-  time = slide.pair.plate(@side).time
   for cell in field.points() {
-    var (text, color) = look(week.sources_shown(slide.pair, @side, @alignment, cell), time, week)
-    if text == " " and corner(slide.area, cell) is some(mark) { (text, color) = (mark, area_color) }
+    (text, color) = @look_at(week, slide, cell)
     put(edit frame, cell, text, slide.style_at(cell, :numbered(color)))
   }
 
   // These point at the focus on a terminal that has no colors.
   put(edit frame, Point { x: -field.reach.x - 1, y: slide.focus.y }, ">", pointer_style)
   put(edit frame, Point { x: field.reach.x + 1, y: slide.focus.y }, "<", pointer_style)
-  @draw_labels(edit frame, slide.title, time)
+  @draw_labels(edit frame, slide.title, slide.pair.plate(@side).time)
 }
 
 fn corner(area: Area, cell: Point) -> Str? {
