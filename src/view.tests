@@ -1,7 +1,12 @@
 // A Session runs the view with no terminal.
-import ./camera { Alignment, Side, Source }
-import ./geometry { Point }
-import ./survey { Survey }
+import extra/tui { Color, Frame }
+import ./asteroid { Asteroid }
+import ./camera { Alignment, Camera, Defect, Pair, Side, Source }
+import ./geometry { Area, Point, origin }
+import ./plain_field
+import ./sky { Sky }
+import ./survey { Speck, Survey }
+import ./week { Week }
 
 const up = "\x1b[A"
 const down = "\x1b[B"
@@ -14,9 +19,11 @@ type Player { app: App, session: ui.Session = ui.Session.new((80, 24)) }
 // A player who has closed the opening help.
 fn Player.new(seed: u32) -> Player { Player { app: App { ..App.new(seed), dialog: none } } }
 
-fn Player.screen(edit self) -> Text {
-  @session.render((edit provider) => with ui.View = edit provider { show(edit @app) }).text()
+fn Player.frame(edit self) -> Frame {
+  @session.render((edit provider) => with ui.View = edit provider { show(edit @app) })
 }
+
+fn Player.screen(edit self) -> Text { @frame().text() }
 
 // Returns the screen after these keys are typed.
 fn Player.press(edit self, keys: Str) -> Text {
@@ -258,4 +265,128 @@ test "a long logbook scrolls to the selected case" {
   expect screen.contains("Cases 10/10")
     and screen.contains("S05 ●")
     and not screen.contains("S06 ●")
+}
+
+// The field's rows, without its border.
+fn field_text(frame: Frame, margin: Int = 0, top: Int = 0) -> List<Text> {
+  lines = frame.text().lines()[top + 3..top + 20]
+  lines.map(line => line.char_list()[margin + 1..margin + 50].map(char => "{char}").join(""))
+}
+
+// The cells of the field that are drawn on anything but the night sky, a row at a time.
+fn tinted_cells(frame: Frame) -> List<Point> {
+  var cells = List<Point>()
+  for row, runs in frame.runs()[3..20] {
+    styles = runs.flat_map(run => List.filled(run.text.char_count(), run.style))
+    for column, style in styles[1..50] {
+      if style.background != Color.numbered(16) or style.reverse {
+        cells.push(Point { x: column - 24, y: row - 8 })
+      }
+    }
+  }
+
+  cells
+}
+
+// Checks every cell of the field, on both plates and in both alignments.
+fn Player.check_field(edit self, crossed: [Point], pair: Pair, shaded: Area) {
+  views: [(Side, Alignment, Str); 4] = [
+    (:first, :stars, " "),
+    (:second, :stars, "a"),
+    (:second, :camera, " "),
+    (:first, :camera, "a"),
+  ]
+
+  on_screen = shaded.points().filter(cell => cell.x.abs() <= 24 and cell.y.abs() <= 8)
+  for (side, alignment, key_to_next) in views {
+    frame = @frame()
+    picture = plain_field.picture(@app.week.survey, crossed, pair, side, alignment)
+    expect field_text(frame) == plain_field.with_corners(picture, shaded)
+    expect tinted_cells(frame) == on_screen
+    @session.send_keys(key_to_next)
+  }
+}
+
+// How far the shading reaches after this many nights, for a speck that moves this many columns.
+table plain_reach(columns_moved: Int, nights: Int) -> Point {
+  0..=1 | _ => Point { x: 4 + 6 * nights, y: 2 + 2 * nights }
+  2     | _ => Point { x: 4 + 9 * nights, y: 2 + 2 * nights }
+  _     | _ => Point { x: 4 + 14 * nights, y: 2 + 4 * nights }
+}
+
+// Another player, who looks at this case without changing the first one's week.
+fn Player.looking_at(self, case: Size) -> Player {
+  selected = @app.week.open_cases().find(case) else panic("it isn't open")
+  Player { app: App { ..@app, selected } }
+}
+
+// Discards the queue's faulty pixels, apart from this case, and returns where they are.
+fn Player.cross_out_others(edit self, case: Size) -> List<Point> {
+  var crossed = List<Point>()
+  for other in @app.week.open_cases() {
+    if other != case and @app.week.trails[other].subject() is :defect(defect) {
+      @app.week.discard(other)
+      crossed.push(defect.pixel)
+    }
+  }
+
+  crossed
+}
+
+test "every field matches a plain picture, however long its trail waits" (seed: u32, choice: u8) {
+  set_time_limit(120s)
+  var player = Player.new(seed), crossed = List<Point>()
+  case = choice % player.app.week.trails.size
+  speck = player.app.week.survey.specks[case]
+  while player.app.week.night < speck.pair.night {
+    crossed.extend(player.cross_out_others(case))
+    player.app.week.end_night()
+  }
+
+  player.app.week.log(case)
+  highlight = Area { center: speck.place().minus(speck.pair.center), reach: Point { x: 4, y: 2 } }
+  while player.app.week.is_open(case) {
+    var trial = player.looking_at(case)
+    trial.check_field(crossed, speck.pair, highlight)
+    nights = player.app.week.night - speck.pair.night
+    reach = plain_reach(speck.source.motion_in(speck.pair).x.abs(), nights)
+    expect trial.screen().contains("tonight  {2 * reach.x + 1} × {2 * reach.y + 1}")
+
+    _ = trial.press("f")
+    if trial.app.week.search is some(search) {
+      expect reach.x <= 24 and reach.y <= 8
+      trial.check_field(crossed, search.pair, Area { center: origin, reach })
+    }
+
+    crossed.extend(player.cross_out_others(case))
+    player.app.week.end_night()
+  }
+}
+
+test "an asteroid shows, and can be marked, on top of a faulty pixel that's crossed out" {
+  // This sky has no star behind that pixel, on any of the plates below.
+  defect = Defect { pixel: Point { x: 3, y: -2 }, light: 1 }
+  rock = Asteroid { start: origin, motion: Point { x: 2, y: 0 }, veer: defect.pixel, light: 2 }
+  pair = Pair { night: 0, hour: 0, center: origin, nudge: Point { x: -1, y: 1 } }
+  var player = Player.new(1)
+  player.app.week = Week.new(Survey {
+    sky: Sky { seed: 1, asteroids: [rock] },
+    camera: Camera { defects: [defect] },
+    forecast: [:clear; 7],
+    specks: [Speck { source: :defect(defect), pair }, Speck { source: :asteroid(rock), pair }],
+  })
+
+  expect shown_at(player.press("d"), defect.pixel) == '×'
+  expect shown_at(player.press("lnyf"), defect.pixel) == '*'
+  expect shown_at(player.press("a "), defect.pixel) == '×'
+  expect player.press(keys_to(defect.pixel) + "\r").contains("Linked!")
+}
+
+test "a larger terminal shows the same field, in its middle" {
+  (width, height) = each((81, 25), (82, 26), (200, 60))
+  var player = Player.new(1)
+  _ = player.press("f")
+  small = field_text(player.frame())
+  player.session.resize((width, height))
+  expect field_text(player.frame(), (width - 80) / 2, (height - 24) / 2) == small
 }
