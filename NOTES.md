@@ -27,12 +27,13 @@
 - Marking empty sky is free. Marking a wrong speck ends the search and says what it was, but the
   case stays open, and may be followed up again that night. A faulty pixel that's marked shows as ×.
 - Other asteroids cross the follow-up fields. They take a different step, and can't be discovered.
-- In a follow-up, the asteroid may lie on top of a star or a faulty pixel. Their light adds up, and
-  marking that cell counts as marking the asteroid.
+- In a follow-up, the asteroid may lie on top of a star, a faulty pixel or another asteroid. Their
+  light adds up, as far as @, and marking that cell counts as marking the asteroid. A known faulty
+  pixel shows as × only when it's alone in its cell.
 - The logbook gives a speck's family by its apparent step, so logged junk has one too.
 - A logged case can still be discarded, and junk still earns its point.
 - On Sunday, a follow-up is refused for a case that has only one sighting.
 - "Mon 01:00" means the small hours of Monday night.
 - Nothing is saved. Quitting prints the score and the seed. "Play another week" uses the next seed.
 - The shading and the cursor stay put on the screen. So with the camera held still, plate B may show
-  the asteroid just outside the shading, or off the edge. Plate A always shows it inside.
+  the asteroid just outside the shading, though never off the screen. Plate A always shows it inside.

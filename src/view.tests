@@ -1,5 +1,6 @@
 // A Session runs the view with no terminal.
 import extra/tui { Color, Frame }
+import ./app { case_name }
 import ./asteroid { Asteroid }
 import ./camera { Alignment, Camera, Defect, Pair, Side, Source }
 import ./geometry { Area, Point, origin }
@@ -18,6 +19,20 @@ type Player { app: App, session: ui.Session = ui.Session.new((80, 24)) }
 
 // A player who has closed the opening help.
 fn Player.new(seed: u32) -> Player { Player { app: App { ..App.new(seed), dialog: none } } }
+
+// A player on a clear Monday, whose only case is the first of these asteroids.
+fn Player.with_asteroids(take asteroids: List<Asteroid>) -> Player {
+  pair = Pair { night: 0, hour: 0, center: origin, nudge: Point { x: -3, y: 0 } }
+  var player = Player.new(1)
+  player.app.week = Week.new(Survey {
+    specks: [Speck { source: :asteroid(asteroids[0]), pair }],
+    sky: Sky { seed: 1, asteroids },
+    camera: Camera { defects: [] },
+    forecast: [:clear; 7],
+  })
+
+  player
+}
 
 fn Player.frame(edit self) -> Frame {
   @session.render((edit provider) => with ui.View = edit provider { show(edit @app) })
@@ -389,4 +404,59 @@ test "a larger terminal shows the same field, in its middle" {
   small = field_text(player.frame())
   player.session.resize((width, height))
   expect field_text(player.frame(), (width - 80) / 2, (height - 24) / 2) == small
+}
+
+test "the wanted poster shows how the asteroid looks, and the step that it takes" {
+  (motion, words) = each(
+    (Point { x: -4, y: -2 }, "4 left, 2 up"),
+    (Point { x: 3, y: 2 }, "3 right, 2 down"),
+    (Point { x: -1, y: 1 }, "1 left, 1 down"),
+  )
+  (light, likeness) = each((1, "·"), (2, "+"), (3, "*"))
+  var player = Player.with_asteroids([Asteroid { start: origin, motion, veer: origin, light }])
+  screen = player.press("f")
+  expect screen.contains(words) and screen.contains("It looks like {likeness}")
+  middle = Point { x: 40, y: -3 }  // This is the poster's, counted in the same way as a cell.
+  expect shown_at(screen, middle) == 'A' and shown_at(screen, middle.plus(motion)) == 'B'
+}
+
+test "marking a passer-by says so, and leaves the case open" {
+  rock = Asteroid { start: origin, motion: Point { x: 2, y: 0 }, veer: origin, light: 2 }
+  passer_by = Asteroid { ..rock, start: Point { x: 0, y: 1 }, motion: Point { x: 1, y: 0 } }
+  var player = Player.with_asteroids([rock, passer_by])
+  screen = player.press("f" + keys_to(Point { x: -2, y: 1 }) + "\r")
+  expect screen.contains("That's a different asteroid") and screen.contains("S01 ●○○ main belt")
+}
+
+test "the report tells a cold trail from one that ran out of time, and q leaves it" {
+  var player = Player.new(1)
+  player.log_whole_week()
+  screen = player.screen()
+  expect screen.contains("S01  ●○○  main belt   its trail went cold")
+  expect screen.contains("the week ran out") and not screen.contains("left in the queue")
+  _ = player.press("q")
+  expect player.session.has_quit()
+}
+
+test "there's room to name every trail that goes cold" (seed: u32) {
+  var player = Player.new(seed)
+  player.log_whole_week()
+}
+
+// Logs every speck, and follows none up.
+fn Player.log_whole_week(edit self) {
+  while not @app.week.is_over {
+    were_open = @app.week.open_cases()
+    for case in were_open {
+      @app.week.log(case) catch :already_logged {}
+    }
+
+    @app.end_night()
+    screen = @screen()
+    for case in were_open {
+      if not @app.week.is_over and not @app.week.is_open(case) {
+        expect screen.contains(case_name(case))
+      }
+    }
+  }
 }

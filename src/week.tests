@@ -353,3 +353,20 @@ test "marking a passer-by ends the search, and links nothing" {
   expect week.search is none and week.trails[rock_case].sightings.size == 1
   week.find_again(rock_case)
 }
+
+test "the wanted speck is on the screen in every view, and marking an asteroid there links it" (
+  seed: u64,
+) {
+  for week in every_search(seed) {
+    subject = week.trails[week.current_search().case].subject()
+    for side in Side.all {
+      for alignment in Alignment.all {
+        var trial = copy week
+        cell = week.cell_of(subject, side, alignment)
+        expect field.has(cell)
+        expect trial.mark(alignment, cell)
+          == if subject is :asteroid(_) { :linked } else { :wrong(subject) }
+      }
+    }
+  }
+}
