@@ -1,3 +1,4 @@
+import ./asteroid { family_for }
 import ./camera { Alignment }
 
 test "a seed always gives the same week, and another seed a different one" {
@@ -55,4 +56,19 @@ test "every speck behaves as its own kind does, and as no other" (seed: u64) {
 test "the camera's middle pixel is never faulty" {
   defects = Survey.new(u64(each(0..100))).camera.defects
   expect defects.size == defect_count and defects.all(defect => defect.pixel != origin)
+}
+
+// If they didn't stray, the middle of the area would always do, and waiting would cost nothing.
+test "asteroids of each family stray as far as the edges of their search areas" {
+  family = each(Family.all)
+  specks = List.filled_by(40, i => u64(i)).flat_map(seed => Survey.new(seed).specks)
+  veers = specks.filter_map(speck => match speck.source {
+    :asteroid(rock) if family_for(rock.motion) == family => rock.veer
+    else => none
+  })
+
+  for sign in [-1, 1] {
+    expect veers.any(veer => veer.x == sign * family.spread.x)
+    expect veers.any(veer => veer.y == sign * family.spread.y)
+  }
 }

@@ -191,6 +191,56 @@ test "the cursor stops at the edge of the field" {
   expect player.focus() == Point { x: 24, y: -8 }
 }
 
+test "the cursor is drawn where it is, and each search starts afresh" {
+  var player = Player.new(1)
+  cell = Point { x: -3, y: 5 }
+  screen = player.press("fa " + keys_to(cell))
+  expect cells_where(player.frame(), style => style.reverse) == [cell]
+  expect shown_at(screen, Point { x: -25, y: 5 }) == '>'
+  expect shown_at(screen, Point { x: 25, y: 5 }) == '<'
+
+  again = player.press("xf")
+  expect cells_where(player.frame(), style => style.reverse) == [origin]
+  expect again.contains("stars held still") and again.contains("[A] B")
+}
+
+test "a linked case shows its latest sighting, and its search area starts again from there" {
+  var player = Player.new(1)
+  _ = player.press("lnyn" + down.repeat(5))
+  expect player.find_again().contains("tomorrow 27 × 9")
+  sighting = player.app.week.trails[0].sightings[1]
+  center = sighting.place().minus(sighting.pair.center)
+  player.check_field([], sighting.pair, Area { center, reach: Point { x: 4, y: 2 } })
+}
+
+test "the header shows the forecast, and counts down every night's exposures" {
+  var player = Player.new(1)
+  forecast = player.app.week.survey.forecast.map(weather => weather.allowance)
+  expect forecast == [2, 0, 3, 3, 2, 1, 3]
+  expect player.screen()
+    .contains("Mon ■■    Tue ---   Wed ■■■   Thu ■■■   Fri ■■    Sat ■     Sun ■■■")
+  for allowance in forecast.first_items(6) {
+    for spent in 1..=allowance {
+      gauge = "■".repeat(allowance - spent) + "□".repeat(spent)
+      expect player.press("fx").contains("Exposures {gauge} ")
+    }
+
+    expect not player.press("f").contains("follow-up")
+    player.app.end_night()
+  }
+}
+
+test "the logbook, the discovery and the report agree on a near-Earth asteroid's points" {
+  rock = Asteroid { start: origin, motion: Point { x: 3, y: 0 }, veer: origin, light: 2 }
+  var player = Player.with_asteroids([rock])
+  expect player.find_again().contains("If real   25 points")
+  _ = player.press("n")
+  expect player.find_again().contains("(near-Earth, 25 points)")
+  report = player.press("\r" + "n".repeat(6))
+  expect report.contains("1 discovery and 25 points") and report.contains("+25")
+  expect report.contains("{"Junk discarded: 0 of 0".pad_end(44)}+0")
+}
+
 test "the game opens with all of its help, which ? brings back" {
   var player = Player { app: App.new(1) }
   screen = player.press("d")
@@ -288,22 +338,20 @@ fn field_text(frame: Frame, margin: Int = 0, top: Int = 0) -> List<Text> {
   lines.map(line => line.char_list()[margin + 1..margin + 50].map(char => "{char}").join(""))
 }
 
-// The cells of the field that are drawn on anything but the night sky, a row at a time.
-fn tinted_cells(frame: Frame) -> List<Point> {
+// The cells of the field whose style passes the test, a row at a time.
+fn cells_where(frame: Frame, is_wanted: fn(Style) -> Bool) -> List<Point> {
   var cells = List<Point>()
   for row, runs in frame.runs()[3..20] {
     styles = runs.flat_map(run => List.filled(run.text.char_count(), run.style))
     for column, style in styles[1..50] {
-      if style.background != Color.numbered(16) or style.reverse {
-        cells.push(Point { x: column - 24, y: row - 8 })
-      }
+      if is_wanted(style) { cells.push(Point { x: column - 24, y: row - 8 }) }
     }
   }
 
   cells
 }
 
-// Checks every cell of the field, on both plates and in both alignments.
+// Checks every cell of the field, and its labels, on both plates and in both alignments.
 fn Player.check_field(edit self, crossed: [Point], pair: Pair, shaded: Area) {
   views: [(Side, Alignment, Str); 4] = [
     (:first, :stars, " "),
@@ -317,7 +365,11 @@ fn Player.check_field(edit self, crossed: [Point], pair: Pair, shaded: Area) {
     frame = @frame()
     picture = plain_field.picture(@app.week.survey, crossed, pair, side, alignment)
     expect field_text(frame) == plain_field.with_corners(picture, shaded)
-    expect tinted_cells(frame) == on_screen
+    expect cells_where(frame, style => style.background != Color.numbered(16) or style.reverse)
+      == on_screen
+    expect cells_where(frame, style => style.color == style.background).is_empty()
+    expect frame.text().contains("{alignment.name} held still")
+    expect frame.text().contains(if side == :first { "[A] B" } else { "A [B]" })
     @session.send_keys(key_to_next)
   }
 }
