@@ -39,20 +39,41 @@ field. The week has 14 exposures and at least ten asteroids, so you'll have to c
 | Near-Earth | 3 or 4 | 25 | 1 |
 
 ## What's proved
-- Nothing that you do in a week changes its sky, camera or weather. What's on a plate is exactly the
-  stars, asteroids and faulty pixels that are there. A star keeps its place on the sky, a faulty
-  pixel keeps its place on the camera, and an asteroid moves.
-- A case is a discovery exactly when it has three sightings. Those are of one asteroid that's in the
-  sky, at three different times, and the last two each come from a follow-up exposure.
-- No night has more follow-up exposures than it allows, and a refused one changes nothing.
-- The search area is wider and taller for each night that you wait. A real asteroid is inside it on
-  both plates, and a follow-up's field takes in all of it.
-- A mark links a sighting exactly when the case's own asteroid is at that cell, on either plate.
+- **One sky and one camera.** Nothing that you do in a week changes its sky, camera or weather. A
+  star keeps its place on the sky, a faulty pixel keeps its place on the camera, and an asteroid
+  moves. The character that's chosen for a cell shows something exactly when one of those is there.
+  A × is only ever a faulty pixel that you know, and never hides a star or an asteroid.
+- **Discoveries.** A case is a discovery exactly when it has three sightings. Those are of one
+  asteroid that's in the sky, at three different times, and the last two come from follow-up
+  exposures on different nights. No sighting is ever lost.
+- **Exposures.** No night has more follow-up exposures than it allows, and none is refunded. A
+  refused one changes nothing. One is refused only if there's none left, a search is under way, the
+  case is closed or was linked tonight, or it's Sunday and the case has one sighting.
+- **The search.** The search area is wider and taller for each night that you wait. A follow-up asks
+  for all of it to be shaded, it fits in the field, and the cursor can go to any cell. With the stars
+  held still, a real asteroid is inside it on both plates.
+- **Marking.** A mark links a sighting exactly when the case's own asteroid is under the cursor, on
+  either plate, whichever you hold still.
+- **Telling specks apart.** The telescope always moves between two plates. Its step is never that of
+  the queued asteroid on those plates, or of any asteroid on a follow-up's first plate, so none of
+  those stays with the camera. The passers-by that are made for an asteroid never take its step.
+- **The score** is the table's points for each discovery, and one for each discarded piece of junk.
 
 These hold as long as the arithmetic doesn't overflow, which is checked at run time.
 
-## What's only tested
-Drawing the plates and the rest of the screen, the keys, scoring, when a case expires or an action
-is refused, and making up a week from a seed. The tests check that each queued speck is clearly
-visible and behaves as only its kind does, and that each queued asteroid can be discovered. They
-also play whole weeks, at random and well, and run the built program on a terminal.
+## Where the proofs stop, and what's only tested
+- **The screen.** The proofs end at a cell's character and the area to shade. Putting those on the
+  screen, how bright a speck looks, and the keys are tested: every cell of a field is compared with
+  a plain picture, on both plates and in both alignments. The panels and the report have examples.
+- **Places.** Most claims use the game's own formulas for where an asteroid is and where a plate
+  points. That picture works them out again by itself.
+- **A case's status.** The claims take it as given that a case is open, discarded or cold, and that
+  a faulty pixel is known. Those are tested, as are the size of each search area and the last night
+  to follow a case up. Whole weeks are played beside a plain model of the rules.
+- **Making up a week.** Tests check the weather, and that each queued speck is clearly visible and
+  behaves as only its kind does, including that a variable star changes. They check that each queued
+  asteroid can be discovered, that asteroids stray and passers-by turn up, that no other asteroid
+  in a follow-up takes the wanted step, and that no passer-by on the queue's plates stays with the
+  camera.
+- **The terminal.** Tests start and stop the game on a fake one, and run the built program on a real
+  one.
