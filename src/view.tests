@@ -2,7 +2,7 @@
 import extra/tui { Color, Frame }
 import ./app { case_name }
 import ./asteroid { Asteroid }
-import ./camera { Alignment, Camera, Defect, Pair, Side, Source }
+import ./camera { Alignment, Camera, Defect, Pair, Side, Source, field }
 import ./geometry { Area, Point, origin }
 import ./plain_field
 import ./sky { Sky }
@@ -21,13 +21,16 @@ type Player { app: App, session: ui.Session = ui.Session.new((80, 24)) }
 fn Player.new(seed: u32) -> Player { Player { app: App { ..App.new(seed), dialog: none } } }
 
 // A player on a clear Monday, whose only case is the first of these asteroids.
-fn Player.with_asteroids(take asteroids: List<Asteroid>) -> Player {
+fn Player.with_asteroids(
+  take asteroids: List<Asteroid>,
+  take defects: List<Defect> = [],
+) -> Player {
   pair = Pair { night: 0, hour: 0, center: origin, nudge: Point { x: -3, y: 0 } }
   var player = Player.new(1)
   player.app.week = Week.new(Survey {
     specks: [Speck { source: :asteroid(asteroids[0]), pair }],
     sky: Sky { seed: 1, asteroids },
-    camera: Camera { defects: [] },
+    camera: Camera { defects },
     forecast: [:clear; 7],
   })
 
@@ -99,6 +102,29 @@ test "on the screen, an asteroid takes its step" (seed: u32) {
   second = player.press(" ")
   expect speck != ' ' and shown_at(second, player.focus()) == ' '
   expect shown_at(second, player.focus().plus(motion)) == speck
+}
+
+test "a queued asteroid leaves the highlight when the camera is held still" {
+  // There's a star as bright as S02, three columns to its left.
+  var player = Player.new(8)
+  expect player.app.week.trails[1].subject() is :asteroid(_)
+  expect shown_at(player.press(down + "a"), player.focus()) == '·'
+  expect shown_at(player.press(" "), player.focus()) == ' '
+}
+
+test "an asteroid leaves its cell in a follow-up, with a look-alike one nudge away" {
+  // A faint star and a faint faulty pixel lie where Monday's usual nudge would bring them into it.
+  (motion, nudge) = (Point { x: 2, y: 0 }, Point { x: 1, y: -1 })
+  sky = Sky { seed: 1 }
+  place = field.points().first_where(spot => {
+    sky.star_at(spot) is none and sky.star_at(spot.plus(nudge))?.shine == :steady(1)
+  })
+
+  start = (place else panic("there's no faint star")).minus(motion.times(2))
+  rock = Asteroid { start, motion, veer: origin, light: 1 }
+  var player = Player.with_asteroids([rock], [Defect { pixel: nudge.times(-1), light: 1 }])
+  expect shown_at(player.press(each("f", "fa")), origin) == '·'
+  expect shown_at(player.press(" "), origin) == ' '
 }
 
 test "a discarded faulty pixel scores, and is crossed out in other fields" {
