@@ -105,6 +105,18 @@ pub proof fn specks_can_be_told_apart(source: Source, pair: Pair) {
   }
 }
 
+// Whether the asteroid can be seen to jump from its cell of the first plate. On the second, that
+// cell has nothing from the sky if the camera is held still, and no faulty pixel if the stars are.
+pub spec fn Camera.shows_jump(self, sky: Sky, pair: Pair, rock: Asteroid) -> Bool {
+  cell = rock.place_at(pair.start()).minus(pair.center)
+  second = pair.plate(:second)
+  with_camera = pair.place_shown(:second, :camera, cell)
+  with_stars = pair.place_shown(:second, :stars, cell)
+  sky.star_at(with_camera) is none
+    and (every other in sky.asteroids { other.place_at(second.time) != with_camera })
+    and every defect in @defects { second.center.plus(defect.pixel) != with_stars }
+}
+
 const nudges = [
   Point { x: 2, y: 1 },
   Point { x: -3, y: 0 },

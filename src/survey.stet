@@ -37,14 +37,18 @@ pub spec fn Survey.flags_real_asteroids(self) -> Bool {
   }
 }
 
-// Whether the nudge tells a faulty pixel from a star, and an asteroid from a faulty pixel.
-spec fn Speck.can_be_told_apart(self) -> Bool {
-  @pair.nudge != origin and if @source is :asteroid(rock) { @pair.nudge != rock.motion }
+// Whether the nudge tells a faulty pixel from a star, and an asteroid from both. That includes
+// sliding no star or faulty pixel into the cell that the asteroid leaves.
+spec fn Speck.can_be_told_apart(self, sky_seed: u64, camera: Camera) -> Bool {
+  @pair.nudge != origin
+    and if @source is :asteroid(rock) {
+      @pair.nudge != rock.motion and camera.shows_jump(Sky { seed: sky_seed }, @pair, rock)
+    }
 }
 
 pub fn Survey.new(seed: u64) -> Survey {
   claim result.flags_real_asteroids()
-  claim every speck in result.specks { speck.can_be_told_apart() }
+  claim every speck in result.specks { speck.can_be_told_apart(result.sky.seed, result.camera) }
 
   var rng = random.new(seed)
   forecast = draw_forecast(edit rng)
@@ -144,7 +148,7 @@ fn draw_passers_by(edit rng: Rng, rock: Asteroid, first_night: Night) -> List<As
 fn Survey.add_speck(edit self, edit rng: Rng, kind: Kind, night: Night) {
   claim if (old self).flags_real_asteroids() { @flags_real_asteroids() }
   claim @specks.size == old @specks.size + 1 and (old @specks).is_prefix_of(@specks)
-  claim @specks[@specks.size - 1].can_be_told_apart()
+  claim @specks[@specks.size - 1].can_be_told_apart(@sky.seed, @camera)
 
   loop {
     place = Point { x: rng.below(speck_spacing), y: speck_spacing * @specks.size }

@@ -196,6 +196,15 @@ pub fn Week.follow_up(edit self, case: Size) {
     }
   }
 
+  // Nor does the nudge slide anything into the cell that an asteroid leaves.
+  claim if succeeds and @search is some(search) {
+    every rock in @survey.sky.asteroids {
+      if search.pair.plate(:first).shows(rock) {
+        @survey.camera.shows_jump(@survey.sky, search.pair, rock)
+      }
+    }
+  }
+
   if @refusal_to_follow_up(case) is some(refusal) { fail refusal }
   hour = first_follow_up_hour + @exposures_taken()
   time = Time { night: @night, hour }

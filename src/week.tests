@@ -313,6 +313,28 @@ test "no asteroid in view stays with the camera, as a faulty pixel does" {
   }
 }
 
+test "an asteroid's cell loses it and gains nothing, whichever is held still" (seed: u64) {
+  for week in every_search(seed) {
+    search = week.current_search()
+    for pair in [week.trails[search.case].latest().pair, search.pair] {
+      for seen in week.asteroids_on(pair) { week.check_jump(pair, seen) }
+    }
+  }
+}
+
+fn Week.check_jump(self, pair: Pair, seen: Asteroid) {
+  cell = seen.place_at(pair.start()).minus(pair.center)
+  for alignment in Alignment.all {
+    before = @sources_shown(pair, :first, alignment, cell)
+    for source in @sources_shown(pair, :second, alignment, cell) {
+      expect source != :asteroid(seen)
+
+      // No nudge could keep another asteroid from moving to the same place on the sky.
+      expect before.has(source) or (alignment == :stars and source is :asteroid(_))
+    }
+  }
+}
+
 test "only the wanted asteroid takes the wanted step, anywhere in a follow-up" (seed: u64) {
   for week in every_search(seed) {
     search = week.current_search()
