@@ -105,16 +105,30 @@ pub proof fn specks_can_be_told_apart(source: Source, pair: Pair) {
   }
 }
 
+// This works out an asteroid's place by itself, in arithmetic that can't overflow.
+spec fn exact_place(rock: Asteroid, night: Int, hour: Int) -> (Int, Int) {
+  hours = 24 * night + hour
+  x = rock.start.x + rock.motion.x * hours + rock.veer.x * night
+  y = rock.start.y + rock.motion.y * hours + rock.veer.y * night
+  (x, y)
+}
+
 // Whether the asteroid can be seen to jump from its cell of the first plate. On the second, that
 // cell has nothing from the sky if the camera is held still, and no faulty pixel if the stars are.
 pub spec fn Camera.shows_jump(self, sky: Sky, pair: Pair, rock: Asteroid) -> Bool {
-  cell = rock.place_at(pair.start()).minus(pair.center)
-  second = pair.plate(:second)
-  with_camera = pair.place_shown(:second, :camera, cell)
-  with_stars = pair.place_shown(:second, :stars, cell)
-  sky.star_at(with_camera) is none
-    and (every other in sky.asteroids { other.place_at(second.time) != with_camera })
-    and every defect in @defects { second.center.plus(defect.pixel) != with_stars }
+  (x, y) = exact_place(rock, pair.night, pair.hour)
+  behind = (x + pair.nudge.x, y + pair.nudge.y)
+  pixel = (x - pair.center.x - pair.nudge.x, y - pair.center.y - pair.nudge.y)
+  has_star = any place: Point {
+    (place.x, place.y) == behind and sky.star_at(place) is not none
+  }
+
+  has_asteroid = any other in sky.asteroids {
+    exact_place(other, pair.night, pair.hour + 1) == behind
+  }
+
+  has_defect = any defect in @defects { (defect.pixel.x, defect.pixel.y) == pixel }
+  not has_star and not has_asteroid and not has_defect
 }
 
 const nudges = [
@@ -127,21 +141,39 @@ const nudges = [
   Point { x: 2, y: 0 },
 ]
 
+// Whether this nudge would slide something into the cell that shows this place on the first plate.
+// An asteroid that starts there would then seem to stand still.
+fn Camera.fills_cell(self, sky: Sky, plate: Plate, place: Point, nudge: Point) -> Bool {
+  behind = place.plus(nudge)
+  sky.star_at(behind) is not none
+    or sky.asteroids.any(rock => rock.place_at(plate.time).plus(rock.motion) == behind)
+    or @defects.any(defect => plate.center.plus(nudge).plus(defect.pixel) == place)
+}
+
 // The telescope takes its nudges in turn, starting from this first plate. It skips one that equals
-// the motion being looked for, or that of any asteroid in the field, since an asteroid would then
-// keep to one pixel, just as a faulty pixel does.
-pub fn nudge_for(turn: u8, motion: Point, sky: Sky, plate: Plate) -> Point {
-  claim result != motion and result != origin
+// the motion being looked for, since that would keep to one pixel, just as a faulty pixel does. It
+// also skips one that would hide the jump of any asteroid in the field.
+pub fn Camera.take_pair(self, turn: u8, motion: Point, sky: Sky, plate: Plate) -> Pair {
+  claim result.plate(:first) == plate and result.nudge != motion and result.nudge != origin
   claim every rock in sky.asteroids {
-    if plate.shows(rock) { result != rock.motion }
+    if plate.shows(rock) {
+      result.nudge != rock.motion and @shows_jump(sky, result, rock)
+    }
   }
 
   in_view = sky.asteroids.filter(rock => plate.shows(rock))
-  for skipped in 0..nudges.size {
-    nudge = nudges[(turn + skipped) % nudges.size]
-    if nudge != motion and in_view.all(rock => nudge != rock.motion) { return nudge }
-  }
+  var choices = List.filled_by(nudges.size, skipped => nudges[(turn + skipped) % nudges.size])
+  var reach = Point { x: 0, y: 1 }
+  loop {
+    for nudge in choices {
+      if nudge == motion or nudge == origin { continue }
+      if in_view.all(rock => not @fills_cell(sky, plate, rock.place_at(plate.time), nudge)) {
+        return Pair { night: plate.time.night, hour: plate.time.hour, center: plate.center, nudge }
+      }
+    }
 
-  // No asteroid moves straight up or down.
-  Point { x: 0, y: if motion.y > 0 { -1 } else { 1 } }
+    // If none of the usual ones will do, it tries straight up and down, and then further across.
+    choices = Area { center: origin, reach }.points()
+    reach = reach.plus(Point { x: 1, y: 0 })
+  }
 }

@@ -46,14 +46,26 @@ test "a star stays with the sky, and jumps against the camera" {
   expect cells_of(:star(star), :second, :camera) == [(cell.x - 3, cell.y - 1)]
 }
 
+const sound_camera = Camera { defects: [] }
+
 test "the telescope skips the step of each asteroid in the field, and of none outside it" {
-  plate = pair.plate(:first)
   inside = Asteroid { ..rock, start: Point { x: 124, y: 208 }, motion: nudges[1] }
   outside = Asteroid { ..rock, start: Point { x: 125, y: 208 }, motion: nudges[2] }
-  expect nudge_for(0, nudges[0], Sky { seed: 1, asteroids: [inside, outside] }, plate) == nudges[2]
+  sky = Sky { seed: 1, asteroids: [inside, outside] }
+  expect sound_camera.take_pair(0, nudges[0], sky, pair.plate(:first)).nudge == nudges[2]
 }
 
 test "if asteroids take every one of its nudges, the telescope moves straight up or down" {
   sky = Sky { seed: 1, asteroids: nudges.map(motion => Asteroid { ..rock, motion }) }
-  expect nudge_for(0, origin, sky, pair.plate(:first)) == Point { x: 0, y: 1 }
+  expect sound_camera.take_pair(0, origin, sky, pair.plate(:first)).nudge == Point { x: 0, y: -1 }
+}
+
+test "if faulty pixels rule out every nudge but one, the telescope finds that one" {
+  free = Point { x: -3, y: 1 }
+  cell = rock.start.minus(pair.center)
+  blocked =
+    Area { center: origin, reach: Point { x: 3, y: 1 } }.points().filter(step => step != free)
+  camera = Camera { defects: blocked.map(step => Defect { pixel: cell.minus(step), light: 1 }) }
+  sky = Sky { seed: 1, asteroids: [rock] }
+  expect camera.take_pair(0, rock.motion, sky, pair.plate(:first)).nudge == free
 }

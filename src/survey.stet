@@ -3,7 +3,7 @@
 import random { Rng }
 import ./asteroid { Asteroid, Family }
 import ./calendar { Night, Time, night_count }
-import ./camera { Camera, Defect, Pair, Plate, Side, Source, field, nudge_for }
+import ./camera { Camera, Defect, Pair, Plate, Side, Source, field }
 import ./geometry { Point, origin }
 import ./sky { Sky }
 import ./weather { Forecast, draw_forecast }
@@ -171,8 +171,9 @@ fn Survey.add_speck(edit self, edit rng: Rng, kind: Kind, night: Night) {
 
     pixel = if kind is :defect(defect) { defect.pixel } else { draw_point(edit rng, speck_reach) }
     plate = Plate { time: Time { night, hour: 0 }, center: place.minus(pixel) }
-    nudge = nudge_for(u8(rng.below(256)), motion, nearby, plate)
-    speck = Speck { source, pair: Pair { night, hour: 0, center: plate.center, nudge } }
+    speck = Speck { source, pair: @camera.take_pair(u8(rng.below(256)), motion, nearby, plate) }
+    prove if source is :asteroid(rock) { nearby.asteroids.has(rock) and plate.shows(rock) }
+    prove if source is :asteroid(rock) { @camera.shows_jump(nearby, speck.pair, rock) }
     if speck.stands_clear(nearby, @camera) {
       @sky.asteroids.extend(nearby.asteroids)
       @specks.push(speck)

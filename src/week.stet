@@ -1,6 +1,6 @@
 // The rules of the game: one week of nights, and what the player may do in it.
 import ./calendar { Night, Time, night_count }
-import ./camera { Alignment, Defect, Pair, Plate, Side, Source, field, nudge_for }
+import ./camera { Alignment, Defect, Pair, Plate, Side, Source, field }
 import ./geometry { Area, Point, origin }
 import ./survey { Speck, Survey }
 import ./trail { Trail, area_holds_asteroid, is_in_area }
@@ -210,8 +210,7 @@ pub fn Week.follow_up(edit self, case: Size) {
   time = Time { night: @night, hour }
   area = @trails[case].search_area(time)
   plate = Plate { time, center: area.center }
-  nudge = nudge_for(u8(@night + hour), @trails[case].motion(), @survey.sky, plate)
-  pair = Pair { night: @night, hour, center: area.center, nudge }
+  pair = @survey.camera.take_pair(u8(@night + hour), @trails[case].motion(), @survey.sky, plate)
   proof area_holds_asteroid(@trails[case], time, area)
   @trails[case].log()
   @exposures.push(pair)
