@@ -484,6 +484,12 @@ test "a larger terminal shows the same field, in its middle" {
   expect field_text(player.frame(), (width - 80) / 2, (height - 24) / 2) == small
 }
 
+test "the help hides all of the game, on a terminal with an odd number of columns" {
+  var player = Player { app: App.new(1) }
+  player.session.resize((81, 24))
+  expect player.screen().lines()[0].trim().ends_with("╮")
+}
+
 test "the wanted poster shows how the asteroid looks, and the step that it takes" {
   (motion, words) = each(
     (Point { x: -4, y: -2 }, "4 left, 2 up"),
