@@ -490,6 +490,18 @@ test "the help hides all of the game, on a terminal with an odd number of column
   expect player.screen().lines()[0].trim().ends_with("╮")
 }
 
+test "a larger terminal only adds blank margins" (more_columns: u8, more_rows: u8) {
+  // These lead to the help, the desk, a search and the report.
+  for keys in ["?", "", "f", "ny".repeat(7)] {
+    var player = Player.new(1)
+    small = player.press(keys).trim_end().lines()
+    player.session.resize((80 + Int(more_columns), 24 + Int(more_rows)))
+    margin = " ".repeat(more_columns / 2)
+    moved = small.map(line => if line.is_empty() { "\n" } else { "{margin}{line}\n" }).join("")
+    expect player.screen().trim_end() == ("\n".repeat(more_rows / 2) + moved).trim_end()
+  }
+}
+
 test "the wanted poster shows how the asteroid looks, and the step that it takes" {
   (motion, words) = each(
     (Point { x: -4, y: -2 }, "4 left, 2 up"),
