@@ -30,7 +30,9 @@ pub fn show(edit app: App) {
 
     padding = ((width - columns) / 2, (height - rows) / 2)
     ui.column(height: :fill, padding: padding, () => {
-      if app.week.is_over { report(edit app) } else { observatory(edit app) }
+      ui.column(width: :fixed(columns), height: :fixed(rows), () => {
+        if app.week.is_over { report(edit app) } else { observatory(edit app) }
+      })
     })
   })
 }
