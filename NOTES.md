@@ -6,6 +6,18 @@
 - **May all three sightings come from one night?** The brief doesn't say. If they could, nobody
   would put one off and no search area would grow. So a trail can gain one follow-up sighting a
   night: the second sighting may be on the night of the first, but the third is on a later night.
+- **Should the logbook's deadline allow for the third sighting too?** It's the last night for the
+  next one. So a near-Earth asteroid that arrives two nights before the overcast one says "by"
+  tomorrow, though only a link tonight can lead to a discovery. The game says so once the exposure
+  is spent. About two weeks in five have one (`--seed 0`, S04). It could say "tonight!" instead, and
+  refuse the later follow-up as it does on Sunday.
+- **May a bright star hide the asteroid in a follow-up?** Light adds up only as far as @. That hides
+  it on one plate in about 1 follow-up in 150, and on both in about 1 in 50,000 (`--seed 1840`, S02
+  on Monday), which is an exception to rule 6. A character brighter than @ would show it.
+- **Should the shading move with the sky when the camera is held still?** It stays put, so in about
+  1 follow-up in 11, plate B shows the asteroid just outside it. That's an exception to rule 5.
+- **Should a follow-up on the first night take any searching?** The asteroid hasn't strayed yet, so
+  it's always under the cursor, and `f` then Enter links it. The cursor could start elsewhere.
 
 ## Rules that must always hold
 1. Every field shows the same sky through the same camera. Stars keep their places, faulty pixels
@@ -26,7 +38,10 @@
 - One exposure gives a pair of plates. Following up a queued speck also logs it.
 - Marking empty sky is free. Marking a wrong speck ends the search and says what it was, but the
   case stays open, and may be followed up again that night. A faulty pixel that's marked shows as ×.
+- The telescope's move between two plates never slides anything into the cell that an asteroid
+  leaves. So a queued asteroid's cell goes dark on plate B, whichever is held still.
 - Other asteroids cross the follow-up fields. They take a different step, and can't be discovered.
+  One may happen to move to where the wanted asteroid was.
 - In a follow-up, the asteroid may lie on top of a star, a faulty pixel or another asteroid. Their
   light adds up, as far as @, and marking that cell counts as marking the asteroid. A known faulty
   pixel shows as × only when it's alone in its cell.

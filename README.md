@@ -49,14 +49,15 @@ field. The week has 14 exposures and at least ten asteroids, so you'll have to c
 - **Exposures.** No night has more follow-up exposures than it allows, and none is refunded. A
   refused one changes nothing. One is refused only if there's none left, a search is under way, the
   case is closed or was linked tonight, or it's Sunday and the case has one sighting.
-- **The search.** The search area is wider and taller for each night that you wait. A follow-up asks
-  for all of it to be shaded, it fits in the field, and the cursor can go to any cell. With the stars
-  held still, a real asteroid is inside it on both plates.
+- **The search.** The search area is wider and taller for each night that you wait. It all fits in
+  the field, it's the area that a follow-up shades, and the cursor can go to any cell. With the stars
+  held still, a real asteroid is inside it on both plates, though a bright star may hide it.
 - **Marking.** A mark links a sighting exactly when the case's own asteroid is under the cursor, on
   either plate, whichever you hold still.
 - **Telling specks apart.** The telescope always moves between two plates. Its step is never that of
   the queued asteroid on those plates, or of any asteroid on a follow-up's first plate, so none of
-  those stays with the camera. The passers-by that are made for an asteroid never take its step.
+  those stays with the camera. Nor does the step slide a star or a faulty pixel into the cell that
+  one of them leaves. The passers-by that are made for an asteroid never take its step.
 - **The score** is the table's points for each discovery, and one for each discarded piece of junk.
 
 These hold as long as the arithmetic doesn't overflow, which is checked at run time.
@@ -65,6 +66,7 @@ These hold as long as the arithmetic doesn't overflow, which is checked at run t
 - **The screen.** The proofs end at a cell's character and the area to shade. Putting those on the
   screen, how bright a speck looks, and the keys are tested: every cell of a field is compared with
   a plain picture, on both plates and in both alignments. The panels and the report have examples.
+  A larger terminal is checked to show the same screens, with blank margins.
 - **Places.** Most claims use the game's own formulas for where an asteroid is and where a plate
   points. That picture works them out again by itself.
 - **A case's status.** The claims take it as given that a case is open, discarded or cold, and that
@@ -74,6 +76,6 @@ These hold as long as the arithmetic doesn't overflow, which is checked at run t
   behaves as only its kind does, including that a variable star changes. They check that each queued
   asteroid can be discovered, that asteroids stray and passers-by turn up, that no other asteroid
   in a follow-up takes the wanted step, and that no passer-by on the queue's plates stays with the
-  camera.
+  camera or seems to.
 - **The terminal.** Tests start and stop the game on a fake one, and run the built program on a real
   one.
