@@ -1,11 +1,6 @@
 # Notes
 
 ## Open questions
-- **Does a variable star count as a "real object"?** The brief is about moving objects, so only an
-  asteroid can be discovered here. Variable stars are decoys that are already in the catalog.
-- **May all three sightings come from one night?** The brief doesn't say. If they could, nobody
-  would put one off and no search area would grow. So a trail can gain one follow-up sighting a
-  night: the second sighting may be on the night of the first, but the third is on a later night.
 - **Should the logbook's deadline allow for the third sighting too?** It's the last night for the
   next one. So a near-Earth asteroid that arrives two nights before the overcast one says "by"
   tomorrow, though only a link tonight can lead to a discovery. The game says so once the exposure
@@ -16,8 +11,6 @@
   on Monday), which is an exception to rule 6. A character brighter than @ would show it.
 - **Should the shading move with the sky when the camera is held still?** It stays put, so in about
   1 follow-up in 11, plate B shows the asteroid just outside it. That's an exception to rule 5.
-- **Should a follow-up on the first night take any searching?** The asteroid hasn't strayed yet, so
-  it's always under the cursor, and `f` then Enter links it. The cursor could start elsewhere.
 
 ## Rules that must always hold
 1. Every field shows the same sky through the same camera. Stars keep their places, faulty pixels
@@ -36,6 +29,10 @@
 - Five specks arrive each night, except on the overcast night and on Sunday. At least two are
   asteroids. A near-Earth asteroid never arrives on the night before the overcast one.
 - One exposure gives a pair of plates. Following up a queued speck also logs it.
+- Only an asteroid can be discovered. Variable stars are decoys that are already in the catalog.
+- A trail gains one follow-up sighting a night at most. The second sighting may be on the night of
+  the first, but the third is on a later night.
+- On its first night, an asteroid starts under the cursor. That's the reward for acting at once.
 - Marking empty sky is free. Marking a wrong speck ends the search and says what it was, but the
   case stays open, and may be followed up again that night. A faulty pixel that's marked shows as ×.
 - The telescope's move between two plates never slides anything into the cell that an asteroid
@@ -45,6 +42,8 @@
 - In a follow-up, the asteroid may lie on top of a star, a faulty pixel or another asteroid. Their
   light adds up, as far as @, and marking that cell counts as marking the asteroid. A known faulty
   pixel shows as × only when it's alone in its cell.
+- In a follow-up, an asteroid may land where a faulty pixel was. With the camera held still, a star
+  may slide into a variable star's cell.
 - The logbook gives a speck's family by its apparent step, so logged junk has one too.
 - A logged case can still be discarded, and junk still earns its point.
 - On Sunday, a follow-up is refused for a case that has only one sighting.
