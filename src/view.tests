@@ -331,6 +331,39 @@ test "a link that can't be finished before the clouds says so" {
   expect screen.contains("it will go cold") and screen.contains("near-Earth too late")
 }
 
+const clouds_refusal = "Clouds would prevent the third sighting"
+
+test "the logbook's deadline leaves a night for the third sighting" {
+  // Wednesday is overcast, and S04 can only wait one night.
+  var player = Player.new(0)
+  expect player.press(down.repeat(3) + "l").contains("S04 ●○○ near-Earth tonight!")
+  expect player.press("ny" + down.repeat(5)).contains("S04 ●○○ near-Earth too late")
+  screen = player.press("f")
+  expect screen.contains(clouds_refusal) and screen.contains("Exposures ■■■")
+  after = player.press("d")
+  expect after.contains("S04 was an asteroid") and not after.contains("S04 ●")
+}
+
+test "a near-Earth asteroid that's linked at once is discovered before the clouds" {
+  var player = Player.new(0)
+  expect player.press(down.repeat(3) + "f\r").contains("S04 ●●○ near-Earth by Tue")
+  expect player.press("ny" + down.repeat(5) + "f").contains("S04 follow-up")
+  expect player.press(left.repeat(2) + "\r").contains("(near-Earth, 25 points)")
+  expect player.press("\r").contains("Discoveries 1   Score 25")
+}
+
+test "the clouds rule out junk just as they would an asteroid with its step" {
+  // Tuesday is overcast.
+  var player = Player.new(15)
+  expect player.app.week.trails[3].motion() == Point { x: 3, y: 1 }
+  screen = player.press(down.repeat(3) + "f")
+  expect screen.contains(clouds_refusal) and screen.contains("Exposures ■■ ")
+  expect screen.contains("S04 ●○○ new speck")
+  expect player.press("l").contains("S04 ●○○ near-Earth too late")
+  after = player.press(down + "d")
+  expect after.contains("S04 was a faulty pixel") and after.contains("Score 1")
+}
+
 test "no keys break the screen, or lose the selection" (seed: u32, choices: List<u8>) {
   var player = Player.new(seed)
   _ = player.screen()
