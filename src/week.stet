@@ -135,8 +135,40 @@ fn is_too_late(trail: Trail, night: Night) -> Bool {
   trail.sightings.size == 1 and night == night_count - 1
 }
 
+// The nights that a trail with this step can wait, going by the table in README.md.
+spec fn longest_wait(step: Point) -> Int {
+  match step.x {
+    -1..=1 => 3
+    -2 | 2 => 2
+    else => 1
+  }
+}
+
+// Whether a follow-up on this night could lead to a discovery, for an asteroid with these sightings
+// and this step. It goes only by what the player can see.
+spec fn Week.could_discover(self, trail: Trail, step: Point, night: Night) -> Bool {
+  waited = night - trail.latest().pair.night
+  spent = if night == @night { @exposures.count(pair => pair.night == @night) } else { 0 }
+  has_exposure = night >= @night and spent < @survey.forecast[night].allowance
+  has_later_night = any later in 0..night_count {
+    0 < later - night <= longest_wait(step) and @survey.forecast[later] != :overcast
+  }
+
+  can_finish = if trail.sightings.size == 1 { has_later_night } else { waited != 0 }
+  has_exposure and waited <= longest_wait(step) and can_finish
+}
+
 // The last night on which an open case could be followed up, going by the forecast.
 pub fn Week.last_chance(self, case: Size) -> Night? {
+  // There's a deadline exactly when a discovery is still possible, and no later night would do.
+  spec step = @trails[case].motion()
+  claim if @is_open(case) and result is some(last) { @could_discover(@trails[case], step, last) }
+  claim every night in 0..night_count {
+    if @is_open(case) and @could_discover(@trails[case], step, night) {
+      result is some(last) and night <= last
+    }
+  }
+
   trail = @trails[case]
   for night in reverse @night..night_count {
     left = if night == @night { @exposures_left() } else { @survey.forecast[night].allowance }
@@ -148,15 +180,12 @@ pub fn Week.last_chance(self, case: Size) -> Night? {
 }
 
 pub fn Week.refusal_to_follow_up(self, case: Size) -> Refusal? {
-  // A follow-up is refused for these reasons, and for no other.
+  // An open case can be followed up exactly when that could lead to its discovery.
   claim (result is none)
     == (@search is none
       and not @is_over
       and @trails[case].status(@night) is :queued | :logged
-      and not (@trails[case].sightings.size == 2
-        and @trails[case].sightings[1].pair.night == @night)
-      and not (@trails[case].sightings.size == 1 and @night == 6)
-      and @exposures.count(pair => pair.night == @night) < @survey.forecast[@night].allowance)
+      and @could_discover(@trails[case], @trails[case].motion(), @night))
 
   if @refusal_to_handle(case) is some(refusal) { return refusal }
   trail = @trails[case]

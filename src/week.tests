@@ -3,6 +3,7 @@ import ./camera { Camera, Pair, Source }
 import ./geometry { Point, origin }
 import ./sky { Sky, Star }
 import ./survey { Speck }
+import ./weather { Forecast }
 
 // The cases of `small_week`.
 const rock_case = 0
@@ -208,6 +209,54 @@ test "the last chance for a trail allows for the weather, and for the exposures 
   }
 
   expect week.last_chance(rock_case) is none and week.last_chance(tuesday_case) == 3
+}
+
+// However long the player waits, a follow-up that's allowed can be played on to a discovery, and
+// the deadline is the night of the last one.
+fn Week.check_deadline(self, case: Size) {
+  var week = copy self, last: Night? = none
+  week.log(case) catch :already_logged {}
+  while week.is_open(case) {
+    if week.refusal_to_follow_up(case) is none {
+      expect week.discovers_by_hurrying(case)
+      last = week.night
+    }
+
+    week.end_night()
+  }
+
+  expect @last_chance(case) == last
+}
+
+fn Week.discovers_by_hurrying(self, case: Size) -> Bool {
+  var week = copy self
+  while week.is_open(case) {
+    if week.refusal_to_follow_up(case) is none { week.find_again(case) }
+    week.end_night()
+  }
+
+  week.trails[case].status(week.night) == :discovered
+}
+
+test "in any weather, each follow-up that's allowed can end in a discovery" (
+  forecast: Forecast,
+  first_night: Night,
+) {
+  wanted = Asteroid { ..rock, motion: Point { x: each(1, -2, 3), y: 1 }, veer: origin }
+  var week = Week.new(Survey {
+    sky: Sky { seed: 1, asteroids: [wanted] },
+    camera: Camera { defects: [] },
+    forecast,
+    specks: [flagged(:asteroid(wanted), first_night)],
+  })
+
+  while week.night < first_night { week.end_night() }
+  week.check_deadline(0)
+  while week.refusal_to_follow_up(0) is none {
+    week.follow_up(0)
+    week.give_up_search()
+    week.check_deadline(0)
+  }
 }
 
 type Move = log(u8) | discard(u8) | find(u8) | guess(u8, i8, i8) | give_up(u8) | end_night
