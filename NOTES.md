@@ -1,11 +1,6 @@
 # Notes
 
 ## Open questions
-- **Should the logbook's deadline allow for the third sighting too?** It's the last night for the
-  next one. So a near-Earth asteroid that arrives two nights before the overcast one says "by"
-  tomorrow, though only a link tonight can lead to a discovery. The game says so once the exposure
-  is spent. About two weeks in five have one (`--seed 0`, S04). It could say "tonight!" instead, and
-  refuse the later follow-up as it does on Sunday.
 - **May a bright star hide the asteroid in a follow-up?** Light adds up only as far as @. That hides
   it on one plate in about 1 follow-up in 150, and on both in about 1 in 50,000 (`--seed 1840`, S02
   on Monday), which is an exception to rule 6. A character brighter than @ would show it.
@@ -22,6 +17,8 @@
    and marking the asteroid links it.
 6. I can tell what a speck is by looking: an asteroid moves against both the stars and the camera, a
    faulty pixel stays with the camera, and a variable star changes in place.
+7. The logbook gives me a deadline exactly when the case, if real, can still be discovered, and no
+   follow-up is allowed that couldn't lead there.
 
 ## Other rules
 - Every week has the same weather in a different order: three nights with 3 exposures, two with 2,
@@ -47,6 +44,10 @@
 - The logbook gives a speck's family by its apparent step, so logged junk has one too.
 - A logged case can still be discarded, and junk still earns its point.
 - On Sunday, a follow-up is refused for a case that has only one sighting.
+- A case's deadline is the last night on which a follow-up could still lead to its discovery, going
+  by the forecast and the exposures left tonight. If there's none, its row says "too late".
+- A follow-up is refused if clouds would prevent the third sighting. Any other refusal comes first.
+- Junk gets the deadline and the refusals that an asteroid with its step would.
 - "Mon 01:00" means the small hours of Monday night.
 - Nothing is saved. Quitting prints the score and the seed. "Play another week" uses the next seed.
 - The shading and the cursor stay put on the screen. So with the camera held still, plate B may show

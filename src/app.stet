@@ -177,13 +177,12 @@ fn App.announce_link(edit self, case: Size) {
   if trail.status(@week.night) == :discovered {
     @dialog = :discovery(case)
     @say(:good, "{case_name(case)} is a discovery! +{@week.points_for(trail)}")
-  } else if @week.last_chance(case) is some(night) {
+  } else {
+    night = @week.last_chance(case) else panic("a follow-up that's a dead end is refused")
     @say(
       :good,
       "Linked! {case_name(case)} is real. Find it on another night, by {night_name(night)}.",
     )
-  } else {
-    @say(:bad, "Linked! {case_name(case)} is real, but it will go cold before the clouds clear.")
   }
 }
 

@@ -9,6 +9,7 @@ type Case { speck: Speck, status: Status = :upcoming, seen_on: List<Int> = [] }
 
 type Model {
   cases: List<Case>,
+  overcast_night: Int,
   night: Int = 0,
   exposures_left: Int = 0,
   score: Int = 0,
@@ -70,6 +71,8 @@ fn Model.follow_up(edit self, index: Size) -> Refusal? {
   if case.seen_on.size == 2 and case.last_seen() == @night { return :linked_tonight }
   if case.seen_on.size == 1 and @night == 6 { return :too_late }
   if @exposures_left == 0 { return :no_exposures }
+  nights_to_third = if @night + 1 == @overcast_night { 2 } else { 1 }
+  if case.seen_on.size == 1 and nights_to_third > case.terms().1 { return :clouded_out }
   @exposures_left -= 1
   @cases[index].status = :logged
   none
@@ -141,7 +144,8 @@ fn play_move(edit week: Week, edit model: Model, edit rng: Rng) {
 // Returns the statuses that the cases ended with.
 fn play_beside_model(seed: u64) -> List<Status> {
   var week = Week.new(Survey.new(seed)), rng = random.stream(seed, 1)
-  var model = Model { cases: week.survey.specks.map(speck => Case { speck }) }
+  overcast_night = week.survey.forecast.find(:overcast) else panic("every week has one")
+  var model = Model { cases: week.survey.specks.map(speck => Case { speck }), overcast_night }
   for night, weather in copy week.survey.forecast {
     model.begin_night(night, weather.allowance)
     model.check(week)

@@ -315,7 +315,9 @@ test "the report has room for a week with every asteroid that the survey can fla
   expect screen.count("left in the queue") == 15 and screen.contains("Junk discarded: 0 of 10")
 }
 
-test "a link that can't be finished before the clouds says so" {
+const clouds_refusal = "Clouds would prevent the third sighting"
+
+test "a link that can't be finished before the clouds is refused, and changes nothing" {
   // This week has a near-Earth asteroid on Monday, and is overcast on Wednesday.
   seed = List.filled_by(200, i => u32(i)).first_where(number => {
     week = App.new(number).week
@@ -327,11 +329,11 @@ test "a link that can't be finished before the clouds says so" {
 
   var player = Player.new(seed else panic("no week is like that"))
   _ = player.press("lny" + down.repeat(5))
-  screen = player.find_again()
-  expect screen.contains("it will go cold") and screen.contains("near-Earth too late")
+  before = copy player.app.week
+  screen = player.press("f")
+  expect screen.contains(clouds_refusal) and screen.contains("near-Earth too late")
+  expect player.app.week == before
 }
-
-const clouds_refusal = "Clouds would prevent the third sighting"
 
 test "the logbook's deadline leaves a night for the third sighting" {
   // Wednesday is overcast, and S04 can only wait one night.

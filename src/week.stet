@@ -18,6 +18,7 @@ pub table Refusal | message: Str {
   linked_tonight  | "You've linked that one tonight. Its last sighting has to be on another night."
   too_late        | "That one needs two more sightings, and there's only one night left."
   no_exposures    | "There are no exposures left tonight."
+  clouded_out     | "Clouds would prevent the third sighting, so that one can't become a discovery."
 }
 
 // A follow-up exposure that the player is looking through.
@@ -135,6 +136,16 @@ fn is_too_late(trail: Trail, night: Night) -> Bool {
   trail.sightings.size == 1 and night == night_count - 1
 }
 
+// Whether a trail that got its second sighting on this night would have no night for its third.
+fn Week.is_dead_end(self, trail: Trail, night: Night) -> Bool {
+  if trail.sightings.size > 1 { return false }
+  for later in night + 1..night_count {
+    if @survey.forecast[later].allowance > 0 and trail.can_wait(later - night) { return false }
+  }
+
+  true
+}
+
 // The nights that a trail with this step can wait, going by the table in README.md.
 spec fn longest_wait(step: Point) -> Int {
   match step.x {
@@ -158,7 +169,7 @@ spec fn Week.could_discover(self, trail: Trail, step: Point, night: Night) -> Bo
   has_exposure and waited <= longest_wait(step) and can_finish
 }
 
-// The last night on which an open case could be followed up, going by the forecast.
+// The last night on which a follow-up of an open case could still lead to its discovery.
 pub fn Week.last_chance(self, case: Size) -> Night? {
   // There's a deadline exactly when a discovery is still possible, and no later night would do.
   spec step = @trails[case].motion()
@@ -172,7 +183,7 @@ pub fn Week.last_chance(self, case: Size) -> Night? {
   trail = @trails[case]
   for night in reverse @night..night_count {
     left = if night == @night { @exposures_left() } else { @survey.forecast[night].allowance }
-    is_barred = trail.was_linked_on(night) or is_too_late(trail, night)
+    is_barred = trail.was_linked_on(night) or @is_dead_end(trail, night)
     if left > 0 and trail.is_warm(night) and not is_barred { return night }
   }
 
@@ -191,7 +202,8 @@ pub fn Week.refusal_to_follow_up(self, case: Size) -> Refusal? {
   trail = @trails[case]
   if trail.was_linked_on(@night) { return :linked_tonight }
   if is_too_late(trail, @night) { return :too_late }
-  if @exposures_left() == 0 { :no_exposures } else { none }
+  if @exposures_left() == 0 { return :no_exposures }
+  if @is_dead_end(trail, @night) { :clouded_out } else { none }
 }
 
 // Spends an exposure on the middle of the case's search area, and logs the case if it's new.

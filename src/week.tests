@@ -184,6 +184,23 @@ test "Sunday's exposures aren't wasted on a trail that can't be finished" {
   expect week.follow_up(0) fails :too_late
 }
 
+test "the clouds are only blamed if there's no other reason to refuse" {
+  // This faulty pixel steps as a near-Earth asteroid does, and Wednesday is overcast.
+  var week = small_week()
+  week.log(defect_case)
+  week.end_night()
+  for _ in 0..3 {
+    expect week.follow_up(defect_case) fails :clouded_out
+    week.follow_up(tuesday_case)
+    expect week.follow_up(defect_case) fails :searching
+    week.give_up_search()
+  }
+
+  expect week.follow_up(defect_case) fails :no_exposures
+  week.discard(defect_case)
+  expect week.follow_up(defect_case) fails :closed
+}
+
 test "any asteroid in the queue can be discovered, by a player who follows it alone" (seed: u64) {
   start = Week.new(Survey.new(seed))
   for case, trail in start.trails {
