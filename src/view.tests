@@ -127,6 +127,15 @@ test "an asteroid leaves its cell in a follow-up, with a look-alike one nudge aw
   expect shown_at(player.press(" "), origin) == ' '
 }
 
+test "an asteroid that jumps onto the brightest kind of star still shows" {
+  var player = Player.new(1840)
+  star = Point { x: 2, y: 0 }
+  first = player.press(down + "f")
+  second = player.press(" ")
+  expect shown_at(first, star) == '@' and shown_at(second, star) == '●'
+  expect shown_at(first, origin) == '●' and shown_at(second, origin) == '+'
+}
+
 test "a discarded faulty pixel scores, and is crossed out in other fields" {
   var player = Player.new(1)
   player.select(source => source is :defect(_))
