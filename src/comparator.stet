@@ -91,6 +91,12 @@ fn Comparator.look_at(self, week: Week, slide: Slide, cell: Point) -> (Str, u8) 
     not has_asteroid and not has_star and any defect in week.known_defects { defect.pixel == pixel }
   }
 
+  // A star never hides an asteroid: the two together look different from the star alone.
+  claim if week.survey.sky.star_at(place) is some(star) {
+    looks_alone = result.0 == glyph(star.light(plate.time)).0
+    looks_alone == (not has_asteroid and not has_defect)
+  }
+
   sources = week.sources_shown(slide.pair, @side, @alignment, cell)
   if sources.is_empty() and corner(slide.area, cell) is some(mark) { return (mark, area_color) }
   look(sources, slide.pair.plate(@side).time, week)

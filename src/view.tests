@@ -136,6 +136,20 @@ test "an asteroid that jumps onto the brightest kind of star still shows" {
   expect shown_at(first, origin) == '●' and shown_at(second, origin) == '+'
 }
 
+test "both ends of a jump blink, whatever steady star is behind either" {
+  motion = Point { x: 2, y: 0 }
+  star_light = each(1..=5)
+  patch = Area { center: origin, reach: Point { x: 50, y: 50 } }.points()
+  star = patch.first_where(place => Sky { seed: 1 }.star_at(place)?.shine == :steady(star_light))
+
+  // The follow-up's plates are taken in hours 2 and 3.
+  start = (star else panic("no star is that bright")).minus(motion.times(each(2, 3)))
+  var player = Player.with_asteroids([Asteroid { start, motion, veer: origin, light: each(1..=5) }])
+  first = player.press("f")
+  second = player.press(" ")
+  for end in [origin, motion] { expect shown_at(first, end) != shown_at(second, end) }
+}
+
 test "a discarded faulty pixel scores, and is crossed out in other fields" {
   var player = Player.new(1)
   player.select(source => source is :defect(_))
