@@ -1,9 +1,6 @@
 # Notes
 
 ## Open questions
-- **May a bright star hide the asteroid in a follow-up?** Light adds up only as far as @. That hides
-  it on one plate in about 1 follow-up in 150, and on both in about 1 in 50,000 (`--seed 1840`, S02
-  on Monday), which is an exception to rule 6. A character brighter than @ would show it.
 - **Should the shading move with the sky when the camera is held still?** It stays put, so in about
   1 follow-up in 11, plate B shows the asteroid just outside it. That's an exception to rule 5.
 
@@ -37,8 +34,9 @@
 - Other asteroids cross the follow-up fields. They take a different step, and can't be discovered.
   One may happen to move to where the wanted asteroid was.
 - In a follow-up, the asteroid may lie on top of a star, a faulty pixel or another asteroid. Their
-  light adds up, as far as @, and marking that cell counts as marking the asteroid. A known faulty
-  pixel shows as × only when it's alone in its cell.
+  light adds up, and marking that cell counts as marking the asteroid. A known faulty pixel shows as
+  × only when it's alone in its cell.
+- A cell with more light than @ shows ●, however much more.
 - In a follow-up, an asteroid may land where a faulty pixel was. With the camera held still, a star
   may slide into a variable star's cell.
 - The logbook gives a speck's family by its apparent step, so logged junk has one too.

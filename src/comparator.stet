@@ -55,7 +55,8 @@ table glyph(light: Int) -> (Str, u8) {
   2    => ("+", 252)
   3    => ("*", 255)
   4    => ("#", 230)
-  else => ("@", 228)
+  5    => ("@", 228)
+  else => ("●", 226)
 }
 
 // How a speck is drawn in its first plate, if nothing else is in its cell.
@@ -71,7 +72,7 @@ fn put(edit frame: Frame, cell: Point, text: Str, style: Style) {
 }
 
 spec fn is_speck(text: Str) -> Bool {
-  text == "·" or text == "+" or text == "*" or text == "#" or text == "@"
+  text == "·" or text == "+" or text == "*" or text == "#" or text == "@" or text == "●"
 }
 
 // The character for one cell of the field, and its color.

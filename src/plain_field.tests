@@ -50,8 +50,8 @@ pub fn picture(
     rows,
     row => List
       .filled_by(columns, column => {
-        level = min(light.get((column, row)) else 0, 5)
-        if crosses.has((column, row)) { "×" } else { [" ", "·", "+", "*", "#", "@"][level] }
+        level = min(light.get((column, row)) else 0, 6)
+        if crosses.has((column, row)) { "×" } else { [" ", "·", "+", "*", "#", "@", "●"][level] }
       })
       .join(""),
   )
