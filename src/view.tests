@@ -150,6 +150,15 @@ test "both ends of a jump blink, whatever steady star is behind either" {
   for end in [origin, motion] { expect shown_at(first, end) != shown_at(second, end) }
 }
 
+test "a passer-by doesn't make the wanted asteroid look like a star" {
+  var player = Player.new(57)
+  start = Point { x: 9, y: -2 }
+  first = player.press(down + "lny" + down.repeat(5) + "f")
+  expect first.contains("S02 follow-up") and shown_at(first, start) == '+'
+  expect shown_at(player.press(" "), start) == ' '
+  expect player.press(keys_to(Point { x: 7, y: -1 }) + "\r").contains("Linked! S02 is real.")
+}
+
 test "a discarded faulty pixel scores, and is crossed out in other fields" {
   var player = Player.new(1)
   player.select(source => source is :defect(_))
