@@ -8,6 +8,10 @@ pub type Night = Int where 0 <= it < night_count
 // Hours since the dome opened, at 21:00.
 pub type Hour = Int where 0 <= it <= 8
 
+// The survey has the telescope first. After that, a follow-up starts each hour, three at most.
+pub const first_follow_up_hour = 2
+pub const last_follow_up_hour = 4
+
 pub data Time { night: Night, hour: Hour }
 
 // Hours since the dome opened on Monday.

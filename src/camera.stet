@@ -131,6 +131,13 @@ pub spec fn Camera.shows_jump(self, sky: Sky, pair: Pair, rock: Asteroid) -> Boo
   not has_star and not has_asteroid and not has_defect
 }
 
+// Whether `other` moves into the place that `rock` leaves in this hour, or out of the one that it
+// reaches. With the stars held still, that end of its jump could pass for a star.
+pub spec fn hides_jump(other: Asteroid, rock: Asteroid, night: Int, hour: Int) -> Bool {
+  exact_place(other, night, hour + 1) == exact_place(rock, night, hour)
+    or exact_place(other, night, hour) == exact_place(rock, night, hour + 1)
+}
+
 const nudges = [
   Point { x: 2, y: 1 },
   Point { x: -3, y: 0 },

@@ -2,8 +2,8 @@
 // survey flags at the start of each night.
 import random { Rng }
 import ./asteroid { Asteroid, Family }
-import ./calendar { Night, Time, night_count }
-import ./camera { Camera, Defect, Pair, Plate, Side, Source, field }
+import ./calendar { Night, Time, first_follow_up_hour, last_follow_up_hour, night_count }
+import ./camera { Camera, Defect, Pair, Plate, Side, Source, field, hides_jump }
 import ./geometry { Point, origin }
 import ./sky { Sky }
 import ./weather { Forecast, draw_forecast }
@@ -37,6 +37,23 @@ pub spec fn Survey.flags_real_asteroids(self) -> Bool {
   }
 }
 
+// Whether none of the others hides this asteroid's jump, whenever a follow-up is taken.
+pub spec fn has_clear_path(rock: Asteroid, others: [Asteroid]) -> Bool {
+  every other in others {
+    every night in 0..night_count {
+      every hour in first_follow_up_hour..=last_follow_up_hour {
+        not hides_jump(other, rock, night, hour)
+      }
+    }
+  }
+}
+
+pub spec fn Survey.has_clear_paths(self) -> Bool {
+  every speck in @specks {
+    if speck.source is :asteroid(rock) { has_clear_path(rock, @sky.asteroids) }
+  }
+}
+
 // Whether the nudge tells a faulty pixel from a star, and an asteroid from both. That includes
 // sliding no star or faulty pixel into the cell that the asteroid leaves.
 spec fn Speck.can_be_told_apart(self, sky_seed: u64, camera: Camera) -> Bool {
@@ -48,6 +65,7 @@ spec fn Speck.can_be_told_apart(self, sky_seed: u64, camera: Camera) -> Bool {
 
 pub fn Survey.new(seed: u64) -> Survey {
   claim result.flags_real_asteroids()
+  claim result.has_clear_paths()
   claim every speck in result.specks { speck.can_be_told_apart(result.sky.seed, result.camera) }
 
   var rng = random.new(seed)

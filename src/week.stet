@@ -1,15 +1,12 @@
 // The rules of the game: one week of nights, and what the player may do in it.
-import ./calendar { Night, Time, night_count }
-import ./camera { Alignment, Defect, Pair, Plate, Side, Source, field }
+import ./calendar { Night, Time, first_follow_up_hour, night_count }
+import ./camera { Alignment, Defect, Pair, Plate, Side, Source, field, hides_jump }
 import ./geometry { Area, Point, origin }
-import ./survey { Speck, Survey }
+import ./survey { Speck, Survey, has_clear_path }
 import ./trail { Trail, area_holds_asteroid, is_in_area }
 
 // What the player gets for rightly discarding a faulty pixel or a variable star.
 pub const discard_points = 1
-
-// The survey has the telescope until then. After that, a follow-up starts each hour.
-const first_follow_up_hour = 2
 
 pub table Refusal | message: Str {
   closed          | "That case is closed."
@@ -91,9 +88,14 @@ pub type Week {
         and is_in_area(rock, search.area, @night, search.pair.hour + 1)
     }
   }
+  // No other asteroid gets in the way of one that's a case.
+  claim every trail in @trails {
+    if trail.subject() is :asteroid(rock) { has_clear_path(rock, @survey.sky.asteroids) }
+  }
 
 pub fn Week.new(take survey: Survey) -> Week {
   proved require survey.flags_real_asteroids()
+  proved require survey.has_clear_paths()
 
   trails = survey.specks.map(speck => Trail.new(speck))
   Week { survey, trails }
@@ -244,6 +246,11 @@ pub fn Week.follow_up(edit self, case: Size) {
         @survey.camera.shows_jump(@survey.sky, search.pair, rock)
       }
     }
+  }
+
+  // No other asteroid hides either end of the wanted one's jump.
+  claim if succeeds and @search is some(search) and @trails[case].subject() is :asteroid(rock) {
+    every other in @survey.sky.asteroids { not hides_jump(other, rock, @night, search.pair.hour) }
   }
 
   if @refusal_to_follow_up(case) is some(refusal) { fail refusal }

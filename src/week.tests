@@ -401,6 +401,26 @@ fn Week.check_jump(self, pair: Pair, seen: Asteroid) {
   }
 }
 
+test "no other asteroid hides an end of the wanted one's jump, at any hour" (seed: u64) {
+  for first_search in every_search(seed) {
+    var week = copy first_search
+    while week.search is some(search) {
+      week.check_ends(search)
+      week.give_up_search()
+      week.follow_up(search.case) catch :no_exposures {}
+    }
+  }
+}
+
+// Each end of the wanted asteroid's jump has no asteroid on the other plate.
+fn Week.check_ends(self, search: Search) {
+  wanted = @trails[search.case].subject()
+  if wanted is not :asteroid(_) { return }
+  left_behind = @sources_shown(search.pair, :second, :stars, @cell_of(wanted, :first))
+  ahead = @sources_shown(search.pair, :first, :stars, @cell_of(wanted, :second))
+  expect (left_behind + ahead).all(source => source is not :asteroid(_))
+}
+
 test "only the wanted asteroid takes the wanted step, anywhere in a follow-up" (seed: u64) {
   for week in every_search(seed) {
     search = week.current_search()
