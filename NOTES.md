@@ -16,6 +16,8 @@
    faulty pixel stays with the camera, and a variable star changes in place.
 7. The logbook gives me a deadline exactly when the case, if real, can still be discovered, and no
    follow-up is allowed that couldn't lead there.
+8. With the stars held still, no steady star or other asteroid, by itself, hides either end of my
+   asteroid's jump.
 
 ## Other rules
 - Every week has the same weather in a different order: three nights with 3 exposures, two with 2,
@@ -32,7 +34,7 @@
 - The telescope's move between two plates never slides anything into the cell that an asteroid
   leaves. So a queued asteroid's cell goes dark on plate B, whichever is held still.
 - Other asteroids cross the follow-up fields. They take a different step, and can't be discovered.
-  One may happen to move to where the wanted asteroid was.
+  None moves into the cell of sky that the wanted one leaves, or out of the one that it reaches.
 - In a follow-up, the asteroid may lie on top of a star, a faulty pixel or another asteroid. Their
   light adds up, and marking that cell counts as marking the asteroid. A known faulty pixel shows as
   × only when it's alone in its cell.

@@ -17,6 +17,9 @@ const speck_reach = field.reach.minus(Point { x: 7, y: 3 })
 // Specks are further apart on the sky than any asteroid travels in a week.
 const speck_spacing = 5000
 
+// A speck's asteroids all start within this many rows of it.
+const band_reach = 2000
+
 // How near to an asteroid another one passes.
 const passing_reach = Point { x: 10, y: 3 }
 
@@ -37,15 +40,17 @@ pub spec fn Survey.flags_real_asteroids(self) -> Bool {
   }
 }
 
-// Whether none of the others hides this asteroid's jump, whenever a follow-up is taken.
-pub spec fn has_clear_path(rock: Asteroid, others: [Asteroid]) -> Bool {
-  every other in others {
-    every night in 0..night_count {
-      every hour in first_follow_up_hour..=last_follow_up_hour {
-        not hides_jump(other, rock, night, hour)
-      }
+// Whether `other` never hides this asteroid's jump, whenever a follow-up is taken.
+spec fn stays_clear(other: Asteroid, rock: Asteroid) -> Bool {
+  every night in 0..night_count {
+    every hour in first_follow_up_hour..=last_follow_up_hour {
+      not hides_jump(other, rock, night, hour)
     }
   }
+}
+
+pub spec fn has_clear_path(rock: Asteroid, others: [Asteroid]) -> Bool {
+  every other in others { stays_clear(other, rock) }
 }
 
 pub spec fn Survey.has_clear_paths(self) -> Bool {
@@ -130,8 +135,14 @@ fn draw_family(edit rng: Rng, can_return: Bool) -> Family {
   }
 }
 
+spec fn starts_near(rock: Asteroid, row: Int, reach: Int) -> Bool {
+  row - reach <= rock.start.y <= row + reach
+}
+
 // An asteroid of this family that's at `place` at this time.
 fn draw_asteroid(edit rng: Rng, family: Family, place: Point, time: Time) -> Asteroid {
+  claim starts_near(result, place.y, band_reach / 4)
+
   speed = match family {
     :trojan => Point { x: 1, y: 1 }
     :main_belt => Point { x: 2, y: 1 }
@@ -149,6 +160,7 @@ fn draw_asteroid(edit rng: Rng, family: Family, place: Point, time: Time) -> Ast
 // Each moves differently from it, so a careful player can tell them apart.
 fn draw_passers_by(edit rng: Rng, rock: Asteroid, first_night: Night) -> List<Asteroid> {
   claim every other in result { other.motion != rock.motion }
+  claim every other in result { starts_near(other, rock.start.y, band_reach / 2) }
 
   var passers_by = List<Asteroid>()
   for night in first_night + 1..night_count {
@@ -162,9 +174,47 @@ fn draw_passers_by(edit rng: Rng, rock: Asteroid, first_night: Night) -> List<As
   passers_by
 }
 
+// Whether `other` could be a step ahead of this asteroid in a follow-up, or a step behind it.
+fn gets_in_the_way(other: Asteroid, rock: Asteroid) -> Bool {
+  claim result == not stays_clear(other, rock)
+
+  for night in 0..night_count {
+    for hour in first_follow_up_hour..=last_follow_up_hour {
+      time = Time { night, hour }
+      gap = other.place_at(time).minus(rock.place_at(time))
+      if gap == rock.motion or gap.plus(other.motion) == origin { return true }
+    }
+  }
+
+  false
+}
+
+// Each speck has its own band of the sky. This says that the next one's is still empty.
+spec fn Survey.has_room(self) -> Bool {
+  every rock in @sky.asteroids {
+    rock.start.y <= speck_spacing * (@specks.size - 1) + band_reach
+  }
+}
+
+// Asteroids that start in different bands never meet.
+proof fn bands_are_apart() {
+  claim every rock: Asteroid {
+    every other: Asteroid {
+      if not starts_near(other, rock.start.y, speck_spacing - 2 * band_reach - 1) {
+        stays_clear(other, rock)
+      }
+    }
+  }
+}
+
 // Tries one place on the sky after another, until the speck stands clear of everything else.
 fn Survey.add_speck(edit self, edit rng: Rng, kind: Kind, night: Night) {
   claim if (old self).flags_real_asteroids() { @flags_real_asteroids() }
+  claim if (old self).has_room() { @has_room() }
+  claim if (old self).flags_real_asteroids() and (old self).has_room() {
+    if (old self).has_clear_paths() { @has_clear_paths() }
+  }
+
   claim @specks.size == old @specks.size + 1 and (old @specks).is_prefix_of(@specks)
   claim @specks[@specks.size - 1].can_be_told_apart(@sky.seed, @camera)
 
@@ -193,6 +243,13 @@ fn Survey.add_speck(edit self, edit rng: Rng, kind: Kind, night: Night) {
     prove if source is :asteroid(rock) { nearby.asteroids.has(rock) and plate.shows(rock) }
     prove if source is :asteroid(rock) { @camera.shows_jump(nearby, speck.pair, rock) }
     if speck.stands_clear(nearby, @camera) {
+      // This comes last, so that it has no effect on which specks a seed gives.
+      if source is :asteroid(rock) {
+        nearby.asteroids.retain(other => not gets_in_the_way(other, rock))
+      }
+
+      prove every other in nearby.asteroids { starts_near(other, place.y, band_reach) }
+      proof bands_are_apart()
       @sky.asteroids.extend(nearby.asteroids)
       @specks.push(speck)
       return

@@ -443,6 +443,7 @@ test "another asteroid crosses about two in three of the follow-ups that are put
   }
 
   // One is drawn for 70% of nights, and 1 in 12 of those is dropped for taking the wanted step.
+  // A few more are dropped for getting in the way.
   expect 58 <= 100 * crossed / put_off <= 72
 }
 
