@@ -444,6 +444,41 @@ fn cells_where(frame: Frame, is_wanted: fn(Style) -> Bool) -> List<Point> {
   cells
 }
 
+// The cells that are shaded, including the one that's highlighted or has the cursor.
+fn shaded_cells(frame: Frame) -> List<Point> {
+  cells_where(frame, style => style.background != Color.numbered(16) or style.reverse)
+}
+
+// The cells between a top left corner and a bottom right one.
+fn cells_between(from: (Int, Int), to: (Int, Int)) -> List<Point> {
+  field.points().filter(cell => from.0 <= cell.x <= to.0 and from.1 <= cell.y <= to.1)
+}
+
+test "with the camera held still, the shading shifts with the stars, and the cursor doesn't" {
+  var player = Player.new(2)
+  _ = player.press(down.repeat(2) + "fa")
+  expect shaded_cells(player.frame()) == cells_between((-4, -2), (4, 2))
+  expect cells_where(player.frame(), style => style.reverse) == [origin]
+
+  asteroid = Point { x: 5, y: 1 }
+  expect shown_at(player.press(" "), asteroid) != ' '
+  expect shaded_cells(player.frame()) == cells_between((-2, -1), (6, 3))
+  expect cells_where(player.frame(), style => style.reverse) == [origin]
+  expect player.press(keys_to(asteroid) + "\r").contains("Linked! S03 is real.")
+}
+
+test "shading that shifts off the field isn't drawn" {
+  var player = Player.new(1)
+  screen = player.press("lnyn" + down.repeat(5) + "fa ")
+  expect screen.contains("S01 follow-up")
+  expect shaded_cells(player.frame()) == cells_between((-24, -7), (19, 5))
+  expect not screen.contains("┌") and not screen.contains("└")
+  for y in -8..=8 {
+    expect shown_at(screen, Point { x: -25, y }) == if y == 0 { '>' } else { '│' }
+    expect player.frame().runs()[y + 11][0].style.background == Color.numbered(16)
+  }
+}
+
 // Checks every cell of the field, and its labels, on both plates and in both alignments.
 fn Player.check_field(edit self, crossed: [Point], pair: Pair, shaded: Area) {
   views: [(Side, Alignment, Str); 4] = [
@@ -458,8 +493,7 @@ fn Player.check_field(edit self, crossed: [Point], pair: Pair, shaded: Area) {
     frame = @frame()
     picture = plain_field.picture(@app.week.survey, crossed, pair, side, alignment)
     expect field_text(frame) == plain_field.with_corners(picture, shaded)
-    expect cells_where(frame, style => style.background != Color.numbered(16) or style.reverse)
-      == on_screen
+    expect shaded_cells(frame) == on_screen
     expect cells_where(frame, style => style.color == style.background).is_empty()
     expect frame.text().contains("{alignment.name} held still")
     expect frame.text().contains(if side == :first { "[A] B" } else { "A [B]" })
