@@ -69,6 +69,15 @@ pub fn App.slide(self) -> Slide? {
     }
   }
 
+  // Whichever plate is up, and whichever is held still, the cell that shows it is shaded.
+  claim if @week.search is some(search) and result is some(slide) {
+    if @week.trails[search.case].subject() is :asteroid(rock) {
+      place = rock.place_at(search.pair.plate(@comparator.side).time)
+      middle = search.pair.place_shown(@comparator.side, @comparator.alignment, origin)
+      @comparator.shading(slide).has(place.minus(middle))
+    }
+  }
+
   if @week.search is some(search) {
     area = Area { ..search.area, center: origin }
     title = "{case_name(search.case)} follow-up"

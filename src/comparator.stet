@@ -38,9 +38,12 @@ pub fn Comparator.switch_alignment(edit self) {
 // in the field's cells, and stay put on the screen while the plates blink.
 pub data Slide { title: Text, pair: Pair, area: Area, focus: Point, has_cursor: Bool = false }
 
-fn Slide.style_at(self, cell: Point, color: Color) -> Style {
+// The cells that are shaded in this view of a slide.
+pub fn Comparator.shading(self, slide: Slide) -> Area { slide.area }
+
+fn Slide.style_at(self, cell: Point, color: Color, shading: Area) -> Style {
   if cell != @focus {
-    Style { color, background: if @area.has(cell) { area_tint } else { night_sky } }
+    Style { color, background: if shading.has(cell) { area_tint } else { night_sky } }
   } else if @has_cursor {
     cursor_style
   } else {
@@ -99,7 +102,10 @@ fn Comparator.look_at(self, week: Week, slide: Slide, cell: Point) -> (Str, u8) 
   }
 
   sources = week.sources_shown(slide.pair, @side, @alignment, cell)
-  if sources.is_empty() and corner(slide.area, cell) is some(mark) { return (mark, area_color) }
+  if sources.is_empty() and corner(@shading(slide), cell) is some(mark) {
+    return (mark, area_color)
+  }
+
   look(sources, slide.pair.plate(@side).time, week)
 }
 
@@ -107,7 +113,7 @@ pub fn Comparator.draw(self, edit frame: Frame, week: Week, slide: Slide) {
   draw_border(edit frame)
   for cell in field.points() {
     (text, color) = @look_at(week, slide, cell)
-    put(edit frame, cell, text, slide.style_at(cell, :numbered(color)))
+    put(edit frame, cell, text, slide.style_at(cell, :numbered(color), @shading(slide)))
   }
 
   // These point at the focus on a terminal that has no colors.

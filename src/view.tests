@@ -479,8 +479,9 @@ test "shading that shifts off the field isn't drawn" {
   }
 }
 
-// Checks every cell of the field, and its labels, on both plates and in both alignments.
-fn Player.check_field(edit self, crossed: [Point], pair: Pair, shaded: Area) {
+// Checks every cell of the field, and its labels, on both plates and in both alignments. `area` is
+// what plate A shades.
+fn Player.check_field(edit self, crossed: [Point], pair: Pair, area: Area) {
   views: [(Side, Alignment, Str); 4] = [
     (:first, :stars, " "),
     (:second, :stars, "a"),
@@ -488,8 +489,10 @@ fn Player.check_field(edit self, crossed: [Point], pair: Pair, shaded: Area) {
     (:first, :camera, "a"),
   ]
 
-  on_screen = shaded.points().filter(cell => cell.x.abs() <= 24 and cell.y.abs() <= 8)
   for (side, alignment, key_to_next) in views {
+    shifts = @app.week.search is not none and side == :second and alignment == :camera
+    shaded = if shifts { Area { ..area, center: area.center.minus(pair.nudge) } } else { area }
+    on_screen = shaded.points().filter(cell => cell.x.abs() <= 24 and cell.y.abs() <= 8)
     frame = @frame()
     picture = plain_field.picture(@app.week.survey, crossed, pair, side, alignment)
     expect field_text(frame) == plain_field.with_corners(picture, shaded)
