@@ -1,8 +1,7 @@
 # Notes
 
 ## Open questions
-- **Should the shading move with the sky when the camera is held still?** It stays put, so in about
-  1 follow-up in 11, plate B shows the asteroid just outside it. That's an exception to rule 5.
+None.
 
 ## Rules that must always hold
 1. Every field shows the same sky through the same camera. Stars keep their places, faulty pixels
@@ -10,8 +9,8 @@
 2. I get a discovery for three sightings of the same real asteroid, and for nothing less.
 3. I never take more follow-up exposures than the night allows, and a refused one costs nothing.
 4. The search area grows for every night that I put a trail off.
-5. The search is fair: a real asteroid is inside its search area, all of that area is on the screen,
-   and marking the asteroid links it.
+5. The search is fair: a real asteroid is inside the shading on both plates, whichever I hold still,
+   and marking it links it. With the stars held still, all of the search area is on the screen.
 6. I can tell what a speck is by looking: an asteroid moves against both the stars and the camera, a
    faulty pixel stays with the camera, and a variable star changes in place.
 7. The logbook gives me a deadline exactly when the case, if real, can still be discovered, and no
@@ -50,5 +49,6 @@
 - Junk gets the deadline and the refusals that an asteroid with its step would.
 - "Mon 01:00" means the small hours of Monday night.
 - Nothing is saved. Quitting prints the score and the seed. "Play another week" uses the next seed.
-- The shading and the cursor stay put on the screen. So with the camera held still, plate B may show
-  the asteroid just outside the shading, though never off the screen. Plate A always shows it inside.
+- In a follow-up, the shading and its corners belong to the sky: with the camera held still, they
+  shift with the stars on plate B. Any part that shifts off the field isn't drawn. The cursor stays
+  put on the screen, and so does the box around a speck outside a follow-up.

@@ -54,7 +54,7 @@ pub fn App.slide(self) -> Slide? {
   claim if @week.search is some(search) {
     result is some(slide)
       and slide.pair == search.pair
-      and slide.has_cursor
+      and slide.is_search
       and slide.focus == @cursor
       and slide.area == Area { center: origin, reach: @week.trails[search.case].reach(@week.night) }
       and slide.area.reach.is_within(field.reach)
@@ -81,7 +81,7 @@ pub fn App.slide(self) -> Slide? {
   if @week.search is some(search) {
     area = Area { ..search.area, center: origin }
     title = "{case_name(search.case)} follow-up"
-    return Slide { title, pair: search.pair, area, focus: @cursor, has_cursor: true }
+    return Slide { title, pair: search.pair, area, focus: @cursor, is_search: true }
   }
 
   case = try @selected_case()

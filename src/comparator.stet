@@ -34,17 +34,22 @@ pub fn Comparator.switch_alignment(edit self) {
   @alignment = if @alignment == :stars { :camera } else { :stars }
 }
 
-// What to put in the comparator. `area` is shaded, and the cell at `focus` is picked out. Both are
-// in the field's cells, and stay put on the screen while the plates blink.
-pub data Slide { title: Text, pair: Pair, area: Area, focus: Point, has_cursor: Bool = false }
+// What to put in the comparator, in the field's cells. `area` is what the first plate shades. The
+// cell at `focus` is picked out, as the cursor in a search, and stays put while the plates blink.
+pub data Slide { title: Text, pair: Pair, area: Area, focus: Point, is_search: Bool = false }
 
-// The cells that are shaded in this view of a slide.
-pub fn Comparator.shading(self, slide: Slide) -> Area { slide.area }
+// The cells that are shaded in this view of a slide. A search's area belongs to the sky, so it
+// shifts with the stars. The box around a speck stays put on the screen.
+pub fn Comparator.shading(self, slide: Slide) -> Area {
+  if not slide.is_search { return slide.area }
+  pan = slide.pair.place_shown(@side, @alignment, origin).minus(slide.pair.center)
+  Area { ..slide.area, center: slide.area.center.minus(pan) }
+}
 
 fn Slide.style_at(self, cell: Point, color: Color, shading: Area) -> Style {
   if cell != @focus {
     Style { color, background: if shading.has(cell) { area_tint } else { night_sky } }
-  } else if @has_cursor {
+  } else if @is_search {
     cursor_style
   } else {
     Style { color, background: speck_tint, underline: true }
@@ -111,9 +116,10 @@ fn Comparator.look_at(self, week: Week, slide: Slide, cell: Point) -> (Str, u8) 
 
 pub fn Comparator.draw(self, edit frame: Frame, week: Week, slide: Slide) {
   draw_border(edit frame)
+  shading = @shading(slide)
   for cell in field.points() {
     (text, color) = @look_at(week, slide, cell)
-    put(edit frame, cell, text, slide.style_at(cell, :numbered(color), @shading(slide)))
+    put(edit frame, cell, text, slide.style_at(cell, :numbered(color), shading))
   }
 
   // These point at the focus on a terminal that has no colors.
