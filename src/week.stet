@@ -184,6 +184,11 @@ pub fn Week.last_chance(self, case: Size) -> Night? {
 
   trail = @trails[case]
   for night in reverse @night..night_count {
+    // Every later night has been ruled out.
+    invariant every later in night..night_count {
+      not (@is_open(case) and @could_discover(trail, step, later))
+    }
+
     left = if night == @night { @exposures_left() } else { @survey.forecast[night].allowance }
     is_barred = trail.was_linked_on(night) or @is_dead_end(trail, night)
     if left > 0 and trail.is_warm(night) and not is_barred { return night }
