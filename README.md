@@ -13,7 +13,8 @@ It needs a UTF-8 terminal of at least 80 by 24, and looks best with 256 colors.
 ## How to play
 Each case blinks between two plates that were taken an hour apart. A **variable star** changes in
 place. A **faulty pixel** jumps, but stays put when you hold the camera still. An **asteroid** jumps
-whichever you hold still.
+whichever you hold still. From faint to bright, a speck is one of `· + * # @`. Specks that share a
+cell add their light, and more than `@` shows as `●`.
 
 | Key | What it does |
 |-|-|
@@ -32,6 +33,10 @@ two different nights, you spend an exposure and pick your asteroid out of the sh
 one try. That area grows each night that you wait, and the trail goes cold when it outgrows the
 field. The week has 14 exposures and at least ten asteroids, so you'll have to choose.
 
+The logbook gives each case a deadline: the last night on which a follow-up could still lead to its
+discovery, going by the forecast and tonight's exposures. If there's none, it says "too late", and a
+follow-up is refused at no cost.
+
 | Asteroid | Columns it moves in an hour | Points | Nights that it can wait |
 |-|-|-|-|
 | Trojan | 1 | 15 | 3 |
@@ -47,11 +52,18 @@ field. The week has 14 exposures and at least ten asteroids, so you'll have to c
   asteroid that's in the sky, at three different times, and the last two come from follow-up
   exposures on different nights. No sighting is ever lost.
 - **Exposures.** No night has more follow-up exposures than it allows, and none is refunded. A
-  refused one changes nothing. One is refused only if there's none left, a search is under way, the
-  case is closed or was linked tonight, or it's Sunday and the case has one sighting.
-- **The search.** The search area is wider and taller for each night that you wait. It all fits in
-  the field, it's the area that a follow-up shades, and the cursor can go to any cell. With the stars
-  held still, a real asteroid is inside it on both plates, though a bright star may hide it.
+  refused one changes nothing.
+- **Deadlines.** An open case's deadline is the last night on which a follow-up could lead to its
+  discovery, and it has none only if there's no such night. That night must have an exposure, be
+  within the table's wait, and give either the third sighting or a second with time for the third.
+  Unless a search is under way, an open case can be followed up exactly when tonight is such a
+  night. Junk is treated as an asteroid with its step would be.
+- **The search.** The search area is wider and taller for each night that you wait. A follow-up is
+  centered on it, it's no larger than the field, and the cursor can go to any cell. A real asteroid
+  is inside the area to shade on both plates, whichever you hold still.
+- **Seeing the jump.** A star with an asteroid in its cell never looks as it would alone. In a
+  follow-up, no other asteroid moves into the cell of sky that the wanted one leaves, or out of the
+  one that it reaches.
 - **Marking.** A mark links a sighting exactly when the case's own asteroid is under the cursor, on
   either plate, whichever you hold still.
 - **Telling specks apart.** The telescope always moves between two plates. Its step is never that of
@@ -67,11 +79,15 @@ These hold as long as the arithmetic doesn't overflow, which is checked at run t
   screen, how bright a speck looks, and the keys are tested: every cell of a field is compared with
   a plain picture, on both plates and in both alignments. The panels and the report have examples.
   A larger terminal is checked to show the same screens, with blank margins.
+- **The shading.** That it covers just the search area, and shifts with the stars, is tested. With
+  the camera held still, part of it can be off the field on plate B. That the asteroid itself is
+  still on the screen there is only tested.
 - **Places.** Most claims use the game's own formulas for where an asteroid is and where a plate
   points. That picture works them out again by itself.
 - **A case's status.** The claims take it as given that a case is open, discarded or cold, and that
-  a faulty pixel is known. Those are tested, as are the size of each search area and the last night
-  to follow a case up. Whole weeks are played beside a plain model of the rules.
+  a faulty pixel is known. Those are tested, as is the size of each search area. Whole weeks are
+  played beside a plain model of the rules, and each follow-up that's allowed in generated weather
+  is played on to a discovery.
 - **Making up a week.** Tests check the weather, and that each queued speck is clearly visible and
   behaves as only its kind does, including that a variable star changes. They check that each queued
   asteroid can be discovered, that asteroids stray and passers-by turn up, that no other asteroid
