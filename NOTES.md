@@ -37,16 +37,13 @@ None.
 - In a follow-up, the asteroid may lie on top of a star, a faulty pixel or another asteroid. Their
   light adds up, and marking that cell counts as marking the asteroid. A known faulty pixel shows as
   × only when it's alone in its cell.
-- A cell with more light than @ shows ●, however much more.
 - In a follow-up, an asteroid may land where a faulty pixel was. With the camera held still, a star
   may slide into a variable star's cell.
 - The logbook gives a speck's family by its apparent step, so logged junk has one too.
 - A logged case can still be discarded, and junk still earns its point.
 - On Sunday, a follow-up is refused for a case that has only one sighting.
-- A case's deadline is the last night on which a follow-up could still lead to its discovery, going
-  by the forecast and the exposures left tonight. If there's none, its row says "too late".
-- A follow-up is refused if clouds would prevent the third sighting. Any other refusal comes first.
-- Junk gets the deadline and the refusals that an asteroid with its step would.
+- A follow-up that can't lead to a discovery is refused because clouds would prevent the third
+  sighting. Where another refusal applies too, that one is given.
 - "Mon 01:00" means the small hours of Monday night.
 - Nothing is saved. Quitting prints the score and the seed. "Play another week" uses the next seed.
 - In a follow-up, the shading and its corners belong to the sky: with the camera held still, they
