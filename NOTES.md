@@ -17,6 +17,11 @@ None.
    follow-up is allowed that couldn't lead there.
 8. With the stars held still, no steady star or other asteroid, by itself, hides either end of my
    asteroid's jump.
+9. No way of playing beats the possible score. Following the plan that the report shows, with all
+   the junk discarded, earns exactly that.
+10. The archive never gives away what an open case is or where it's going, and never shows a speck
+    that hasn't arrived. A linked pair is answered at once, since the link has told me already.
+11. Looking through the archive costs nothing, and changes nothing in my week.
 
 ## Other rules
 - Every week has the same weather in a different order: three nights with 3 exposures, two with 2,
@@ -45,7 +50,20 @@ None.
 - A follow-up that can't lead to a discovery is refused because clouds would prevent the third
   sighting. Where another refusal applies too, that one is given.
 - "Mon 01:00" means the small hours of Monday night.
-- Nothing is saved. Quitting prints the score and the seed. "Play another week" uses the next seed.
+- Nothing is saved. Quitting prints the score and the seed, and the possible score too once the week
+  is over. "Play another week" uses the next seed, and `s` on the report starts the same one afresh.
 - In a follow-up, the shading and its corners belong to the sky: with the camera held still, they
   shift with the stars on plate B. Any part that shifts off the field isn't drawn. The cursor stays
   put on the screen, and so does the box around a speck outside a follow-up.
+- The archive lists every pair of plates taken so far, by case and then by time, as "queue",
+  "linked" or "missed". It opens on the selected case's latest pair, or else on the first row.
+- In the archive, a queue's pair has the desk's box, and a follow-up has that night's shading and no
+  cursor. Faulty pixels that I know by now show as ×.
+- A pair is answered if it was linked or its case is closed. It then says what the case was, and the
+  highlight follows that object. Until then, a missed pair has no highlight.
+- The archive opens blinking or paused, as the desk was. Leaving it puts the desk back just as it
+  was, including its plate, what's held still, the blinking and the last message.
+- `?` and `q` work in the archive. `q` asks first, unless the week is over.
+- Where plans tie, the report shows mine if my discoveries earn as much, whatever junk I left.
+- The supervisor says "Nobody could have done better" only for the possible score, junk included.
+- A "too late" case's details say that it can't be discovered, and give no points or search areas.
