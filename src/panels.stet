@@ -116,6 +116,8 @@ pub fn case_details(week: Week, case: Size) {
 
     fact("Seen", trail.sightings.map(sighting => night_name(sighting.pair.night)).join(", "))
     fact("A to B", motion_text(trail.motion()))
+    if week.last_chance(case) is none { return ui.label("It can't be discovered.") }
+
     fact("If real", "{trail.family().points} points")
     ui.label("Search area", style: muted)
     fact(

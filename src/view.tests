@@ -378,6 +378,17 @@ test "the logbook's deadline leaves a night for the third sighting" {
   expect after.contains("S04 was an asteroid") and not after.contains("S04 ●")
 }
 
+test "a case that's too late says so in its details, in place of its points and search areas" {
+  var player = Player.new(0)
+  in_time = player.press(down.repeat(3) + "l" + down)
+  too_late = player.press("ny" + down.repeat(5))
+  expect too_late.contains("It can't be discovered.") and not in_time.contains("can't be")
+  expect too_late.contains("Seen      Mon") and too_late.contains("A to B")
+  for words in ["If real", "25 points", "Search area", " tonight ", " tomorrow "] {
+    expect in_time.contains(words) and not too_late.contains(words)
+  }
+}
+
 test "a near-Earth asteroid that's linked at once is discovered before the clouds" {
   var player = Player.new(0)
   expect player.press(down.repeat(3) + "f\r").contains("S04 ●●○ near-Earth by Tue")
@@ -547,7 +558,9 @@ test "every field matches a plain picture, however long its trail waits" (seed: 
     trial.check_field(crossed, speck.pair, highlight)
     nights = player.app.week.night - speck.pair.night
     reach = plain_reach(speck.source.motion_in(speck.pair).x.abs(), nights)
-    expect trial.screen().contains("tonight  {2 * reach.x + 1} × {2 * reach.y + 1}")
+    is_too_late = player.app.week.last_chance(case) is none
+    size = "tonight  {2 * reach.x + 1} × {2 * reach.y + 1}"
+    expect trial.screen().contains(if is_too_late { "It can't be discovered." } else { size })
 
     _ = trial.press("f")
     if trial.app.week.search is some(search) {
