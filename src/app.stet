@@ -36,6 +36,8 @@ pub fn App.new(seed: u32) -> App {
 
 pub fn App.start_next_week(edit self) { self = App { ..App.new(@seed +% 1), dialog: none } }
 
+pub fn App.restart_week(edit self) { self = App { ..App.new(@seed), dialog: none } }
+
 pub fn case_name(case: Size) -> Text { "S{(case + 1).zero_pad(2)}" }
 
 fn describe(source: Source) -> Str {

@@ -39,6 +39,7 @@ pub fn show(edit app: App) {
 
 fn report(edit app: App) {
   ui.panel("The week's report", height: :fixed(rows - 1), padding: (2, 0), () => pages.report(app))
+  if ui.is_pressed(:char('s'), help: "same week again") { app.restart_week() }
   if ui.is_pressed(:char('r'), help: "play another week") { app.start_next_week() }
   if ui.is_pressed(:char('q'), help: "quit") { ui.quit() }
   ui.key_help()

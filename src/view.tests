@@ -337,6 +337,16 @@ test "the report says what became of each asteroid, and r starts another week" {
   expect player.press("r").contains("Score 0") and player.app.seed == 2
 }
 
+test "s starts the same week afresh, but only from the report" {
+  var player = Player.new(1)
+  _ = player.find_again()
+  expect player.press(up.repeat(4) + "ddlsb").contains("Exposures ■□")
+  expect player.press("ny".repeat(7)).contains("s same week again")
+  expect not player.app.week.known_defects.is_empty()
+  expect player.press("s") == Player.new(1).press("") and player.app == Player.new(1).app
+  expect player.press("?").contains("play the same week again")
+}
+
 test "the report has room for a week with every asteroid that the survey can flag" {
   seed = List.filled_by(2000, i => i).first_where(number => {
     Survey.new(u32(number)).specks.count(speck => speck.source is :asteroid(_)) == 15
