@@ -1,5 +1,4 @@
 // The state of the interface, and what the player can do to it.
-import ./asteroid { top_speed }
 import ./calendar { night_name }
 import ./camera { Source, field }
 import ./comparator { Comparator, Slide }
@@ -56,8 +55,8 @@ pub fn App.slide(self) -> Slide? {
   claim if @week.search is some(search) {
     result is some(slide)
       and slide.pair == search.pair
-      and slide.is_search
-      and slide.focus == @cursor
+      and slide.is_follow_up
+      and slide.focus == :cursor(@cursor)
       and slide.area == Area { center: origin, reach: @week.trails[search.case].reach(@week.night) }
       and slide.area.reach.is_within(field.reach)
   }
@@ -81,20 +80,11 @@ pub fn App.slide(self) -> Slide? {
   }
 
   if @week.search is some(search) {
-    area = Area { ..search.area, center: origin }
-    title = "{case_name(search.case)} follow-up"
-    return Slide { title, pair: search.pair, area, focus: @cursor, is_search: true }
+    return Slide.of_follow_up(case_name(search.case), search, :cursor(@cursor))
   }
 
   case = try @selected_case()
-  latest = @week.trails[case].latest()
-  focus = latest.place().minus(latest.pair.center)
-  Slide {
-    title: case_name(case),
-    pair: latest.pair,
-    area: Area { center: focus, reach: top_speed },
-    focus,
-  }
+  Slide.of_speck(case_name(case), @week.trails[case].latest())
 }
 
 fn App.say(edit self, tone: Tone, text: Str) { @notice = Notice { text, tone } }

@@ -1,10 +1,11 @@
 // The blink comparator: draws one plate of a pair at a time, in a frame.
 import extra/tui { Color, Frame, Style }
+import ./asteroid { top_speed }
 import ./calendar { Time }
 import ./camera { Alignment, Pair, Side, Source, field }
 import ./geometry { Area, Point, origin }
 import ./survey { Speck }
-import ./week { Week }
+import ./week { Search, Week }
 
 // The field and its border.
 pub const width = field.width() + 2
@@ -34,22 +35,45 @@ pub fn Comparator.switch_alignment(edit self) {
   @alignment = if @alignment == :stars { :camera } else { :stars }
 }
 
-// What to put in the comparator, in the field's cells. `area` is what the first plate shades. The
-// cell at `focus` is picked out, as the cursor in a search, and stays put while the plates blink.
-pub data Slide { title: Text, pair: Pair, area: Area, focus: Point, is_search: Bool = false }
+// What's picked out on a slide. The cursor and a highlighted cell stay put while the plates blink.
+pub type Focus = nothing | cursor(Point) | cell(Point)
 
-// The cells that are shaded in this view of a slide. A search's area belongs to the sky, so it
+// What to put in the comparator, in the field's cells. `area` is what the first plate shades.
+pub data Slide { title: Text, pair: Pair, area: Area, focus: Focus, is_follow_up: Bool = false }
+
+// A speck, highlighted and with a box around it.
+pub fn Slide.of_speck(name: Str, speck: Speck) -> Slide {
+  cell = speck.place().minus(speck.pair.center)
+  area = Area { center: cell, reach: top_speed }
+  Slide { title: name, pair: speck.pair, area, focus: :cell(cell) }
+}
+
+// A follow-up exposure, with its search area shaded.
+pub fn Slide.of_follow_up(name: Str, search: Search, focus: Focus) -> Slide {
+  area = Area { ..search.area, center: origin }
+  Slide { title: "{name} follow-up", pair: search.pair, area, focus, is_follow_up: true }
+}
+
+// The cell that's picked out in this view of a slide.
+pub fn Comparator.focus(self, slide: Slide) -> Point? {
+  match slide.focus {
+    :nothing => none
+    :cursor(cell) | :cell(cell) => cell
+  }
+}
+
+// The cells that are shaded in this view of a slide. A follow-up's area belongs to the sky, so it
 // shifts with the stars. The box around a speck stays put on the screen.
 pub fn Comparator.shading(self, slide: Slide) -> Area {
-  if not slide.is_search { return slide.area }
+  if not slide.is_follow_up { return slide.area }
   pan = slide.pair.place_shown(@side, @alignment, origin).minus(slide.pair.center)
   Area { ..slide.area, center: slide.area.center.minus(pan) }
 }
 
-fn Slide.style_at(self, cell: Point, color: Color, shading: Area) -> Style {
-  if cell != @focus {
+fn Slide.style_at(self, cell: Point, color: Color, shading: Area, focus: Point?) -> Style {
+  if cell != focus {
     Style { color, background: if shading.has(cell) { area_tint } else { night_sky } }
-  } else if @is_search {
+  } else if @focus is :cursor(_) {
     cursor_style
   } else {
     Style { color, background: speck_tint, underline: true }
@@ -117,14 +141,18 @@ fn Comparator.look_at(self, week: Week, slide: Slide, cell: Point) -> (Str, u8) 
 pub fn Comparator.draw(self, edit frame: Frame, week: Week, slide: Slide) {
   draw_border(edit frame)
   shading = @shading(slide)
+  focus = @focus(slide)
   for cell in field.points() {
     (text, color) = @look_at(week, slide, cell)
-    put(edit frame, cell, text, slide.style_at(cell, :numbered(color), shading))
+    put(edit frame, cell, text, slide.style_at(cell, :numbered(color), shading, focus))
   }
 
   // These point at the focus on a terminal that has no colors.
-  put(edit frame, Point { x: -field.reach.x - 1, y: slide.focus.y }, ">", pointer_style)
-  put(edit frame, Point { x: field.reach.x + 1, y: slide.focus.y }, "<", pointer_style)
+  if focus is some(cell) {
+    put(edit frame, Point { ..cell, x: -field.reach.x - 1 }, ">", pointer_style)
+    put(edit frame, Point { ..cell, x: field.reach.x + 1 }, "<", pointer_style)
+  }
+
   @draw_labels(edit frame, slide.title, slide.pair.plate(@side).time)
 }
 

@@ -76,7 +76,10 @@ fn Player.select(edit self, is_wanted: fn(Source) -> Bool) {
   }
 }
 
-fn Player.focus(self) -> Point { (@app.slide() else panic("there's no slide")).focus }
+fn Player.focus(self) -> Point {
+  slide = @app.slide() else panic("there's no slide")
+  @app.comparator.focus(slide) else panic("nothing is picked out")
+}
 
 test "on the screen, a faulty pixel jumps until the camera is held still" (seed: u32) {
   var player = Player.new(seed)

@@ -18,7 +18,7 @@ pub table Refusal | message: Str {
   clouded_out     | "Clouds would prevent the third sighting, so that one can't become a discovery."
 }
 
-// A follow-up exposure that the player is looking through.
+// A follow-up exposure of a case, and the area of the sky that the player searches in it.
 pub data Search { case: Size, pair: Pair, area: Area }
 
 // What came of marking a cell.
@@ -30,8 +30,9 @@ pub type Week {
   pub readonly trails: List<Trail>,
   pub readonly night: Night = 0,
   pub readonly is_over: Bool = false,
-  // Every follow-up exposure of the week.
-  pub readonly exposures: List<Pair> = [],
+  // Every follow-up exposure of the week, from first to last.
+  pub readonly exposures: List<Search> = [],
+  // The one that the player is looking through.
   pub readonly search: Search? = none,
   // The faulty pixels that the player has identified.
   pub readonly known_defects: List<Defect> = [],
@@ -43,7 +44,7 @@ pub type Week {
   claim every method {
     old @night <= @night
       and (old @exposures).is_prefix_of(@exposures)
-      and every i in old @exposures.size..@exposures.size { @exposures[i].night == old @night }
+      and every i in old @exposures.size..@exposures.size { @exposures[i].pair.night == old @night }
   }
   // No case changes what it is or loses a sighting, so a discovery is never taken away.
   claim every method {
@@ -53,12 +54,12 @@ pub type Week {
   }
   // No night has more follow-up exposures than it allows.
   claim every night in 0..night_count {
-    @exposures.count(pair => pair.night == night) <= @survey.forecast[night].allowance
+    @exposures.count(taken => taken.pair.night == night) <= @survey.forecast[night].allowance
   }
   // Every linked sighting was paid for with an exposure, and is of an asteroid that's in the sky.
   claim every trail in @trails {
     every i in 1..trail.sightings.size {
-      @exposures.has(trail.sightings[i].pair)
+      @exposures.any(taken => taken.pair == trail.sightings[i].pair)
         and trail.sightings[i].source is :asteroid(rock)
         and @survey.sky.asteroids.has(rock)
     }
@@ -70,7 +71,7 @@ pub type Week {
   claim if @search is some(search) {
     search.case < @trails.size
       and @trails[search.case].can_use(search.pair)
-      and @exposures.has(search.pair)
+      and @exposures.has(search)
       and search.pair.night == @night
   }
   // For as long as a search lasts, its area is the trail's own, and fits in the middle of the
@@ -130,7 +131,7 @@ pub fn Week.discard(edit self, case: Size) {
   if @trails[case].subject() is :defect(defect) { @known_defects.push_unique(defect) }
 }
 
-fn Week.exposures_taken(self) -> Size { @exposures.count(pair => pair.night == @night) }
+fn Week.exposures_taken(self) -> Size { @exposures.count(taken => taken.pair.night == @night) }
 
 pub fn Week.exposures_left(self) -> Int { @survey.forecast[@night].allowance - @exposures_taken() }
 
@@ -161,7 +162,7 @@ spec fn longest_wait(step: Point) -> Int {
 // and this step. It goes only by what the player can see.
 spec fn Week.could_discover(self, trail: Trail, step: Point, night: Night) -> Bool {
   waited = night - trail.latest().pair.night
-  spent = if night == @night { @exposures.count(pair => pair.night == @night) } else { 0 }
+  spent = if night == @night { @exposures.count(taken => taken.pair.night == @night) } else { 0 }
   has_exposure = night >= @night and spent < @survey.forecast[night].allowance
   has_later_night = any later in 0..night_count {
     0 < later - night <= longest_wait(step) and @survey.forecast[later] != :overcast
@@ -221,7 +222,7 @@ pub fn Week.follow_up(edit self, case: Size) {
     @search is some(search)
       and search.case == case
       and search.pair.night == @night
-      and @exposures == old @exposures + [search.pair]
+      and @exposures == old @exposures + [search]
   }
 
   // The whole search area is in the field.
@@ -266,8 +267,9 @@ pub fn Week.follow_up(edit self, case: Size) {
   pair = @survey.camera.take_pair(u8(@night + hour), @trails[case].motion(), @survey.sky, plate)
   proof area_holds_asteroid(@trails[case], time, area)
   @trails[case].log()
-  @exposures.push(pair)
-  @search = Search { case, pair, area }
+  search = Search { case, pair, area }
+  @exposures.push(search)
+  @search = search
 }
 
 // Everything that the screen shows at this cell of the field, on one plate of a pair.

@@ -160,6 +160,17 @@ test "exposures run out, and those that are left over aren't carried to the next
   expect week.follow_up(rock_case) fails :no_exposures
 }
 
+test "the week remembers each exposure's case, and the area that it had that night" {
+  var week = small_week()
+  week.follow_up(rock_case)
+  week.end_night()
+  week.follow_up(tuesday_case)
+  week.give_up_search()
+  week.find_again(rock_case)
+  expect week.exposures.map(taken => (taken.case, taken.pair.start().label(), taken.area.width()))
+    == [(rock_case, "Mon 23:00", 9), (tuesday_case, "Tue 23:00", 9), (rock_case, "Tue 00:00", 27)]
+}
+
 test "nothing else can be done to a case during a search" {
   var week = small_week()
   week.follow_up(rock_case)
