@@ -1,4 +1,5 @@
 // The state of the interface, and what the player can do to it.
+import ./archive { Archive }
 import ./calendar { night_name }
 import ./camera { Source, field }
 import ./comparator { Comparator, Slide }
@@ -25,6 +26,8 @@ pub data App {
   cursor: Point = origin,
   notice: Notice,
   dialog: Dialog? = :help,
+  // While it's open, it's shown in place of the desk or the report.
+  archive: Archive? = none,
 }
 
 pub fn App.new(seed: u32) -> App {
@@ -89,10 +92,9 @@ pub fn App.slide(self) -> Slide? {
 
 fn App.say(edit self, tone: Tone, text: Str) { @notice = Notice { text, tone } }
 
-// Each case begins with the stars held still, so that a jump always means the same thing.
 fn App.select(edit self, position: Int) {
   @selected = position.clamp(0, max(@week.open_cases().size - 1, 0))
-  @comparator = Comparator { is_blinking: @comparator.is_blinking }
+  @comparator = @comparator.restarted()
 }
 
 fn App.select_case(edit self, case: Size) {
@@ -100,6 +102,10 @@ fn App.select_case(edit self, case: Size) {
 }
 
 pub fn App.move_selection(edit self, step: Int) { @select(@selected + step) }
+
+pub fn App.open_archive(edit self) {
+  if @week.search is none { @archive = Archive.new(@week, @selected_case(), @comparator) }
+}
 
 pub fn App.log(edit self) {
   case = @selected_case() else return

@@ -22,6 +22,10 @@ const label_style = Style { color: :numbered(252), background: night_sky }
 
 pub data Comparator { side: Side = :first, alignment: Alignment = :stars, is_blinking: Bool = true }
 
+// Each pair begins on plate A with the stars held still, so that a jump always means the same
+// thing.
+pub fn Comparator.restarted(self) -> Comparator { Comparator { is_blinking: @is_blinking } }
+
 pub fn Comparator.flip(edit self) {
   @side = if @side == :first { :second } else { :first }
 }

@@ -50,6 +50,7 @@ pub fn help() {
   entry("l", "Log it for later. The rest of the queue is lost at dawn.")
   entry("f", "Follow it up: spend an exposure, and find it again.")
   entry("n", "End the night. Unused exposures are lost.")
+  entry("p", "Open the archive of every pair of plates taken so far.")
   entry("s  r", "On the report: play the same week again, or the next.")
 }
 

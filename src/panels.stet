@@ -2,6 +2,7 @@
 import extra/term_ui as ui
 import extra/tui { Run, Style }
 import ./app { case_name }
+import ./archive { Entry }
 import ./asteroid { top_speed }
 import ./calendar { Night, night_count, night_name }
 import ./comparator { likeness }
@@ -66,16 +67,30 @@ fn case_row(week: Week, case: Size) -> Run {
   Run { text: "{name} {family.pad_end(10)} {deadline}", style }
 }
 
-pub fn case_list(week: Week, selected: Size) {
-  cases = week.open_cases()
+// Scrolls as far as it takes to show the selected row.
+fn list_panel(title: Str, rows: [Run], selected: Size) {
   first = max(selected - list_rows + 1, 0)
-  title = if cases.size > list_rows { "Cases {selected + 1}/{cases.size}" } else { "Cases" }
   ui.panel("{title} ↑↓", height: :fixed(list_rows + 2), () => {
-    for position in first..min(first + list_rows, cases.size) {
-      row = case_row(week, cases[position])
+    for position in first..min(first + list_rows, rows.size) {
+      row = rows[position]
       ui.label(row.text, style: Style { ..row.style, reverse: position == selected })
     }
   })
+}
+
+pub fn case_list(week: Week, selected: Size) {
+  cases = week.open_cases()
+  title = if cases.size > list_rows { "Cases {selected + 1}/{cases.size}" } else { "Cases" }
+  list_panel(title, cases.map(case => case_row(week, case)), selected)
+}
+
+fn archive_row(entry: Entry) -> Run {
+  Run { text: "{case_name(entry.case)} {entry.slide.pair.start().label()} {entry.outcome.name}" }
+}
+
+pub fn archive_list(entries: [Entry], selected: Size) {
+  rows = entries.map(entry => archive_row(entry))
+  list_panel("Archive {selected + 1}/{entries.size}", rows, selected)
 }
 
 fn motion_text(motion: Point) -> Text {

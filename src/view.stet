@@ -2,10 +2,12 @@
 import extra/term_ui as ui
 import extra/tui { Key, Style }
 import ./app { App, Dialog, Tone }
-import ./comparator
+import ./archive { Archive }
+import ./comparator { Comparator }
 import ./geometry { Point }
 import ./pages
 import ./panels
+import ./week { Week }
 
 const blink_period = 500ms
 
@@ -31,7 +33,13 @@ pub fn show(edit app: App) {
     padding = ((width - columns) / 2, (height - rows) / 2)
     ui.column(height: :fill, padding: padding, () => {
       ui.column(width: :fixed(columns), height: :fixed(rows), () => {
-        if app.week.is_over { report(edit app) } else { observatory(edit app) }
+        if app.archive is not none {
+          archive_room(edit app)
+        } else if app.week.is_over {
+          report(edit app)
+        } else {
+          observatory(edit app)
+        }
       })
     })
   })
@@ -39,6 +47,7 @@ pub fn show(edit app: App) {
 
 fn report(edit app: App) {
   ui.panel("The week's report", height: :fixed(rows - 1), padding: (2, 0), () => pages.report(app))
+  if ui.is_pressed(:char('p'), help: "archive") { app.open_archive() }
   if ui.is_pressed(:char('s'), help: "same week again") { app.restart_week() }
   if ui.is_pressed(:char('r'), help: "play another week") { app.start_next_week() }
   if ui.is_pressed(:char('q'), help: "quit") { ui.quit() }
@@ -66,9 +75,46 @@ fn observatory(edit app: App) {
 
   ui.column(height: :fixed(2), () => ui.text(app.notice.text, style: tone_style(app.notice.tone)))
   if app.week.search is none { desk_keys(edit app) } else { search_keys(edit app) }
-  comparator_keys(edit app)
+
+  // The desk's key line has no room for the space bar.
+  comparator_keys(edit app.comparator, lists_flip: app.week.search is not none)
+  help_and_quit(edit app)
+}
+
+fn archive_room(edit app: App) {
+  if ui.is_pressed(:char('p'), help: "back") or ui.is_pressed(:escape) { app.archive = none }
+  if edit app.archive is some(visit) { browse(app.week, edit visit) }
+  help_and_quit(edit app)
+}
+
+fn browse(week: Week, edit visit: Archive) {
+  entries = archive.entries(week)
+  entry = entries[visit.selected]
+  panels.header(week)
+  ui.row(height: :fixed(comparator.height), () => {
+    ui.canvas(width: :fixed(comparator.width), (edit frame) => {
+      visit.comparator.draw(edit frame, week, entry.slide)
+    })
+
+    ui.column(width: :fill, () => panels.archive_list(entries, visit.selected))
+  })
+
+  ui.column(height: :fixed(2), () => {
+    ui.text("Here is every pair taken so far. Looking costs nothing. Esc or p goes back.")
+  })
+
+  if ui.is_pressed(:up) { visit.move_selection(week, -1) }
+  if ui.is_pressed(:down) { visit.move_selection(week, 1) }
+  comparator_keys(edit visit.comparator)
+}
+
+// Ends a screen with its key line, or with the dialog that's open.
+fn help_and_quit(edit app: App) {
   if ui.is_pressed(:char('?'), help: "help") { app.dialog = :help }
-  if ui.is_pressed(:char('q'), help: "quit") { app.dialog = :quit }
+  if ui.is_pressed(:char('q'), help: "quit") {
+    if app.week.is_over { ui.quit() } else { app.dialog = :quit }
+  }
+
   if app.dialog is some(dialog) { show_dialog(edit app, dialog) } else { ui.key_help() }
 }
 
@@ -123,6 +169,7 @@ fn desk_keys(edit app: App) {
   if ui.is_pressed(:char('l'), help: "log") { app.log() }
   if ui.is_pressed(:char('f'), help: "follow up") { app.follow_up() }
   if ui.is_pressed(:char('n'), help: "end night") { app.ask_to_end_night() }
+  if ui.is_pressed(:char('p'), help: "archive") { app.open_archive() }
 }
 
 const cursor_steps: [(Key, Point); 4] = [
@@ -144,10 +191,12 @@ fn search_keys(edit app: App) {
   if ui.is_pressed(:char('x'), help: "give up") { app.give_up_search() }
 }
 
-fn comparator_keys(edit app: App) {
-  edit blinker = app.comparator
+fn comparator_keys(edit blinker: Comparator, lists_flip: Bool = true) {
   if blinker.is_blinking and ui.every("blink", blink_period) { blinker.flip() }
   if ui.is_pressed(:char('a'), help: "align") { blinker.switch_alignment() }
-  if ui.is_pressed(:char(' '), help: "flip") { blinker.flip_by_hand() }
+  if ui.is_pressed(:char(' '), help: if lists_flip { "flip" } else { "" }) {
+    blinker.flip_by_hand()
+  }
+
   if ui.is_pressed(:char('b')) { blinker.is_blinking = not blinker.is_blinking }
 }

@@ -13,6 +13,7 @@ const up = "\x1b[A"
 const down = "\x1b[B"
 const right = "\x1b[C"
 const left = "\x1b[D"
+const escape = "\x1b"
 const shift_right = "\x1b[1;2C"
 
 type Player { app: App, session: ui.Session = ui.Session.new((80, 24)) }
@@ -45,7 +46,7 @@ fn Player.screen(edit self) -> Text { @frame().text() }
 
 // Returns the screen after these keys are typed.
 fn Player.press(edit self, keys: Str) -> Text {
-  @session.send_keys(keys)
+  @session.send_keys(keys, uses_alt: false)
   @screen()
 }
 
@@ -621,8 +622,8 @@ test "the help hides all of the game, on a terminal with an odd number of column
 }
 
 test "a larger terminal only adds blank margins" (more_columns: u8, more_rows: u8) {
-  // These lead to the help, the desk, a search and the report.
-  for keys in ["?", "", "f", "ny".repeat(7)] {
+  // These lead to the help, the desk, a search, the archive and the report.
+  for keys in ["?", "", "f", "p", "ny".repeat(7)] {
     var player = Player.new(1)
     small = player.press(keys).trim_end().lines()
     player.session.resize((80 + Int(more_columns), 24 + Int(more_rows)))
@@ -685,4 +686,122 @@ fn Player.log_whole_week(edit self) {
       }
     }
   }
+}
+
+// The row that's selected, in the list beside the comparator.
+fn Player.selected_row(edit self) -> Text {
+  rows = @frame().runs()[3..12].filter_map(runs => runs.last_where(run => run.style.reverse)?.text)
+  rows.join("\n").trim()
+}
+
+// The cells of the field that are highlighted, or have the cursor.
+fn Player.highlights(edit self) -> List<Point> {
+  cells_where(@frame(), style => style.underline or style.reverse)
+}
+
+fn has_pointers(screen: Str) -> Bool { screen.contains(">") or screen.contains("<") }
+
+test "the archive opens on the selected case's latest pair, with the shading that it had" {
+  var player = Player.new(57)
+  search = player.press(down + "lny" + down.repeat(5) + "f")
+  taken = field_text(player.frame())
+  expect player.press("p") == search and player.app.archive is none
+  _ = player.press("x")
+  for next_night in ["pny" + down.repeat(9), ""] {
+    screen = player.press("p")
+    expect player.selected_row() == "S02 Tue 23:00 missed" and screen.contains("Archive 3/")
+    expect field_text(player.frame()) == taken
+    expect shaded_cells(player.frame()) == cells_between((-13, -4), (13, 4))
+    expect player.highlights().is_empty() and not has_pointers(screen)
+    if player.app.week.night == 1 { expect screen.contains("Archive 3/11") }
+    _ = player.press(next_night)
+  }
+
+  expect player.app.week.night == 2
+  expect player.press(escape).contains("It can't be discovered.")
+}
+
+test "the archive lists pairs by case and then by time, and a wrong mark is a miss" {
+  var player = Player.new(1)
+  player.select(source => source is :star(_))
+  star = player.app.selected_case() else panic("it's selected")
+  _ = player.find_again()
+  _ = player.press("d" + up.repeat(4))
+  _ = player.find_again()
+  _ = player.press("p" + up.repeat(9))
+  var rows = List<Text>()
+  for _ in 0..8 {
+    rows.push(player.selected_row())
+    _ = player.press(down)
+  }
+
+  var expected = List.filled_by(5, case => "{case_name(case)} Mon 21:00 queue")
+  expected.insert(star + 1, "{case_name(star)} Mon 23:00 missed")
+  expected.insert(1, "S01 Mon 00:00 linked")
+  expect rows == expected + [expected[6]]
+}
+
+test "the archive opens on its first row when no case is selected" {
+  var player = Player.new(1)
+  expect player.press("dddddp").contains("Archive 1/5")
+  expect player.selected_row() == "S01 Mon 21:00 queue"
+}
+
+test "an open case's pair from the queue looks as it does at the desk, in every view" (seed: u32) {
+  var desk = Player.new(seed), visitor = Player.new(seed)
+  _ = visitor.press("p")
+  for keys in ["", " ", "a", " ", " " + down, "a "] {
+    (at_desk, in_archive) = (desk.press(keys), visitor.press(keys))
+    expect field_text(visitor.frame()) == field_text(desk.frame())
+    expect shaded_cells(visitor.frame()) == shaded_cells(desk.frame())
+    expect visitor.highlights() == desk.highlights()
+    for side in [-25, 25] {
+      pointer = Point { ..desk.focus(), x: side }
+      expect shown_at(in_archive, pointer) == shown_at(at_desk, pointer)
+    }
+  }
+}
+
+test "the archive's plates blink, and each pair starts on plate A with the stars held still" {
+  var player = Player.new(1)
+  _ = player.press("a")
+  expect player.wait(blink_period).contains("A [B]")
+  opened = player.press("p")
+  expect opened.contains("[A] B") and opened.contains("stars held still")
+  expect player.wait(blink_period).contains("A [B]")
+  expect player.press("ba").contains("camera held still")
+  expect player.wait(blink_period).contains("A [B]")
+  next = player.press(down)
+  expect next.contains("[A] B") and next.contains("stars held still") and next.contains("paused")
+}
+
+test "the desk's keys do nothing in the archive, and Esc or p goes back to where I was" {
+  var player = Player.new(1)
+  place = player.press(each("fx" + up + "a ", "ny".repeat(7)))
+  before = copy player.app
+  opened = player.press("p")
+  for key in ["d", "l", "f", "n", "r", "s", "x", "\r"] { expect player.press(key) == opened }
+  _ = player.press(down + "a b" + down)
+  expect player.press(each(escape, "p")) == place and player.app == before
+}
+
+test "the help and the key lines mention the archive" {
+  var player = Player.new(1)
+  expect player.screen()
+    .contains("d discard  l log  f follow up  n end night  p archive  a align  ? help  q quit")
+  expect player.press("p").contains("p back  a align  space flip  ? help  q quit")
+  help = player.press("?")
+  expect help.contains("Open the archive") and help.contains("enter to the telescope")
+  expect player.press(escape).contains("Archive 1/5")
+  expect player.press("p" + "ny".repeat(7))
+    .contains("p archive  s same week again  r play another week  q quit")
+}
+
+test "quitting from the archive asks first, unless the week is over" {
+  var player = Player.new(1)
+  expect player.press("pq").contains("The week isn't saved.")
+  _ = player.press("np" + "ny".repeat(7) + "p")
+  expect not player.session.has_quit()
+  _ = player.press("q")
+  expect player.session.has_quit()
 }

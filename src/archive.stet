@@ -1,0 +1,49 @@
+// The archive: every pair of plates that has been taken so far. It only ever reads the week.
+import ./app { case_name }
+import ./comparator { Comparator, Slide }
+import ./week { Search, Week }
+
+// A wrong mark and giving up are both misses.
+pub type Outcome = queue | linked | missed
+
+// One pair of plates, as the archive shows it.
+pub data Entry { case: Size, outcome: Outcome, slide: Slide }
+
+fn queue_entry(week: Week, case: Size) -> Entry {
+  slide = Slide.of_speck(case_name(case), week.trails[case].sightings[0])
+  Entry { case, outcome: :queue, slide }
+}
+
+fn follow_up_entry(week: Week, search: Search) -> Entry {
+  is_linked = week.trails[search.case].sightings.any(sighting => sighting.pair == search.pair)
+  slide = Slide.of_follow_up(case_name(search.case), search, :nothing)
+  Entry { case: search.case, outcome: if is_linked { :linked } else { :missed }, slide }
+}
+
+// By case, and then by time.
+pub fn entries(week: Week) -> List<Entry> {
+  var found = List<Entry>()
+  for case, trail in week.trails {
+    if trail.status(week.night) == :upcoming { continue }
+    found.push(queue_entry(week, case))
+    for search in week.exposures {
+      if search.case == case { found.push(follow_up_entry(week, search)) }
+    }
+  }
+
+  found
+}
+
+// Where the player is in the archive. It has its own comparator, so the desk's stays as it was.
+pub data Archive { selected: Size, comparator: Comparator }
+
+// Opens it on this case's latest pair, or else on the first row.
+pub fn Archive.new(week: Week, case: Size?, desk: Comparator) -> Archive {
+  selected = entries(week).find_last_where(entry => entry.case == case) else 0
+  Archive { selected, comparator: desk.restarted() }
+}
+
+pub fn Archive.move_selection(edit self, week: Week, step: Int) {
+  @selected = (@selected + step).clamp(0, entries(week).size - 1)
+  @comparator = @comparator.restarted()
+}
