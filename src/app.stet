@@ -42,7 +42,7 @@ pub fn App.restart_week(edit self) { self = App { ..App.new(@seed), dialog: none
 
 pub fn case_name(case: Size) -> Text { "S{(case + 1).zero_pad(2)}" }
 
-fn describe(source: Source) -> Str {
+pub fn describe(source: Source) -> Str {
   match source {
     :asteroid(_) => "an asteroid"
     :defect(_) => "a faulty pixel"

@@ -1,6 +1,7 @@
 // The archive: every pair of plates that has been taken so far. It only ever reads the week.
 import ./app { case_name }
-import ./comparator { Comparator, Slide }
+import ./camera { Source }
+import ./comparator { Comparator, Focus, Slide }
 import ./week { Search, Week }
 
 // A wrong mark and giving up are both misses.
@@ -9,15 +10,26 @@ pub type Outcome = queue | linked | missed
 // One pair of plates, as the archive shows it.
 pub data Entry { case: Size, outcome: Outcome, slide: Slide }
 
+// What the case was, if this pair is answered. The words and the highlight both come from here.
+pub fn Entry.answer(self) -> Source? {
+  if @slide.focus is :object(source) { source } else { none }
+}
+
+// A pair is answered if it was linked, or once its case is closed.
+fn Entry.new(week: Week, case: Size, outcome: Outcome, take slide: Slide) -> Entry {
+  is_answered = outcome == :linked or not week.is_open(case)
+  focus: Focus = if is_answered { :object(week.trails[case].subject()) } else { slide.focus }
+  Entry { case, outcome, slide: Slide { ..slide, focus } }
+}
+
 fn queue_entry(week: Week, case: Size) -> Entry {
-  slide = Slide.of_speck(case_name(case), week.trails[case].sightings[0])
-  Entry { case, outcome: :queue, slide }
+  Entry.new(week, case, :queue, Slide.of_speck(case_name(case), week.trails[case].sightings[0]))
 }
 
 fn follow_up_entry(week: Week, search: Search) -> Entry {
   is_linked = week.trails[search.case].sightings.any(sighting => sighting.pair == search.pair)
   slide = Slide.of_follow_up(case_name(search.case), search, :nothing)
-  Entry { case: search.case, outcome: if is_linked { :linked } else { :missed }, slide }
+  Entry.new(week, search.case, if is_linked { :linked } else { :missed }, slide)
 }
 
 // By case, and then by time.

@@ -39,8 +39,9 @@ pub fn Comparator.switch_alignment(edit self) {
   @alignment = if @alignment == :stars { :camera } else { :stars }
 }
 
-// What's picked out on a slide. The cursor and a highlighted cell stay put while the plates blink.
-pub type Focus = nothing | cursor(Point) | cell(Point)
+// What's picked out on a slide. The cursor and a highlighted cell stay put while the plates blink,
+// but an object's highlight goes wherever the object does.
+pub type Focus = nothing | cursor(Point) | cell(Point) | object(Source)
 
 // What to put in the comparator, in the field's cells. `area` is what the first plate shades.
 pub data Slide { title: Text, pair: Pair, area: Area, focus: Focus, is_follow_up: Bool = false }
@@ -63,6 +64,10 @@ pub fn Comparator.focus(self, slide: Slide) -> Point? {
   match slide.focus {
     :nothing => none
     :cursor(cell) | :cell(cell) => cell
+    :object(source) => {
+      middle = slide.pair.place_shown(@side, @alignment, origin)
+      source.place_on(slide.pair.plate(@side)).minus(middle)
+    }
   }
 }
 

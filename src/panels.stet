@@ -1,7 +1,7 @@
 // The text around the comparator: the week so far, the open cases, and the selected one's details.
 import extra/term_ui as ui
 import extra/tui { Run, Style }
-import ./app { case_name }
+import ./app { case_name, describe }
 import ./archive { Entry }
 import ./asteroid { top_speed }
 import ./calendar { Night, night_count, night_name }
@@ -91,6 +91,16 @@ fn archive_row(entry: Entry) -> Run {
 pub fn archive_list(entries: [Entry], selected: Size) {
   rows = entries.map(entry => archive_row(entry))
   list_panel("Archive {selected + 1}/{entries.size}", rows, selected)
+}
+
+pub fn archive_details(entry: Entry) {
+  ui.panel(case_name(entry.case), height: :fill, () => match entry.answer() {
+    some(source) => {
+      ui.label("It was {describe(source)}.", style: urgent)
+      ui.text("The highlight follows it.", style: muted)
+    }
+    none => ui.text("No answer until this case is closed.", style: muted)
+  })
 }
 
 fn motion_text(motion: Point) -> Text {

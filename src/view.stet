@@ -96,7 +96,10 @@ fn browse(week: Week, edit visit: Archive) {
       visit.comparator.draw(edit frame, week, entry.slide)
     })
 
-    ui.column(width: :fill, () => panels.archive_list(entries, visit.selected))
+    ui.column(width: :fill, () => {
+      panels.archive_list(entries, visit.selected)
+      panels.archive_details(entry)
+    })
   })
 
   ui.column(height: :fixed(2), () => {

@@ -805,3 +805,89 @@ test "quitting from the archive asks first, unless the week is over" {
   _ = player.press("q")
   expect player.session.has_quit()
 }
+
+// What the screen says that a case was.
+fn answers(screen: Str) -> List<Str> {
+  ["an asteroid", "a faulty pixel", "a variable star"].filter(words => screen.contains(words))
+}
+
+// Checks that this cell alone is highlighted, and that the pointers are on its row.
+fn Player.check_highlight(edit self, x: Int, y: Int) {
+  screen = @screen()
+  expect @highlights() == [Point { x, y }] and screen.count(">") == 1 and screen.count("<") == 1
+  expect shown_at(screen, Point { x: -25, y }) == '>'
+  expect shown_at(screen, Point { x: 25, y }) == '<'
+}
+
+fn Player.check_unanswered_miss(edit self) {
+  screen = @screen()
+  expect @selected_row().ends_with("missed") and answers(screen).is_empty()
+  expect @highlights().is_empty() and not has_pointers(screen)
+}
+
+test "a missed pair shows where the asteroid was, once its trail is cold" {
+  var player = Player.new(57)
+  _ = player.press(down + "lny" + down.repeat(5) + "fxp")
+  player.check_unanswered_miss()
+  _ = player.press("pny" + down.repeat(9) + "p")
+  player.check_unanswered_miss()
+  expect player.press("pny").contains("Gone cold: S02.")
+
+  expect answers(player.press("p" + up.repeat(30) + down.repeat(2))) == ["an asteroid"]
+  expect player.selected_row() == "S02 Tue 23:00 missed"
+  expect shaded_cells(player.frame()) == cells_between((-13, -4), (13, 4))
+  player.check_highlight(9, -2)
+  _ = player.press(" ")
+  player.check_highlight(7, -1)
+  _ = player.press("a")
+  player.check_highlight(4, -2)
+}
+
+test "a linked pair is answered at once, and the case's others when it's closed" {
+  var player = Player.new(2)
+  linked = player.press(down.repeat(2) + "fxf\rp")
+  expect linked.contains("Archive 5/7") and answers(linked) == ["an asteroid"]
+  expect player.selected_row() == "S03 Mon 00:00 linked"
+  player.check_highlight(0, 0)
+  _ = player.press(" ")
+  player.check_highlight(3, 0)
+  _ = player.press(up)
+  expect player.selected_row() == "S03 Mon 23:00 missed"
+  player.check_unanswered_miss()
+  expect answers(player.press(up)).is_empty() and player.selected_row() == "S03 Mon 21:00 queue"
+
+  expect player.press("pd").contains("S03 was an asteroid")
+  _ = player.press("p" + up.repeat(6) + down)
+  for _ in 0..3 { expect answers(player.press(down)) == ["an asteroid"] }
+  _ = player.press(up + "a ")
+  player.check_highlight(5, 1)
+}
+
+test "an answer earns no point, and crosses out no pixel" {
+  var player = Player.new(0)
+  _ = player.press(down + "fxp")
+  player.check_unanswered_miss()
+  for _ in 0..3 { player.app.end_night() }
+  screen = player.press("pp" + up.repeat(30) + down.repeat(2) + "a")
+  expect player.selected_row() == "S02 Mon 23:00 missed" and answers(screen) == ["a faulty pixel"]
+  expect shown_at(screen, Point { x: -10, y: 5 }) == '*'
+  player.check_highlight(-10, 5)
+  _ = player.press(" ")
+  player.check_highlight(-10, 5)
+  _ = player.press("a")
+  player.check_highlight(-9, 4)
+  expect player.press("p").contains("Score 0") and player.app.week.known_defects.is_empty()
+}
+
+test "when the week is over, every pair is answered" {
+  var player = Player.new(77)
+  report = player.press("ny".repeat(7))
+  expect player.press("p").contains("Archive 1/25")
+  expect player.selected_row() == "S01 Mon 21:00 queue"
+  for case in 0..25 {
+    expect player.selected_row().starts_with(case_name(case)) and answers(player.screen()).size == 1
+    _ = player.press(down)
+  }
+
+  expect player.screen().contains("Archive 25/25") and player.press(escape) == report
+}
