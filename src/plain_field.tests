@@ -1,6 +1,6 @@
 // A slow, plain picture of the comparator's field, for tests to compare with the screen. It paints
 // each object where it belongs, and shares no code with the camera or the comparator.
-import ./camera { Alignment, Pair, Side }
+import ./camera { Alignment, Pair, Side, Source }
 import ./geometry { Area, Point }
 import ./survey { Survey }
 
@@ -55,6 +55,22 @@ pub fn picture(
       })
       .join(""),
   )
+}
+
+// The cell that shows this object, counted from the middle of the field.
+pub fn cell_of(source: Source, pair: Pair, side: Side, alignment: Alignment) -> Point {
+  hours = 24 * pair.night + pair.hour + if side == :second { 1 } else { 0 }
+  nudge = if side == :second { pair.nudge } else { Point { x: 0, y: 0 } }
+  (x, y) = match source {
+    :asteroid(rock) => (
+      rock.start.x + rock.motion.x * hours + rock.veer.x * pair.night - pair.center.x,
+      rock.start.y + rock.motion.y * hours + rock.veer.y * pair.night - pair.center.y,
+    )
+    :star(star) => (star.place.x - pair.center.x, star.place.y - pair.center.y)
+    :defect(defect) => (defect.pixel.x + nudge.x, defect.pixel.y + nudge.y)
+  }
+
+  if alignment == :stars { Point { x, y } } else { Point { x: x - nudge.x, y: y - nudge.y } }
 }
 
 // The same picture, with the corners of an area drawn in where the sky is empty.

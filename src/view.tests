@@ -1,4 +1,5 @@
 // A Session runs the view with no terminal.
+import random { Rng }
 import extra/tui { Color, Frame }
 import ./app { case_name }
 import ./asteroid { Asteroid }
@@ -505,8 +506,8 @@ test "shading that shifts off the field isn't drawn" {
 }
 
 // Checks every cell of the field, and its labels, on both plates and in both alignments. `area` is
-// what plate A shades.
-fn Player.check_field(edit self, crossed: [Point], pair: Pair, area: Area) {
+// what plate A shades, and `answer` is the object that the highlight follows.
+fn Player.check_field(edit self, crossed: [Point], pair: Pair, area: Area, answer: Source? = none) {
   views: [(Side, Alignment, Str); 4] = [
     (:first, :stars, " "),
     (:second, :stars, "a"),
@@ -514,14 +515,20 @@ fn Player.check_field(edit self, crossed: [Point], pair: Pair, area: Area) {
     (:first, :camera, "a"),
   ]
 
+  is_follow_up = pair.hour > 0 and (@app.week.search is not none or @app.archive is not none)
   for (side, alignment, key_to_next) in views {
-    shifts = @app.week.search is not none and side == :second and alignment == :camera
+    shifts = is_follow_up and side == :second and alignment == :camera
     shaded = if shifts { Area { ..area, center: area.center.minus(pair.nudge) } } else { area }
     on_screen = shaded.points().filter(cell => cell.x.abs() <= 24 and cell.y.abs() <= 8)
     frame = @frame()
     picture = plain_field.picture(@app.week.survey, crossed, pair, side, alignment)
     expect field_text(frame) == plain_field.with_corners(picture, shaded)
-    expect shaded_cells(frame) == on_screen
+
+    // An answer's highlight can be outside the shading.
+    followed = answer.map(source => plain_field.cell_of(source, pair, side, alignment))
+    expect shaded_cells(frame)
+      == field.points().filter(cell => on_screen.has(cell) or cell == followed)
+    if followed is some(cell) { @check_highlight(cell.x, cell.y) }
     expect cells_where(frame, style => style.color == style.background).is_empty()
     expect frame.text().contains("{alignment.name} held still")
     expect frame.text().contains(if side == :first { "[A] B" } else { "A [B]" })
@@ -890,4 +897,82 @@ test "when the week is over, every pair is answered" {
   }
 
   expect player.screen().contains("Archive 25/25") and player.press(escape) == report
+}
+
+// A pair of plates as the player noted it down, when it was taken.
+data DiaryNote { case: Size, pair: Pair, area: Area, outcome: Text }
+
+// Makes some moves at random, and notes down every pair that tonight brings.
+fn Player.play_night(edit self, edit diary: List<DiaryNote>, edit rng: Rng) {
+  edit week = @app.week
+  for case, speck in week.survey.specks {
+    if speck.pair.night != week.night { continue }
+    center = plain_field.cell_of(speck.source, speck.pair, :first, :stars)
+    area = Area { center, reach: Point { x: 4, y: 2 } }
+    diary.push(DiaryNote { case, pair: speck.pair, area, outcome: "queue" })
+  }
+
+  for _ in 0..rng.below(8) {
+    case = rng.choice(week.open_cases()) else return
+    match rng.below(4) {
+      0 => week.discard(case)
+      1 => week.log(case) catch :already_logged {}
+      else => week.follow_up(case) catch _ {}
+    }
+
+    search = week.search else continue
+    cell = plain_field.cell_of(week.survey.specks[case].source, search.pair, :first, :stars)
+    outcome = if rng.chance(0.6) and week.mark(:stars, cell) == :linked {
+      "linked"
+    } else {
+      "missed"
+    }
+
+    week.give_up_search()
+    area = Area { center: origin, reach: search.area.reach }
+    diary.push(DiaryNote { case, pair: search.pair, area, outcome })
+  }
+}
+
+fn plain_answer(source: Source) -> Str {
+  match source {
+    :asteroid(_) => "an asteroid"
+    :defect(_) => "a faulty pixel"
+    :star(_) => "a variable star"
+  }
+}
+
+test "the archive matches the player's own diary, at any point in a week" (seed: u32, dawns: u8) {
+  set_time_limit(120s)
+  var player = Player.new(seed), rng = random.stream(seed, 2), diary = List<DiaryNote>()
+  player.play_night(edit diary, edit rng)
+  for _ in 0..dawns % 8 {
+    player.app.end_night()
+    if not player.app.week.is_over { player.play_night(edit diary, edit rng) }
+  }
+
+  week = copy player.app.week
+  diary.sort_by(note => note.case)
+  expect player.press("p").contains("/{diary.size} ")
+  while not player.screen().contains("Archive 1/") { _ = player.press(up) }
+  for note in diary {
+    source = week.survey.specks[note.case].source
+    is_answered = note.outcome == "linked" or not week.open_cases().has(note.case)
+    row = "{case_name(note.case)} {note.pair.start().label()} {note.outcome}"
+    expect player.selected_row() == row
+    expect answers(player.screen()) == if is_answered { [plain_answer(source)] } else { [] }
+    if not is_answered {
+      expect player.highlights() == if note.outcome == "queue" { [note.area.center] } else { [] }
+    }
+
+    // Comparing every cell is slow, so it's done for a sample.
+    if rng.chance(0.1) {
+      crossed = week.known_defects.map(defect => defect.pixel)
+      player.check_field(crossed, note.pair, note.area, if is_answered { source } else { none })
+    }
+
+    _ = player.press(down)
+  }
+
+  expect player.app.week == week
 }
