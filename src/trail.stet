@@ -46,10 +46,12 @@ pub fn Trail.motion(self) -> Point { @subject().motion_in(@sightings[0].pair) }
 
 pub fn Trail.family(self) -> Family { family_for(@motion()) }
 
-fn Trail.reach_after(self, nights: Int) -> Point { top_speed.plus(@family().spread.times(nights)) }
+fn reach_after(family: Family, nights: Int) -> Point { top_speed.plus(family.spread.times(nights)) }
 
 // How far the search area extends from its center on this night.
-pub fn Trail.reach(self, night: Night) -> Point { @reach_after(night - @latest().pair.night) }
+pub fn Trail.reach(self, night: Night) -> Point {
+  reach_after(@family(), night - @latest().pair.night)
+}
 
 // Where to look for it, going by its latest sighting and its motion.
 pub fn Trail.search_area(self, time: Time) -> Area {
@@ -58,10 +60,14 @@ pub fn Trail.search_area(self, time: Time) -> Area {
   Area { center: latest.place().plus(@motion().times(hours)), reach: @reach(time.night) }
 }
 
-// Whether its search area still fits in the field, this many nights after a sighting.
-pub fn Trail.can_wait(self, nights: Int) -> Bool { @reach_after(nights).is_within(field.reach) }
+// Whether a search area still fits in the field, this many nights after a sighting.
+pub fn can_wait(family: Family, nights: Int) -> Bool {
+  reach_after(family, nights).is_within(field.reach)
+}
 
-pub fn Trail.is_warm(self, night: Night) -> Bool { @can_wait(night - @latest().pair.night) }
+pub fn Trail.is_warm(self, night: Night) -> Bool {
+  can_wait(@family(), night - @latest().pair.night)
+}
 
 pub fn Trail.status(self, night: Night) -> Status {
   // A discovery takes three sightings, and three sightings always earn one.

@@ -3,7 +3,7 @@ import ./calendar { Night, Time, first_follow_up_hour, night_count }
 import ./camera { Alignment, Defect, Pair, Plate, Side, Source, field, hides_jump }
 import ./geometry { Area, Point, origin }
 import ./survey { Speck, Survey, has_clear_path }
-import ./trail { Trail, area_holds_asteroid, is_in_area }
+import ./trail { Trail, area_holds_asteroid, can_wait, is_in_area }
 
 // What the player gets for rightly discarding a faulty pixel or a variable star.
 pub const discard_points = 1
@@ -143,7 +143,9 @@ fn is_too_late(trail: Trail, night: Night) -> Bool {
 fn Week.is_dead_end(self, trail: Trail, night: Night) -> Bool {
   if trail.sightings.size > 1 { return false }
   for later in night + 1..night_count {
-    if @survey.forecast[later].allowance > 0 and trail.can_wait(later - night) { return false }
+    if @survey.forecast[later].allowance > 0 and can_wait(trail.family(), later - night) {
+      return false
+    }
   }
 
   true
