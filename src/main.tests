@@ -45,6 +45,20 @@ test "--seed chooses the week, and the result is printed at the end" {
   expect Stdout.out.ends_with("0 discoveries and 0 points, with --seed 4294967295\n")
 }
 
+test "the possible score is printed only once the week is over" {
+  run_as_written()
+  Env.arguments = ["--seed", "58"]
+  (keys, points) = each(
+    ("qy", "0 points"),
+    ("pqy", "0 points"),
+    ("ny".repeat(7) + "q", "0 points of a possible 159"),
+    ("ny".repeat(7) + "pq", "0 points of a possible 159"),
+  )
+  Stdin.after(1s, "\r{keys}")
+  expect main() == 0
+  expect Stdout.out.ends_with("0 discoveries and {points}, with --seed 58\n")
+}
+
 test "a seed that's out of range is refused" {
   Env.arguments = ["--seed", each("-1", "4294967296", "moon")]
   expect main() == 2

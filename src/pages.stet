@@ -2,7 +2,9 @@
 import extra/term_ui as ui
 import extra/tui { Run, Style }
 import ./app { App, case_name }
+import ./calendar { night_name }
 import ./panels { heading, muted, sightings_gauge }
+import ./plan { Visits, best_plan, plan_to_show }
 import ./trail { Status }
 
 // There's one for each speck of a week.
@@ -71,12 +73,13 @@ pub fn discovery(app: App, case: Size) {
   })
 }
 
-table supervisor_says(discoveries: Int) -> Str {
-  0     => "The sky will still be there next term. Some of it, anyway."
-  1..=2 => "That's more than I found in my first week. Don't repeat that."
-  3..=4 => "Good, steady work. You may have the chair that doesn't squeak."
-  5..=6 => "I've started on the paper. Your name goes first."
-  else  => "Not one exposure wasted. Keep the key to the dome."
+table supervisor_says(is_best_score: Bool, discoveries: Int) -> Str {
+  true  | _     => "Nobody could have done better. Keep the key to the dome."
+  false | 0     => "The sky will still be there next term. Some of it, anyway."
+  false | 1..=2 => "That's more than I found in my first week. Don't repeat that."
+  false | 3..=4 => "Good, steady work. You may have the chair that doesn't squeak."
+  false | 5..=6 => "I've started on the paper. Your name goes first."
+  false | _     => "Not one exposure wasted, but there were richer trails."
 }
 
 table fate(status: Status) -> Str {
@@ -87,12 +90,20 @@ table fate(status: Status) -> Str {
   :overwritten or :queued or :upcoming => "left in the queue"
 }
 
-// Tells what became of every real asteroid in the queue.
+// Ends an asteroid's row with its nights in the plan, if it has any.
+fn with_plan(row: Str, visits: Visits?) -> Text {
+  nights = visits else return row
+  "{row.pad_end(50)}best: {night_name(nights.first)}, {night_name(nights.second)}"
+}
+
+// Tells what became of every real asteroid in the queue, and which would have been best to follow.
 pub fn report(app: App) {
   week = app.week
+  plan = plan_to_show(week)
+  remark = supervisor_says(week.score() == plan.score, week.discovery_count())
   ui.label("")
-  ui.label(summary(app), style: heading)
-  ui.label("“{supervisor_says(week.discovery_count())}”", style: Style { italic: true })
+  ui.label(result_line(app, plan.score), style: heading)
+  ui.label("“{remark}”", style: Style { italic: true })
   ui.label("")
   for case, trail in week.trails {
     if trail.subject() is not :asteroid(_) { continue }
@@ -100,9 +111,10 @@ pub fn report(app: App) {
     start = "{case_name(case)}  {sightings_gauge(trail)}  {trail.family().title.pad_end(12)}"
     if status == :discovered {
       name = asteroid_name(app, case).pad_end(22)
-      ui.label("{start}{name}+{week.points_for(trail)}", style: Style { color: :green })
+      row = "{start}{name}+{week.points_for(trail)}"
+      ui.label(with_plan(row, plan.visits[case]), style: Style { color: :green })
     } else {
-      ui.label(start + fate(status), style: muted)
+      ui.label(with_plan(start + fate(status), plan.visits[case]), style: muted)
     }
   }
 
@@ -113,7 +125,14 @@ pub fn report(app: App) {
   ui.label("{"Junk discarded: {sorted} of {junk.size}".pad_end(44)}+{points}")
 }
 
-pub fn summary(app: App) -> Text {
+fn result_line(app: App, possible: Int?) -> Text {
   discoveries = app.week.discovery_count().with_noun("discovery", "discoveries")
-  "{discoveries} and {app.week.score().with_noun("point", "points")}, with --seed {app.seed}"
+  points = app.week.score().with_noun("point", "points")
+  out_of = if possible is some(score) { " of a possible {score}" } else { "" }
+  "{discoveries} and {points}{out_of}, with --seed {app.seed}"
+}
+
+// What's printed on quitting. The possible score is only told once the week is over.
+pub fn summary(app: App) -> Text {
+  result_line(app, if app.week.is_over { best_plan(app.week.survey).score } else { none })
 }

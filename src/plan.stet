@@ -49,7 +49,7 @@ fn spend(take spare: Spare, visits: Visits) -> Spare? {
   left
 }
 
-fn Plan.extended(self, speck: Speck, visits: Visits?) -> Plan {
+fn Plan.extended(take self, speck: Speck, visits: Visits?) -> Plan {
   Plan { visits: @visits + [visits], score: @score + points_for(speck, visits) }
 }
 
@@ -75,4 +75,23 @@ pub fn best_plan(survey: Survey) -> Plan {
   var known = KnownPlans(), spare: Spare = [0; night_count]
   for night, weather in survey.forecast { spare[night] = weather.allowance }
   best_for(survey.specks, survey.specks.size, spare, edit known)
+}
+
+// The nights on which the player found it again, if it's a discovery.
+fn visits_made(trail: Trail) -> Visits? {
+  [_, first, second] = trail.sightings else return none
+  Visits { first: first.pair.night, second: second.pair.night }
+}
+
+// The player's discoveries, as a plan.
+fn own_plan(week: Week) -> Plan {
+  var plan = Plan { visits: [], score: 0 }
+  for trail in week.trails { plan = plan.extended(trail.sightings[0], visits_made(trail)) }
+  plan
+}
+
+// A best plan, which is the player's own if that earns as much.
+pub fn plan_to_show(week: Week) -> Plan {
+  (own, best) = (own_plan(week), best_plan(week.survey))
+  if own.score == best.score { own } else { best }
 }

@@ -3,6 +3,7 @@ import random { Rng }
 import extra/tui { Color, Frame }
 import ./app { case_name }
 import ./asteroid { Asteroid }
+import ./calendar { night_name }
 import ./camera { Alignment, Camera, Defect, Pair, Side, Source, field }
 import ./geometry { Area, Point, origin }
 import ./plain_field
@@ -335,7 +336,7 @@ test "the report says what became of each asteroid, and r starts another week" {
   _ = player.press(up.repeat(3) + "d" + "nyn" + down.repeat(5))
   _ = player.find_again()
   screen = player.press("\r" + "ny".repeat(5))
-  expect screen.contains("1 discovery and 10 points, with --seed 1")
+  expect screen.contains("1 discovery and 10 points of a possible 142, with --seed 1")
   expect screen.contains("S01  ●●●  main belt   Deadline              +10")
   expect screen.contains("S03  ●○○  Trojan      thrown away")
   expect screen.contains("left in the queue") and screen.contains("Junk discarded: 0 of")
@@ -889,6 +890,8 @@ test "an answer earns no point, and crosses out no pixel" {
 test "when the week is over, every pair is answered" {
   var player = Player.new(77)
   report = player.press("ny".repeat(7))
+  expect report.contains("of a possible 145,") and report.count("left in the queue") == 15
+  expect report.contains("Junk discarded: 0 of 10")
   expect player.press("p").contains("Archive 1/25")
   expect player.selected_row() == "S01 Mon 21:00 queue"
   for case in 0..25 {
@@ -975,4 +978,95 @@ test "the archive matches the player's own diary, at any point in a week" (seed:
   }
 
   expect player.app.week == week
+}
+
+// The report's rows that end with a plan, as in "S03 Mon, Wed".
+fn planned_rows(report: Str) -> List<Text> {
+  report.lines().filter_map(line => {
+    (row, some(nights)) =
+      line.trim_prefix("│").trim_suffix("│").trim().cut_text(" best: ") else return none
+    "{row[..3]} {nights}"
+  })
+}
+
+// Plays a week with the follow-ups in these rows, and returns the report. It discards all the junk,
+// apart from the first few pieces.
+fn Player.follow_rows(edit self, rows: [Text], junk_to_leave: Size = 0) -> Text {
+  var junk_seen = 0
+  while not @app.week.is_over {
+    for case in @app.week.open_cases() {
+      if @app.week.trails[case].subject() is not :asteroid(_) {
+        junk_seen += 1
+        if junk_seen > junk_to_leave { @app.week.discard(case) }
+      }
+
+      row = rows.first_where(text => text.starts_with(case_name(case))) else continue
+      @app.week.log(case) catch :already_logged {}
+      if not row.contains(night_name(@app.week.night)) { continue }
+      self = @looking_at(case)
+      _ = @find_again()
+      _ = @press("\r")
+    }
+
+    @app.end_night()
+  }
+
+  @screen()
+}
+
+const plan_for_58: List<Text> = [
+  "S03 Mon, Wed", "S04 Mon, Tue", "S08 Wed, Thu", "S11 Wed, Thu",
+  "S17 Thu, Sun", "S21 Sat, Sun", "S24 Sat, Sun",
+]
+
+const best_remark = "“Nobody could have done better. Keep the key to the dome.”"
+
+test "the report gives the possible score, and a plan that earns it" {
+  var player = Player.new(58)
+  report = player.press("ny".repeat(7))
+  expect report.contains("0 discoveries and 0 points of a possible 159, with --seed 58")
+  expect report.contains("The sky will still be there") and planned_rows(report) == plan_for_58
+}
+
+test "only the possible score earns the supervisor's best remark" {
+  var perfect = Player.new(58), untidy = Player.new(58)
+  best = perfect.follow_rows(plan_for_58)
+  expect best.contains("7 discoveries and 159 points of a possible 159")
+    and best.contains(best_remark)
+
+  lower = untidy.follow_rows(plan_for_58, junk_to_leave: 1)
+  expect lower.contains("7 discoveries and 158 points of a possible 159")
+  expect lower.contains("“Not one exposure wasted, but there were richer trails.”")
+
+  again = untidy.press("s")
+  expect again.contains("Exposures ■■    Discoveries 0   Score 0") and not again.contains("×")
+  expect untidy.app == Player.new(58).app and untidy.press("p").contains("Archive 1/5")
+}
+
+test "where plans tie, the report shows mine, even if I left some junk" {
+  common: List<Text> = [
+    "S03 Mon, Wed", "S07 Wed, Thu", "S09 Wed, Thu", "S11 Thu, Fri", "S17 Fri, Sun",
+  ]
+  mine = (common + [each("S16 Sat, Sun", "S25 Sat, Sun")]).sorted()
+  junk_to_leave = each(0, 1)
+  var player = Player.new(1)
+  report = player.follow_rows(mine, junk_to_leave)
+  expect report.contains("6 discoveries and {142 - junk_to_leave} points of a possible 142")
+  expect report.contains(
+    if junk_to_leave == 0 { best_remark } else { "I've started on the paper." }
+  )
+  expect planned_rows(report) == mine
+}
+
+test "the plan on the screen can be followed for the possible score" (seed: u32) {
+  set_time_limit(120s)
+  var player = Player.new(seed)
+  report = player.press("ny".repeat(7))
+  _ = player.press("s")
+  replayed = player.follow_rows(planned_rows(report))
+  possible = "of a possible {player.app.week.score()},"
+  expect report.contains(possible)
+    and replayed.contains(possible)
+    and replayed.contains(best_remark)
+  expect not report.contains("…") and not replayed.contains("…")
 }

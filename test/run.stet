@@ -35,7 +35,13 @@ fn main() {
   terminal.add("f".bytes)
   wait_for(terminal, edit screen, "S01 follow-up")
   terminal.add("x{"ny".repeat(7)}".bytes)
-  wait_for(terminal, edit screen, "0 discoveries and 0 points")
+  wait_for(terminal, edit screen, "0 discoveries and 0 points of a possible")
+
+  // Open the archive, and leave it with Esc.
+  terminal.add("p".bytes)
+  wait_for(terminal, edit screen, "S01 Mon 21:00 queue")
+  terminal.add("\x1b".bytes)
+  wait_for(terminal, edit screen, "The week's report")
   terminal.add("q".bytes)
 
   // Read to the end, since it can't end while the terminal's buffer is full.
