@@ -104,6 +104,8 @@ fn App.select_case(edit self, case: Size) {
 pub fn App.move_selection(edit self, step: Int) { @select(@selected + step) }
 
 pub fn App.open_archive(edit self) {
+  claim identical(self, App { ..old self, archive: @archive })
+
   if @week.search is none { @archive = Archive.new(@week, @selected_case(), @comparator) }
 }
 

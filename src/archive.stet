@@ -32,11 +32,36 @@ fn follow_up_entry(week: Week, search: Search) -> Entry {
   Entry.new(week, search.case, if is_linked { :linked } else { :missed }, slide)
 }
 
+// Whether these plates were taken for a case that has arrived, and have the outcome that's given.
+spec fn Entry.is_on_record(self, week: Week) -> Bool {
+  trail = week.trails.get(@case) else return false
+  pair = @slide.pair
+  was_taken = any search in week.exposures { search.case == @case and search.pair == pair }
+  was_seen = any sighting in trail.sightings { sighting.pair == pair }
+  trail.sightings[0].pair.night <= week.night and match @outcome {
+    :queue => pair == trail.sightings[0].pair
+    :linked => was_taken and was_seen
+    :missed => was_taken and not was_seen
+  }
+}
+
+// Whether it has the true answer if that's due. If it isn't, only a queue's pair picks anything
+// out, and that's a cell, which doesn't follow the speck.
+spec fn Entry.tells_what_is_due(self, week: Week) -> Bool {
+  trail = week.trails.get(@case) else return false
+  is_closed = week.is_over or trail.status(week.night) is not :queued | :logged
+  if is_closed or @outcome == :linked { return @slide.focus == :object(trail.subject()) }
+  if @outcome == :queue { @slide.focus is :cell(_) } else { @slide.focus == :nothing }
+}
+
 // By case, and then by time.
 pub fn entries(week: Week) -> List<Entry> {
+  claim every entry in result { entry.is_on_record(week) }
+  claim every entry in result { entry.tells_what_is_due(week) }
+
   var found = List<Entry>()
   for case, trail in week.trails {
-    if trail.status(week.night) == :upcoming { continue }
+    if trail.sightings[0].pair.night > week.night { continue }
     found.push(queue_entry(week, case))
     for search in week.exposures {
       if search.case == case { found.push(follow_up_entry(week, search)) }

@@ -61,6 +61,13 @@ pub fn Slide.of_follow_up(name: Str, search: Search, focus: Focus) -> Slide {
 
 // The cell that's picked out in this view of a slide.
 pub fn Comparator.focus(self, slide: Slide) -> Point? {
+  // An object's highlight is on the cell that shows it, on either plate, whichever is held still.
+  claim if slide.focus is :object(source) {
+    result is some(cell)
+      and slide.pair.place_shown(@side, @alignment, cell)
+        == source.place_on(slide.pair.plate(@side))
+  }
+
   match slide.focus {
     :nothing => none
     :cursor(cell) | :cell(cell) => cell

@@ -82,6 +82,12 @@ fn observatory(edit app: App) {
 }
 
 fn archive_room(edit app: App) {
+  // No key in the archive changes the week, or the place that the player goes back to. (The dialog
+  // for ending the night can't be opened from here, and takes the key that would lead here.)
+  claim if old app.dialog != :end_night {
+    identical(app, App { ..old app, archive: app.archive, dialog: app.dialog })
+  }
+
   if ui.is_pressed(:char('p'), help: "back") or ui.is_pressed(:escape) { app.archive = none }
   if edit app.archive is some(visit) { browse(app.week, edit visit) }
   help_and_quit(edit app)
