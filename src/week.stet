@@ -152,7 +152,7 @@ fn Week.is_dead_end(self, trail: Trail, night: Night) -> Bool {
 }
 
 // The nights that a trail with this step can wait, going by the table in README.md.
-spec fn longest_wait(step: Point) -> Int {
+pub spec fn longest_wait(step: Point) -> Int {
   match step.x {
     -1..=1 => 3
     -2 | 2 => 2
