@@ -3,8 +3,8 @@ import arrays
 import ./asteroid { family_for }
 import ./calendar { Night, night_count }
 import ./survey { Speck, Survey }
-import ./trail { Trail, can_wait }
-import ./week { Week, discard_points, longest_wait }
+import ./trail { Trail, can_wait, longest_wait }
+import ./week { Week, discard_points, earnings }
 
 // The nights of an asteroid's two follow-ups.
 pub data Visits { first: Night, second: Night } where first < second
@@ -180,13 +180,33 @@ fn visits_made(trail: Trail) -> Visits? {
 
 // The player's discoveries, as a plan.
 fn own_plan(week: Week) -> Plan {
+  claim result.is_sound(week.survey.specks, week.trails.size, allowances(week.survey))
+  claim week.score() <= result.score
+  claim result.visits == week.trails.map(trail => visits_made(trail))
+
   var plan = Plan { visits: [], score: 0 }
-  for trail in week.trails { plan = plan.extended(trail.sightings[0], visits_made(trail)) }
+  for case, trail in week.trails {
+    invariant plan.visits.size == case and plan.score == worth(plan.visits, week.survey.specks)
+    invariant every i in 0..case { plan.visits[i] == visits_made(week.trails[i]) }
+    invariant week.trails[..case].sum(done => earnings(done, week.night)) <= plan.score
+    invariant every night in 0..night_count {
+      plan.visits.count(visits => takes_exposure(visits, night))
+        <= week.trails[..case].count(done => done.has_link_from(night))
+    }
+
+    plan = plan.extended(trail.sightings[0], visits_made(trail))
+  }
+
   plan
 }
 
 // A best plan, which is the player's own if that earns as much.
 pub fn plan_to_show(week: Week) -> Plan {
+  claim result.is_best(week.survey.specks, week.trails.size, allowances(week.survey))
+
+  // However the week was played, the possible score is the same, and the player's isn't higher.
+  claim week.score() <= result.score == best_plan(week.survey).score
+
   (own, best) = (own_plan(week), best_plan(week.survey))
   if own.score == best.score { own } else { best }
 }

@@ -28,6 +28,26 @@ pub type Trail { pub readonly sightings: List<Speck>, decision: Decision = :unde
   }
   // The third is on a later night than the second.
   claim if @sightings.size == 3 { @sightings[1].pair.night < @sightings[2].pair.night }
+  // None was linked after the trail had gone cold.
+  claim every i in 1..@sightings.size {
+    @sightings[0].source is :asteroid(rock)
+      and @sightings[i].pair.night - @sightings[i - 1].pair.night <= longest_wait(rock.motion)
+  }
+
+// The nights that a trail with this step can wait, going by the table in README.md.
+pub spec fn longest_wait(step: Point) -> Int {
+  match step.x {
+    -1..=1 => 3
+    -2 | 2 => 2
+    else => 1
+  }
+}
+
+// Whether any of its linked sightings is from this night.
+pub spec fn Trail.has_link_from(self, night: Int) -> Bool {
+  (@sightings.size > 1 and @sightings[1].pair.night == night)
+    or (@sightings.size > 2 and @sightings[2].pair.night == night)
+}
 
 pub fn Trail.new(speck: Speck) -> Trail {
   require speck.pair.hour == 0

@@ -3,7 +3,7 @@ import ./calendar { Night, Time, first_follow_up_hour, night_count }
 import ./camera { Alignment, Defect, Pair, Plate, Side, Source, field, hides_jump }
 import ./geometry { Area, Point, origin }
 import ./survey { Speck, Survey, has_clear_path }
-import ./trail { Trail, area_holds_asteroid, can_wait, is_in_area }
+import ./trail { Trail, area_holds_asteroid, can_wait, is_in_area, longest_wait }
 
 // What the player gets for rightly discarding a faulty pixel or a variable star.
 pub const discard_points = 1
@@ -64,6 +64,15 @@ pub type Week {
         and @survey.sky.asteroids.has(rock)
     }
   }
+  // No exposure is linked twice: a night has no more links than exposures that are finished with.
+  claim every night in 0..night_count {
+    in_use = if @search is not none and night == @night { 1 } else { 0 }
+    @trails.count(trail => trail.has_link_from(night)) + in_use
+      <= @exposures.count(taken => taken.pair.night == night)
+  }
+  // The cases are the survey's specks.
+  claim @trails.size == @survey.specks.size
+    and every case in 0..@trails.size { @trails[case].sightings[0] == @survey.specks[case] }
   // Every case that's an asteroid is in the sky, so a follow-up can show it.
   claim every trail in @trails {
     if trail.subject() is :asteroid(rock) { @survey.sky.asteroids.has(rock) }
@@ -149,15 +158,6 @@ fn Week.is_dead_end(self, trail: Trail, night: Night) -> Bool {
   }
 
   true
-}
-
-// The nights that a trail with this step can wait, going by the table in README.md.
-pub spec fn longest_wait(step: Point) -> Int {
-  match step.x {
-    -1..=1 => 3
-    -2 | 2 => 2
-    else => 1
-  }
 }
 
 // Whether a follow-up on this night could lead to a discovery, for an asteroid with these sightings
@@ -331,7 +331,7 @@ pub fn Week.end_night(edit self) {
 }
 
 // What a case has earned, going by the table in README.md.
-spec fn earnings(trail: Trail, night: Night) -> Int {
+pub spec fn earnings(trail: Trail, night: Night) -> Int {
   :asteroid(rock) = trail.subject()
     else return if trail.status(night) == :discarded { 1 } else { 0 }
   if trail.sightings.size < 3 { return 0 }
