@@ -51,19 +51,17 @@ None.
   sighting. Where another refusal applies too, that one is given.
 - "Mon 01:00" means the small hours of Monday night.
 - Nothing is saved. Quitting prints the score and the seed, and the possible score too once the week
-  is over. "Play another week" uses the next seed, and `s` on the report starts the same one afresh.
+  is over. "Play another week" uses the next seed.
 - In a follow-up, the shading and its corners belong to the sky: with the camera held still, they
   shift with the stars on plate B. Any part that shifts off the field isn't drawn. The cursor stays
   put on the screen, and so does the box around a speck outside a follow-up.
-- The archive lists every pair of plates taken so far, by case and then by time, as "queue",
-  "linked" or "missed". It opens on the selected case's latest pair, or else on the first row.
+- The archive opens on the selected case's latest pair, or else on the first row. A wrong mark and
+  giving up are both "missed". An answer earns no point and crosses out no pixel.
 - In the archive, a queue's pair has the desk's box, and a follow-up has that night's shading and no
-  cursor. Faulty pixels that I know by now show as ×.
-- A pair is answered if it was linked or its case is closed. It then says what the case was, and the
-  highlight follows that object. Until then, a missed pair has no highlight.
+  cursor. Faulty pixels that I know by now show as ×. A case that's "too late" is still open.
 - The archive opens blinking or paused, as the desk was. Leaving it puts the desk back just as it
   was, including its plate, what's held still, the blinking and the last message.
 - `?` and `q` work in the archive. `q` asks first, unless the week is over.
-- Where plans tie, the report shows mine if my discoveries earn as much, whatever junk I left.
+- Junk that I left doesn't stop the report from showing my own plan.
 - The supervisor says "Nobody could have done better" only for the possible score, junk included.
-- A "too late" case's details say that it can't be discovered, and give no points or search areas.
+- The desk's key line has no room for the space bar. The help, a search and the archive list it.

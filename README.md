@@ -26,6 +26,8 @@ cell add their light, and more than `@` shows as `●`.
 | `f` | Spends a follow-up exposure on it. |
 | Arrows, Enter, `x` | In a follow-up: move the cursor (faster with Shift), mark the speck, or give up. |
 | `n` | Ends the night. |
+| `p` | At the desk or on the report: opens the archive. Esc or `p` goes back. |
+| `s`, `r` | On the report: starts the same week afresh, or the next one. |
 | `?`, `q` | Shows the help. Quits. |
 
 Three linked sightings earn a discovery. The queue gives you the first. For each of the others, on
@@ -34,14 +36,25 @@ one try. That area grows each night that you wait, and the trail goes cold when 
 field. The week has 14 exposures and at least ten asteroids, so you'll have to choose.
 
 The logbook gives each case a deadline: the last night on which a follow-up could still lead to its
-discovery, going by the forecast and tonight's exposures. If there's none, it says "too late", and a
-follow-up is refused at no cost.
+discovery, going by the forecast and tonight's exposures. If there's none, it says "too late", its
+details say that it can't be discovered, and a follow-up is refused at no cost.
 
 | Asteroid | Columns it moves in an hour | Points | Nights that it can wait |
 |-|-|-|-|
 | Trojan | 1 | 15 | 3 |
 | Main belt | 2 | 10 | 2 |
 | Near-Earth | 3 or 4 | 25 | 1 |
+
+## Going back over the week
+**The archive** has every pair of plates taken so far, by case and then by time, each marked
+"queue", "linked" or "missed". Up and Down choose a pair, and Space, `b` and `a` work as at the
+desk. A pair is answered if it was linked, or once its case is closed. It then says what the case
+was, and the highlight follows that object. Until then, a missed pair has no highlight.
+
+**The report** gives the possible score: the most that anyone could earn in this week, knowing it
+all in advance and discarding all the junk. It also shows a plan that earns it, in which
+"best: Mon, Wed" gives the nights of an asteroid's two follow-ups. If your discoveries earn as much,
+the plan is yours.
 
 ## What's proved
 - **One sky and one camera.** Nothing that you do in a week changes its sky, camera or weather. A
@@ -71,6 +84,14 @@ follow-up is refused at no cost.
   those stays with the camera. Nor does the step slide a star or a faulty pixel into the cell that
   one of them leaves. The passers-by that are made for an asteroid never take its step.
 - **The score** is the table's points for each discovery, and one for each discarded piece of junk.
+- **The possible score** doesn't depend on how you played, and no way of playing beats it. The
+  report's plan keeps within the table's waits and each night's exposures, and its points and the
+  junk add up to exactly that score.
+- **The archive.** Every pair in it was taken for a case that has arrived, and is rightly marked
+  "queue", "linked" or "missed". It has an answer exactly when it was linked or its case is closed,
+  and that's the true one. The cell to highlight is then the object's, on either plate, whichever
+  you hold still. Until then, nothing follows the speck, and a missed pair picks out no cell.
+  Opening the archive and pressing keys in it change nothing in your week or at your desk.
 
 These hold as long as the arithmetic doesn't overflow, which is checked at run time.
 
@@ -88,6 +109,13 @@ These hold as long as the arithmetic doesn't overflow, which is checked at run t
   a faulty pixel is known. Those are tested, as is the size of each search area. Whole weeks are
   played beside a plain model of the rules, and each follow-up that's allowed in generated weather
   is played on to a discovery.
+- **Following the plan.** That the game lets you play the plan through, for exactly the possible
+  score, is tested on generated weeks, as the report shows it. So is that small weeks in any weather
+  score the same by trying every follow-up that the game allows. Showing your own plan in a tie, and
+  the supervisor's remarks, have examples.
+- **The archive's list.** That no pair is left out, their order, their shading and the words of an
+  answer are tested, against a diary that's kept during random weeks. The proof about its keys takes
+  it as given that "End the night?" isn't being asked, which only the desk does.
 - **Making up a week.** Tests check the weather, and that each queued speck is clearly visible and
   behaves as only its kind does, including that a variable star changes. They check that each queued
   asteroid can be discovered, that asteroids stray and passers-by turn up, that no other asteroid

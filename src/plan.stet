@@ -82,6 +82,7 @@ spec fn beats_choice(
   }
 }
 
+// Whether it can be played, and earns what it says.
 spec fn Plan.is_sound(self, specks: [Speck], count: Int, spare: Spare) -> Bool {
   @visits.size == count and is_playable(@visits, specks, spare) and @score == worth(@visits, specks)
 }
@@ -94,7 +95,7 @@ spec fn are_all_best(known: KnownPlans, specks: [Speck]) -> Bool {
   every key, plan in known { plan.is_best(specks, key.0, key.1) }
 }
 
-// Every pair of nights on which follow-ups would discover this speck, given the exposures.
+// Every pair of nights on which follow-ups would discover this speck, if they had exposures.
 fn ways_to_discover(speck: Speck) -> List<Visits> {
   claim every visits: Visits { result.has(visits) == is_in_time(speck, visits) }
 
@@ -146,6 +147,7 @@ fn best_for(specks: [Speck], count: Size, spare: Spare, edit known: KnownPlans) 
   var best = best_for(specks, count - 1, spare, edit known).extended(speck, none)
   ways = ways_to_discover(speck)
   for tried, visits in ways {
+    // No plan beats `best` by leaving this case alone, or by a way that has been tried.
     invariant are_all_best(known, specks) and best.is_sound(specks, count, spare)
     invariant beats_choice(best.score, specks, count, spare, none)
     invariant every i in 0..tried { beats_choice(best.score, specks, count, spare, ways[i]) }
@@ -186,6 +188,7 @@ fn own_plan(week: Week) -> Plan {
 
   var plan = Plan { visits: [], score: 0 }
   for case, trail in week.trails {
+    // The plan so far earns at least what those cases did, and takes only their linked exposures.
     invariant plan.visits.size == case and plan.score == worth(plan.visits, week.survey.specks)
     invariant every i in 0..case { plan.visits[i] == visits_made(week.trails[i]) }
     invariant week.trails[..case].sum(done => earnings(done, week.night)) <= plan.score

@@ -82,8 +82,8 @@ fn observatory(edit app: App) {
 }
 
 fn archive_room(edit app: App) {
-  // No key in the archive changes the week, or the place that the player goes back to. (The dialog
-  // for ending the night can't be opened from here, and takes the key that would lead here.)
+  // No key in the archive changes the week, or the place that the player goes back to. "End the
+  // night?" is left out, since only the desk asks it, and p doesn't work until it's answered.
   claim if old app.dialog != :end_night {
     identical(app, App { ..old app, archive: app.archive, dialog: app.dialog })
   }
