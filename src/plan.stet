@@ -1,5 +1,4 @@
 // The best plan for a week: what a player would do who knew it all in advance.
-import arrays
 import ./asteroid { family_for }
 import ./calendar { Night, night_count }
 import ./survey { Speck, Survey }
@@ -164,7 +163,9 @@ fn best_for(specks: [Speck], count: Size, spare: Spare, edit known: KnownPlans) 
 fn allowances(survey: Survey) -> Spare {
   claim every night in 0..night_count { result[night] == survey.forecast[night].allowance }
 
-  arrays.map(survey.forecast, weather => weather.allowance)
+  var spare: Spare = [0; night_count]
+  for night, weather in survey.forecast { spare[night] = weather.allowance }
+  spare
 }
 
 pub fn best_plan(survey: Survey) -> Plan {
