@@ -1070,3 +1070,15 @@ test "the plan on the screen can be followed for the possible score" (seed: u32)
     and replayed.contains(best_remark)
   expect not report.contains("…") and not replayed.contains("…")
 }
+
+test "the archive has room for a week in which every exposure was spent" {
+  var player = Player.new(58)
+  _ = player.follow_rows(plan_for_58)
+  _ = player.press("p")
+  for row in 1..=39 {
+    screen = player.screen()
+    expect screen.contains("Archive {row}/39") and not screen.contains("…")
+    expect not player.selected_row().is_empty() and player.highlights().size == 1
+    _ = player.press(down)
+  }
+}
