@@ -1,7 +1,11 @@
 # Notes
 
 ## Open questions
-None.
+- **What should a hint shade when the asteroid jumps across the middle column?** The ticket stops
+  the shading at that column, which would leave the asteroid outside it on one plate, against rule 5.
+  The rule wins: the supervisor points to its side on plate A, and the shading runs past the middle
+  just far enough to hold it on plate B, which is 1 to 3 columns. If only real cases did that, it
+  would give them away, so junk with the same step does it as often. Is that what you want?
 
 ## Rules that must always hold
 1. Every field shows the same sky through the same camera. Stars keep their places, faulty pixels
@@ -22,6 +26,8 @@ None.
 10. The archive never gives away what an open case is or where it's going, and never shows a speck
     that hasn't arrived. A linked pair is answered at once, since the link has told me already.
 11. Looking through the archive costs nothing, and changes nothing in my week.
+12. I never get more than two hints in a week, or one in a search.
+13. A hint costs no exposure and no point, and changes no deadline.
 
 ## Other rules
 - Every week has the same weather in a different order: three nights with 3 exposures, two with 2,
@@ -65,3 +71,9 @@ None.
 - Junk that I left doesn't stop the report from showing my own plan.
 - The supervisor says "Nobody could have done better" only for the possible score, junk included.
 - The desk's key line has no room for the space bar. The help, a search and the archive list it.
+- If the asteroid is in the middle column on plate A, a hint points to its side on plate B.
+- Junk gets the hint that an asteroid with its step might get. The side has nothing to do with where
+  the junk is, and is the same in each of that case's searches, as a real one's is, and after `s`.
+- Where several reasons to refuse a hint apply, the first of these is given: it's the case's first
+  night, this search has had one, none are left.
+- A later message replaces the supervisor's, but the shading stays until the search ends.
