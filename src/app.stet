@@ -3,9 +3,8 @@ import ./archive { Archive }
 import ./calendar { night_name }
 import ./camera { Source, field }
 import ./comparator { Comparator, Slide }
-import ./geometry { Area, Point, origin }
+import ./geometry { Point, Rect, origin }
 import ./survey { Survey }
-import ./trail { is_in_area }
 import ./week { Week, discard_points }
 
 pub type Tone = plain | good | bad
@@ -60,16 +59,14 @@ pub fn App.slide(self) -> Slide? {
       and slide.pair == search.pair
       and slide.is_follow_up
       and slide.focus == :cursor(@cursor)
-      and slide.area == Area { center: origin, reach: @week.trails[search.case].reach(@week.night) }
-      and slide.area.reach.is_within(field.reach)
+      and slide.area == Rect.around(origin, @week.trails[search.case].reach(@week.night))
+      and @week.trails[search.case].reach(@week.night).is_within(field.reach)
   }
 
   // With the stars held still, a real asteroid is in the shading on both plates.
   claim if @week.search is some(search) and result is some(slide) {
-    shaded = Area { ..slide.area, center: slide.pair.center.plus(slide.area.center) }
     if @week.trails[search.case].subject() is :asteroid(rock) {
-      is_in_area(rock, shaded, slide.pair.night, slide.pair.hour)
-        and is_in_area(rock, shaded, slide.pair.night, slide.pair.hour + 1)
+      slide.pair.shows_within(rock, slide.area)
     }
   }
 

@@ -2,7 +2,7 @@
 // pointed. What's on it is always worked out from the sky and the camera, so plates can't disagree.
 import ./asteroid { Asteroid }
 import ./calendar { Hour, Night, Time }
-import ./geometry { Area, Point, origin }
+import ./geometry { Area, Point, Rect, origin }
 import ./sky { Light, Sky, Star }
 
 // What the screen shows of a plate. Pixels are counted from the middle of the camera.
@@ -111,6 +111,14 @@ spec fn exact_place(rock: Asteroid, night: Int, hour: Int) -> (Int, Int) {
   x = rock.start.x + rock.motion.x * hours + rock.veer.x * night
   y = rock.start.y + rock.motion.y * hours + rock.veer.y * night
   (x, y)
+}
+
+// Whether the asteroid is among these cells on both plates, with the stars held still.
+pub spec fn Pair.shows_within(self, rock: Asteroid, cells: Rect) -> Bool {
+  every hour in @hour..=@hour + 1 {
+    (x, y) = exact_place(rock, @night, hour)
+    cells.left <= x - @center.x <= cells.right and cells.top <= y - @center.y <= cells.bottom
+  }
 }
 
 // Whether the asteroid can be seen to jump from its cell of the first plate. On the second, that

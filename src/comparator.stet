@@ -3,7 +3,7 @@ import extra/tui { Color, Frame, Style }
 import ./asteroid { top_speed }
 import ./calendar { Time }
 import ./camera { Alignment, Pair, Side, Source, field }
-import ./geometry { Area, Point, origin }
+import ./geometry { Point, Rect, origin }
 import ./survey { Speck }
 import ./week { Search, Week }
 
@@ -44,18 +44,18 @@ pub fn Comparator.switch_alignment(edit self) {
 pub type Focus = nothing | cursor(Point) | cell(Point) | object(Source)
 
 // What to put in the comparator, in the field's cells. `area` is what the first plate shades.
-pub data Slide { title: Text, pair: Pair, area: Area, focus: Focus, is_follow_up: Bool = false }
+pub data Slide { title: Text, pair: Pair, area: Rect, focus: Focus, is_follow_up: Bool = false }
 
 // A speck, highlighted and with a box around it.
 pub fn Slide.of_speck(name: Str, speck: Speck) -> Slide {
   cell = speck.place().minus(speck.pair.center)
-  area = Area { center: cell, reach: top_speed }
+  area = Rect.around(cell, top_speed)
   Slide { title: name, pair: speck.pair, area, focus: :cell(cell) }
 }
 
 // A follow-up exposure, with its search area shaded.
 pub fn Slide.of_follow_up(name: Str, search: Search, focus: Focus) -> Slide {
-  area = Area { ..search.area, center: origin }
+  area = Rect.around(origin, search.area.reach)
   Slide { title: "{name} follow-up", pair: search.pair, area, focus, is_follow_up: true }
 }
 
@@ -80,13 +80,13 @@ pub fn Comparator.focus(self, slide: Slide) -> Point? {
 
 // The cells that are shaded in this view of a slide. A follow-up's area belongs to the sky, so it
 // shifts with the stars. The box around a speck stays put on the screen.
-pub fn Comparator.shading(self, slide: Slide) -> Area {
+pub fn Comparator.shading(self, slide: Slide) -> Rect {
   if not slide.is_follow_up { return slide.area }
   pan = slide.pair.place_shown(@side, @alignment, origin).minus(slide.pair.center)
-  Area { ..slide.area, center: slide.area.center.minus(pan) }
+  slide.area.minus(pan)
 }
 
-fn Slide.style_at(self, cell: Point, color: Color, shading: Area, focus: Point?) -> Style {
+fn Slide.style_at(self, cell: Point, color: Color, shading: Rect, focus: Point?) -> Style {
   if cell != focus {
     Style { color, background: if shading.has(cell) { area_tint } else { night_sky } }
   } else if @focus is :cursor(_) {
@@ -172,14 +172,14 @@ pub fn Comparator.draw(self, edit frame: Frame, week: Week, slide: Slide) {
   @draw_labels(edit frame, slide.title, slide.pair.plate(@side).time)
 }
 
-fn corner(area: Area, cell: Point) -> Str? {
-  offset = cell.minus(area.center)
-  if offset.x.abs() != area.reach.x or offset.y.abs() != area.reach.y { return none }
-  if offset.y < 0 {
-    return if offset.x < 0 { "┌" } else { "┐" }
+fn corner(area: Rect, cell: Point) -> Str? {
+  if cell.x != area.left and cell.x != area.right { return none }
+  if cell.y != area.top and cell.y != area.bottom { return none }
+  if cell.y == area.top {
+    return if cell.x == area.left { "┌" } else { "┐" }
   }
 
-  if offset.x < 0 { "└" } else { "┘" }
+  if cell.x == area.left { "└" } else { "┘" }
 }
 
 fn draw_border(edit frame: Frame) {
