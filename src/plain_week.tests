@@ -12,6 +12,8 @@ type Model {
   overcast_night: Int,
   night: Int = 0,
   exposures_left: Int = 0,
+  hints_left: Int = 2,
+  is_search_hinted: Bool = false,
   score: Int = 0,
   crossed: Set<(Int, Int)> = Set(),
 }
@@ -75,6 +77,16 @@ fn Model.follow_up(edit self, index: Size) -> Refusal? {
   if case.seen_on.size == 1 and nights_to_third > case.terms().1 { return :clouded_out }
   @exposures_left -= 1
   @cases[index].status = :logged
+  @is_search_hinted = false
+  none
+}
+
+fn Model.take_hint(edit self, index: Size) -> Refusal? {
+  if @cases[index].seen_on[0] == @night { return :first_night }
+  if @is_search_hinted { return :already_hinted }
+  if @hints_left == 0 { return :no_hints }
+  @hints_left -= 1
+  @is_search_hinted = true
   none
 }
 
@@ -106,7 +118,7 @@ fn last_chance_by_waiting(week: Week, index: Size) -> Int? {
 
 fn Model.check(self, week: Week) {
   expect week.night == @night and week.exposures_left() == @exposures_left
-  expect week.score() == @score
+  expect week.score() == @score and week.hints_left() == @hints_left
   expect week.discovery_count() == @cases.count(case => case.status == :discovered)
   expect Set.of(week.known_defects.map(defect => (defect.pixel.x, defect.pixel.y))) == @crossed
   for index, case in @cases {
@@ -135,6 +147,11 @@ fn play_move(edit week: Week, edit model: Model, edit rng: Rng) {
   }
 
   search = week.search else return
+  for _ in 0..rng.below(3) {
+    expect refusal_of(() => { _ = week.take_hint() }) == model.take_hint(index)
+    expect (week.hint() is not none) == model.is_search_hinted
+  }
+
   if rng.chance(0.2) { return week.give_up_search() }
   place = model.cases[index].speck.source.place_on(search.pair.plate(:first))
   _ = week.mark(:stars, place.minus(search.pair.center))

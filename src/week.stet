@@ -2,11 +2,14 @@
 import ./calendar { Night, Time, first_follow_up_hour, night_count }
 import ./camera { Alignment, Defect, Pair, Plate, Side, Source, field, hides_jump }
 import ./geometry { Area, Point, origin }
+import ./hint { Hint }
 import ./survey { Speck, Survey, has_clear_path }
 import ./trail { Trail, area_holds_asteroid, can_wait, is_in_area, longest_wait }
 
 // What the player gets for rightly discarding a faulty pixel or a variable star.
 pub const discard_points = 1
+
+const hints_per_week = 2
 
 pub table Refusal | message: Str {
   closed          | "That case is closed."
@@ -16,6 +19,9 @@ pub table Refusal | message: Str {
   too_late        | "That one needs two more sightings, and there's only one night left."
   no_exposures    | "There are no exposures left tonight."
   clouded_out     | "Clouds would prevent the third sighting, so that one can't become a discovery."
+  first_night     | "No hint on a case's first night. If it's real, it starts under the cursor."
+  already_hinted  | "You've had a hint in this search already."
+  no_hints        | "You have no hints left this week."
 }
 
 // A follow-up exposure of a case, and the area of the sky that the player searches in it.
@@ -34,6 +40,8 @@ pub type Week {
   pub readonly exposures: List<Search> = [],
   // The one that the player is looking through.
   pub readonly search: Search? = none,
+  // The hints that have been given, by their search's position in `exposures`.
+  pub readonly hints: Map<Int, Hint> = Map(),
   // The faulty pixels that the player has identified.
   pub readonly known_defects: List<Defect> = [],
 }
@@ -272,6 +280,27 @@ pub fn Week.follow_up(edit self, case: Size) {
   search = Search { case, pair, area }
   @exposures.push(search)
   @search = search
+}
+
+pub fn Week.hints_left(self) -> Int { hints_per_week - @hints.size }
+
+// The hint that the search under way has had.
+pub fn Week.hint(self) -> Hint? {
+  if @search is none { none } else { @hints.get(@exposures.size - 1) }
+}
+
+// Asks the supervisor which side of the search area to look in.
+pub fn Week.take_hint(edit self) -> Hint {
+  require @search is not none
+
+  search = @search else panic("it's required")
+  trail = @trails[search.case]
+  if trail.sightings[0].pair.night == @night { fail Refusal.first_night }
+  if @hint() is not none { fail Refusal.already_hinted }
+  if @hints_left() == 0 { fail Refusal.no_hints }
+  given = Hint.new(trail, search, @survey.sky.seed)
+  @hints[@exposures.size - 1] = given
+  given
 }
 
 // Everything that the screen shows at this cell of the field, on one plate of a pair.

@@ -179,6 +179,28 @@ test "nothing else can be done to a case during a search" {
   expect week.follow_up(defect_case) fails :searching
 }
 
+test "a hint is refused on a first night, twice in a search and three times in a week" {
+  var week = small_week()
+  week.follow_up(rock_case)
+  expect week.take_hint() fails :first_night
+  week.end_night()
+  for hints_left in [1, 0] {
+    week.follow_up(rock_case)
+    expect week.hint() is none
+    given = week.take_hint()
+    expect week.take_hint() fails :already_hinted
+    expect given.direction == :left and week.hint() == given and week.hints_left() == hints_left
+    week.give_up_search()
+    expect week.hint() is none
+  }
+
+  week.follow_up(tuesday_case)
+  expect week.take_hint() fails :first_night
+  for _ in 0..2 { week.end_night() }
+  week.follow_up(tuesday_case)
+  expect week.take_hint() fails :no_hints
+}
+
 test "a cold trail can't be followed up" {
   var week = small_week()
   week.log(rock_case)
