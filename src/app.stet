@@ -53,14 +53,16 @@ pub fn App.selected_case(self) -> Size? { @week.open_cases().get(@selected) }
 
 // The exposure that's being searched, or else the selected case's latest sighting.
 pub fn App.slide(self) -> Slide? {
-  // A search shows its own exposure and the cursor, and shades all of tonight's search area.
+  // A search shows its own exposure and the cursor, and shades all of tonight's search area until
+  // it has had a hint.
   claim if @week.search is some(search) {
+    reach = @week.trails[search.case].reach(@week.night)
     result is some(slide)
       and slide.pair == search.pair
       and slide.is_follow_up
       and slide.focus == :cursor(@cursor)
-      and slide.area == Rect.around(origin, @week.trails[search.case].reach(@week.night))
-      and @week.trails[search.case].reach(@week.night).is_within(field.reach)
+      and slide.area == (@week.hint()?.area else Rect.around(origin, reach))
+      and reach.is_within(field.reach)
   }
 
   // With the stars held still, a real asteroid is in the shading on both plates.
@@ -80,7 +82,8 @@ pub fn App.slide(self) -> Slide? {
   }
 
   if @week.search is some(search) {
-    return Slide.of_follow_up(case_name(search.case), search, :cursor(@cursor))
+    whole = Slide.of_follow_up(case_name(search.case), search, :cursor(@cursor))
+    return Slide { ..whole, area: @week.hint()?.area else whole.area }
   }
 
   case = try @selected_case()
@@ -147,6 +150,12 @@ pub fn App.move_cursor(edit self, step: Point) {
   moved = @cursor.plus(step)
   reach = field.reach
   @cursor = Point { x: moved.x.clamp(-reach.x, reach.x), y: moved.y.clamp(-reach.y, reach.y) }
+}
+
+pub fn App.ask_for_hint(edit self) {
+  if @week.search is none { return }
+  hint = @week.take_hint() catch refusal { return @say(:bad, refusal.message) }
+  @say(:plain, "Your supervisor points to the {hint.direction.name}.")
 }
 
 pub fn App.mark(edit self) {

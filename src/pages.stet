@@ -36,7 +36,6 @@ const goal = """
   """
 
 pub fn help() {
-  ui.label("")
   ui.text(premise)
   ui.label("")
   entry("Variable star", "changes in place.")
@@ -51,6 +50,7 @@ pub fn help() {
   entry("d", "Discard it. Junk earns a point.")
   entry("l", "Log it for later. The rest of the queue is lost at dawn.")
   entry("f", "Follow it up: spend an exposure, and find it again.")
+  entry("h", "In a search: ask for a hint. You get two a week.")
   entry("n", "End the night. Unused exposures are lost.")
   entry("p", "Open the archive of every pair of plates taken so far.")
   entry("s  r", "On the report: play the same week again, or the next.")

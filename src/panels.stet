@@ -176,10 +176,11 @@ pub fn wanted_poster(trail: Trail) {
   })
 }
 
-pub fn search_help() {
+pub fn search_help(hints_left: Int) {
   ui.panel("Searching", height: :fill, () => {
     fact("Arrows", "move the cursor")
     fact("Shift", "moves it faster")
+    ui.label("Hints left: {hints_left}")
     ui.spacer()
     ui.text("Faulty pixels jump too, and other asteroids pass by. Check the step.", style: muted)
   })

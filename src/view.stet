@@ -65,7 +65,7 @@ fn observatory(edit app: App) {
     ui.column(width: :fill, () => {
       if app.week.search is some(search) {
         panels.wanted_poster(app.week.trails[search.case])
-        panels.search_help()
+        panels.search_help(app.week.hints_left())
       } else {
         panels.case_list(app.week, app.selected)
         if app.selected_case() is some(case) { panels.case_details(app.week, case) }
@@ -198,6 +198,7 @@ fn search_keys(edit app: App) {
 
   if ui.is_pressed(:enter, help: "that's it") { app.mark() }
   if ui.is_pressed(:char('x'), help: "give up") { app.give_up_search() }
+  if ui.is_pressed(:char('h'), help: "hint") { app.ask_for_hint() }
 }
 
 fn comparator_keys(edit blinker: Comparator, lists_flip: Bool = true) {

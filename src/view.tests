@@ -1082,3 +1082,125 @@ test "the archive has room for a week in which every exposure was spent" {
     _ = player.press(down)
   }
 }
+
+const points_left = "Your supervisor points to the left."
+const points_right = "Your supervisor points to the right."
+
+// Selects this case, and returns the screen after following it up.
+fn Player.search_for(edit self, name: Str) -> Text {
+  cases = @app.week.open_cases()
+  position = cases.find_where(case => case_name(case) == name) else panic("it isn't open")
+  screen = @press(up.repeat(cases.size) + down.repeat(position) + "f")
+  expect screen.contains("{name} follow-up")
+  screen
+}
+
+// Asks for a hint, and checks that nothing changes but the message.
+fn Player.check_refused_hint(edit self, reason: Str, hints_left: Int) {
+  before = copy @app
+  screen = @press("h")
+  expect screen.contains(reason) and screen.contains("Hints left: {hints_left}")
+  expect @app == App { ..before, notice: @app.notice }
+}
+
+test "each of two hints halves one search's shading, and the archive keeps all of it" {
+  var player = Player.new(57)
+  whole = cells_between((-13, -4), (13, 4))
+  _ = player.press("llny")
+  expect player.search_for("S02").contains("Hints left: 2")
+  expect shaded_cells(player.frame()) == whole
+  first = player.press("h")
+  expect first.contains(points_right) and first.contains("Hints left: 1")
+  expect shaded_cells(player.frame()) == cells_between((0, -4), (13, 4))
+  _ = player.press("a ")
+  expect shaded_cells(player.frame()) == cells_between((-3, -5), (10, 3))
+  player.check_refused_hint("You've had a hint in this search already.", 1)
+  linked = player.press("a" + keys_to(Point { x: 9, y: -2 }) + "\r")
+  expect linked.contains("Linked! S02 is real.") and linked.contains("Exposures ■■□")
+
+  _ = player.search_for("S01")
+  second = player.press("h")
+  expect second.contains(points_left) and second.contains("Hints left: 0")
+  expect shaded_cells(player.frame()) == cells_between((-13, -4), (0, 4))
+  expect player.press("x").contains("tonight  27 × 9")
+  _ = player.press("f")
+  player.check_refused_hint("You have no hints left this week.", 0)
+  expect shaded_cells(player.frame()) == whole
+  expect player.press(left.repeat(9) + "\r").contains("Linked! S01 is real.")
+
+  rows = [
+    ("p", "S01 Tue 01:00 linked"),
+    (up, "S01 Tue 00:00 missed"),
+    (down.repeat(3), "S02 Tue 23:00 linked"),
+  ]
+  for (keys, row) in rows {
+    _ = player.press(keys)
+    expect player.selected_row() == row and shaded_cells(player.frame()) == whole
+  }
+}
+
+test "a hint leaves the cursor and the alignment alone, and outlasts a mark on empty sky" {
+  var player = Player.new(4)
+  _ = player.press(down.repeat(2) + "lnyny")
+  expect player.search_for("S03").contains("Wed 23:00")
+  cursor = Point { x: 3, y: 0 }
+  _ = player.press(keys_to(cursor) + "a")
+  for (key, message) in [("h", points_left), ("\r", "That's empty sky")] {
+    screen = player.press(key)
+    expect screen.contains(message) and screen.contains("camera held still")
+    expect player.highlights() == [cursor]
+    expect shaded_cells(player.frame()).filter(cell => cell != cursor)
+      == cells_between((-16, -6), (0, 6))
+  }
+
+  expect player.press("a" + left.repeat(9) + up.repeat(4) + "\r").contains("Linked! S03 is real.")
+}
+
+test "a hint leaves the plate and the blinking alone" {
+  var player = Player.new(57)
+  _ = player.press("lny")
+  _ = player.search_for("S01")
+  _ = player.wait(blink_period)
+  _ = player.wait(blink_period / 2)
+  is_paused = each(false, true)
+  hinted = player.press(if is_paused { "bh" } else { "h" })
+  expect hinted.contains(points_left) and hinted.contains("A [B]")
+  expect player.wait(blink_period / 2).contains(if is_paused { "A [B]" } else { "[A] B" })
+}
+
+test "h does nothing at the desk, in the archive, on the report or behind a dialog" {
+  var player = Player.new(2)
+  screen = player.press(each("", "p", "ny".repeat(7), "f?", "fq"))
+  before = copy player.app
+  expect player.press("h") == screen and player.app == before
+}
+
+test "a hint is refused on a case's first night" {
+  var player = Player.new(2)
+  _ = player.search_for("S03")
+  player.check_refused_hint("No hint on a case's first night.", 2)
+  expect shaded_cells(player.frame()) == cells_between((-4, -2), (4, 2))
+}
+
+test "junk gets a hint in the same words" {
+  var player = Player.new(0)
+  expect player.app.week.trails[1].subject() is :defect(_)
+  _ = player.press(down + "lny")
+  _ = player.search_for("S02")
+  screen = player.press("h")
+  expect screen.contains(points_left) != screen.contains(points_right)
+  (from, to) = if screen.contains(points_left) { (-13, 0) } else { (0, 13) }
+  expect shaded_cells(player.frame()) == cells_between((from, -4), (to, 4))
+  expect screen.contains("Hints left: 1") and answers(screen).is_empty()
+}
+
+test "the help and the search's key line mention h, and nothing is pushed off the screen" {
+  var player = Player.new(1)
+  search = player.press("f")
+  expect search.contains("enter that's it  x give up  h hint  a align  space flip  ? help  q quit")
+  expect search.contains("Check the step.")
+  help = player.press("?")
+  for words in ["You have one week", "ask for a hint", "or the next.", "enter to the telescope"] {
+    expect help.contains(words)
+  }
+}
