@@ -1,7 +1,7 @@
 // A slow, plain picture of the comparator's field, for tests to compare with the screen. It paints
 // each object where it belongs, and shares no code with the camera or the comparator.
 import ./camera { Alignment, Pair, Side, Source }
-import ./geometry { Area, Point }
+import ./geometry { Point, Rect }
 import ./survey { Survey }
 
 const columns = 49
@@ -74,11 +74,12 @@ pub fn cell_of(source: Source, pair: Pair, side: Side, alignment: Alignment) -> 
 }
 
 // The same picture, with the corners of an area drawn in where the sky is empty.
-pub fn with_corners(lines: [Text], area: Area) -> List<Text> {
+pub fn with_corners(lines: [Text], area: Rect) -> List<Text> {
   var cells = lines.map(line => line.char_list())
-  for (across, down, mark) in [(-1, -1, '┌'), (1, -1, '┐'), (-1, 1, '└'), (1, 1, '┘')] {
-    column = area.center.x + across * area.reach.x + 24
-    row = area.center.y + down * area.reach.y + 8
+  Rect { left, right, top, bottom } = area
+  corners = [(left, top, '┌'), (right, top, '┐'), (left, bottom, '└'), (right, bottom, '┘')]
+  for (x, y, mark) in corners {
+    (column, row) = (x + 24, y + 8)
     if 0 <= column < columns and 0 <= row < rows and cells[row][column] == ' ' {
       cells[row][column] = mark
     }

@@ -5,7 +5,7 @@ import ./app { case_name }
 import ./asteroid { Asteroid }
 import ./calendar { night_name }
 import ./camera { Alignment, Camera, Defect, Pair, Side, Source, field }
-import ./geometry { Area, Point, origin }
+import ./geometry { Area, Point, Rect, origin }
 import ./plain_field
 import ./sky { Sky }
 import ./survey { Speck, Survey }
@@ -197,7 +197,12 @@ fn keys_to(cell: Point) -> Text {
 
 // Follows up the selected case, and marks its subject. Returns the screen after that.
 fn Player.find_again(edit self) -> Text {
-  screen = @press("f")
+  _ = @press("f")
+  @mark_subject()
+}
+
+fn Player.mark_subject(edit self) -> Text {
+  screen = @screen()
   search = @app.week.search else panic("it was refused")
   subject = @app.week.trails[search.case].subject()
   cell = subject.place_on(search.pair.plate(:first)).minus(search.pair.center)
@@ -507,8 +512,16 @@ test "shading that shifts off the field isn't drawn" {
 }
 
 // Checks every cell of the field, and its labels, on both plates and in both alignments. `area` is
-// what plate A shades, and `answer` is the object that the highlight follows.
-fn Player.check_field(edit self, crossed: [Point], pair: Pair, area: Area, answer: Source? = none) {
+// what plate A shades, or just its `columns` after a hint, and `answer` is the object that the
+// highlight follows.
+fn Player.check_field(
+  edit self,
+  crossed: [Point],
+  pair: Pair,
+  area: Area,
+  answer: Source? = none,
+  columns: (Int, Int)? = none,
+) {
   views: [(Side, Alignment, Str); 4] = [
     (:first, :stars, " "),
     (:second, :stars, "a"),
@@ -517,18 +530,22 @@ fn Player.check_field(edit self, crossed: [Point], pair: Pair, area: Area, answe
   ]
 
   is_follow_up = pair.hour > 0 and (@app.week.search is not none or @app.archive is not none)
+  (from, to) = columns else (area.center.x - area.reach.x, area.center.x + area.reach.x)
+  (top, bottom) = (area.center.y - area.reach.y, area.center.y + area.reach.y)
   for (side, alignment, key_to_next) in views {
     shifts = is_follow_up and side == :second and alignment == :camera
-    shaded = if shifts { Area { ..area, center: area.center.minus(pair.nudge) } } else { area }
-    on_screen = shaded.points().filter(cell => cell.x.abs() <= 24 and cell.y.abs() <= 8)
+    Point { x, y } = if shifts { pair.nudge } else { origin }
+    shaded = Rect { left: from - x, right: to - x, top: top - y, bottom: bottom - y }
+    on_screen = cells_between((shaded.left, shaded.top), (shaded.right, shaded.bottom))
     frame = @frame()
     picture = plain_field.picture(@app.week.survey, crossed, pair, side, alignment)
     expect field_text(frame) == plain_field.with_corners(picture, shaded)
 
-    // An answer's highlight can be outside the shading.
+    // An answer's highlight can be outside the shading, and so can the cursor after a hint.
     followed = answer.map(source => plain_field.cell_of(source, pair, side, alignment))
+    cursor: Point? = if columns is none { none } else { @app.cursor }
     expect shaded_cells(frame)
-      == field.points().filter(cell => on_screen.has(cell) or cell == followed)
+      == field.points().filter(cell => on_screen.has(cell) or cell == followed or cell == cursor)
     if followed is some(cell) { @check_highlight(cell.x, cell.y) }
     expect cells_where(frame, style => style.color == style.background).is_empty()
     expect frame.text().contains("{alignment.name} held still")
@@ -990,9 +1007,14 @@ fn planned_rows(report: Str) -> List<Text> {
 }
 
 // Plays a week with the follow-ups in these rows, and returns the report. It discards all the junk,
-// apart from the first few pieces.
-fn Player.follow_rows(edit self, rows: [Text], junk_to_leave: Size = 0) -> Text {
-  var junk_seen = 0
+// apart from the first few pieces. `hints` has the message to get in each search such as "S04 Tue".
+fn Player.follow_rows(
+  edit self,
+  rows: [Text],
+  junk_to_leave: Size = 0,
+  hints: Map<Text, Text> = Map(),
+) -> Text {
+  var junk_seen = 0, hints_left = 2
   while not @app.week.is_over {
     for case in @app.week.open_cases() {
       if @app.week.trails[case].subject() is not :asteroid(_) {
@@ -1004,7 +1026,13 @@ fn Player.follow_rows(edit self, rows: [Text], junk_to_leave: Size = 0) -> Text 
       @app.week.log(case) catch :already_logged {}
       if not row.contains(night_name(@app.week.night)) { continue }
       self = @looking_at(case)
-      _ = @find_again()
+      expect @press("f").contains("Hints left: {hints_left}")
+      if hints.get("{case_name(case)} {night_name(@app.week.night)}") is some(message) {
+        expect @press("h").contains(message)
+        hints_left -= 1
+      }
+
+      _ = @mark_subject()
       _ = @press("\r")
     }
 
@@ -1202,5 +1230,81 @@ test "the help and the search's key line mention h, and nothing is pushed off th
   help = player.press("?")
   for words in ["You have one week", "ask for a hint", "or the next.", "enter to the telescope"] {
     expect help.contains(words)
+  }
+}
+
+test "a week with two hints can earn the possible score, and the next go has two again" {
+  var player = Player.new(58), hints = Map<Text, Text>()
+  hints["S04 Tue"] = points_right
+  hints["S08 Thu"] = points_left
+  report = player.follow_rows(plan_for_58, hints: hints)
+  expect report.contains("7 discoveries and 159 points of a possible 159")
+  expect report.contains(best_remark) and player.app.week.hints_left() == 0
+  expect player.press(each("sf", "rf")).contains("Hints left: 2")
+}
+
+test "after a hint, an asteroid that jumps across the middle column is shaded in every view" {
+  rock = Asteroid {
+    start: origin,
+    motion: Point { x: 4, y: 0 },
+    veer: Point { x: -1, y: 3 },
+    light: 2,
+  }
+
+  var player = Player.with_asteroids([rock])
+  expect player.press("lnyfh").contains(points_left)
+  pair = (player.app.week.search else panic("it was refused")).pair
+  expect plain_field.cell_of(:asteroid(rock), pair, :second, :stars) == Point { x: 3, y: 3 }
+  area = Area { center: origin, reach: Point { x: 18, y: 6 } }
+  player.check_field([], pair, area, columns: (-18, 3))
+}
+
+test "after a hint, a speck on the other side can still be marked" {
+  rock = Asteroid {
+    start: origin,
+    motion: Point { x: 2, y: 0 },
+    veer: Point { x: -5, y: 0 },
+    light: 2,
+  }
+
+  defect = Defect { pixel: Point { x: 9, y: -3 }, light: 2 }
+  var player = Player.with_asteroids([rock], [defect])
+  expect player.press("lnyfh").contains(points_left)
+  expect player.press(keys_to(defect.pixel) + "\r").contains("No link. That's a faulty pixel")
+}
+
+test "a hinted field matches a plain picture, for a second sighting or a third" (
+  seed: u32,
+  choice: u8,
+  links_after: u8,
+) {
+  set_time_limit(120s)
+  var player = Player.new(seed)
+  specks = copy player.app.week.survey.specks
+  rocks = specks.filter(speck => speck.source is :asteroid(_))
+  speck = rocks[choice % rocks.size]
+  case = specks.find(speck) else panic("it's one of them")
+  while player.app.week.night < speck.pair.night { player.app.end_night() }
+  player.app.week.log(case)
+  while player.app.week.is_open(case) {
+    waited = player.app.week.night - speck.pair.night
+    var trial = player.looking_at(case)
+    screen = trial.press("fh")
+    if waited > 0 and trial.app.week.search is some(search) {
+      [a, b] = Side.all.map(side => plain_field.cell_of(speck.source, search.pair, side, :stars).x)
+        else panic("there are two plates")
+      is_left = if a == 0 { b < 0 } else { a < 0 }
+      reach = search.area.reach
+      columns = if is_left { (-reach.x, max(b, 0)) } else { (min(b, 0), reach.x) }
+      expect screen.contains(if is_left { points_left } else { points_right })
+      trial.check_field([], search.pair, Area { center: origin, reach }, columns: columns)
+    }
+
+    if waited == links_after % 4 and trial.app.week.search is not none {
+      _ = trial.mark_subject()
+      player = trial
+    }
+
+    player.app.end_night()
   }
 }

@@ -31,9 +31,11 @@ fn main() {
   wait_for(terminal, edit screen, "Mon 21:00")
   wait_for(terminal, edit screen, "Mon 22:00")
 
-  // Spend an exposure, give up the search, and sleep through the rest of the week.
+  // Spend an exposure, ask for a hint, give up the search, and sleep through the rest of the week.
   terminal.add("f".bytes)
   wait_for(terminal, edit screen, "S01 follow-up")
+  terminal.add("h".bytes)
+  wait_for(terminal, edit screen, "No hint on a case's first night.")
   terminal.add("x{"ny".repeat(7)}".bytes)
   wait_for(terminal, edit screen, "0 discoveries and 0 points of a possible")
 
