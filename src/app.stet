@@ -153,6 +153,9 @@ pub fn App.move_cursor(edit self, step: Point) {
 }
 
 pub fn App.ask_for_hint(edit self) {
+  // The cursor, the plate, what's held still and the blinking all stay as they were.
+  claim identical(self, App { ..old self, week: @week, notice: @notice })
+
   if @week.search is none { return }
   hint = @week.take_hint() catch refusal { return @say(:bad, refusal.message) }
   @say(:plain, "Your supervisor points to the {hint.direction.name}.")

@@ -10,6 +10,26 @@ pub type Direction = left | right
 pub data Hint { direction: Direction, area: Rect }
 
 pub fn Hint.new(trail: Trail, search: Search, seed: u64) -> Hint {
+  spec whole = Rect.around(origin, search.area.reach)
+
+  // It keeps the full height, and all of the side that it names, including the middle column.
+  claim result.area.top == whole.top and result.area.bottom == whole.bottom
+  claim match result.direction {
+    :left => result.area.left == whole.left and result.area.right >= 0
+    :right => result.area.right == whole.right and result.area.left <= 0
+  }
+
+  // A real asteroid doesn't start on the other side, and none of that is kept unless it lands
+  // there.
+  claim if trail.subject() is :asteroid(rock) {
+    start = rock.place_at(search.pair.plate(:first).time).x - search.pair.center.x
+    end = rock.place_at(search.pair.plate(:second).time).x - search.pair.center.x
+    match result.direction {
+      :left => start <= 0 and result.area.right == max(end, 0)
+      :right => start >= 0 and result.area.left == min(end, 0)
+    }
+  }
+
   from = if trail.subject() is :asteroid(rock) {
     rock.place_at(search.pair.start()).x - search.pair.center.x
   } else {

@@ -106,6 +106,21 @@ pub type Week {
         and is_in_area(rock, search.area, @night, search.pair.hour + 1)
     }
   }
+  // A week has two hints at most, and none is ever handed back or replaced.
+  claim @hints.size <= 2
+  claim every method {
+    every position, given in old @hints { @hints.get(position) == given }
+  }
+  // Each belongs to a search that has begun, and the search under way is the latest.
+  claim every position, _ in @hints { 0 <= position < @exposures.size }
+  claim if @search is not none { @search == @exposures.last() }
+  // A hint never leaves the asteroid unshaded, on either plate.
+  claim if @search is some(search) and search.case < @trails.size {
+    if @hints.get(@exposures.size - 1) is some(given)
+        and @trails[search.case].subject() is :asteroid(rock) {
+      search.pair.shows_within(rock, given.area)
+    }
+  }
   // No other asteroid gets in the way of one that's a case.
   claim every trail in @trails {
     if trail.subject() is :asteroid(rock) { has_clear_path(rock, @survey.sky.asteroids) }
@@ -235,6 +250,9 @@ pub fn Week.follow_up(edit self, case: Size) {
       and @exposures == old @exposures + [search]
   }
 
+  // No earlier hint carries over to it.
+  claim if succeeds { @hint() is none }
+
   // The whole search area is in the field.
   claim if succeeds {
     @search is some(search)
@@ -292,6 +310,24 @@ pub fn Week.hint(self) -> Hint? {
 // Asks the supervisor which side of the search area to look in.
 pub fn Week.take_hint(edit self) -> Hint {
   require @search is not none
+
+  // It's refused on a case's first night, if this search has had one, or if the week has had two.
+  claim if old @search is some(search) {
+    fails
+      == (@survey.specks[search.case].pair.night == @night
+        or (old self).hint() is not none
+        or old @hints.size == 2)
+  }
+
+  claim if fails { identical(self, old self) }
+  claim if succeeds { @hint() == result and @hints.size == old @hints.size + 1 }
+
+  // It costs no exposure and no point, and changes no deadline.
+  claim identical(self, Week { ..old self, hints: @hints })
+  claim @exposures_left() == (old self).exposures_left() and @score() == (old self).score()
+  claim every case in 0..@trails.size {
+    if @is_open(case) { @last_chance(case) == (old self).last_chance(case) }
+  }
 
   search = @search else panic("it's required")
   trail = @trails[search.case]
