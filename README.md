@@ -25,6 +25,7 @@ cell add their light, and more than `@` shows as `●`.
 | `l` | Logs it for later. What's left in the queue is lost at dawn. |
 | `f` | Spends a follow-up exposure on it. |
 | Arrows, Enter, `x` | In a follow-up: move the cursor (faster with Shift), mark the speck, or give up. |
+| `h` | In a follow-up: asks for a hint. |
 | `n` | Ends the night. |
 | `p` | At the desk or on the report: opens the archive. Esc or `p` goes back. |
 | `s`, `r` | On the report: starts the same week afresh, or the next one. |
@@ -44,6 +45,11 @@ details say that it can't be discovered, and a follow-up is refused at no cost.
 | Trojan | 1 | 15 | 3 |
 | Main belt | 2 | 10 | 2 |
 | Near-Earth | 3 or 4 | 25 | 1 |
+
+**A hint** shrinks the shading to the asteroid's side, from that edge to the middle column, until the
+search ends. If the asteroid jumps across that column, the shading runs on just far enough to hold
+it on both plates. Junk gets the same sorts of hint, so one doesn't tell you whether a case is real.
+You get two a week, one in a search at most, and none on a case's first night. They cost nothing.
 
 ## Going back over the week
 **The archive** has every pair of plates taken so far, by case and then by time, each marked
@@ -73,7 +79,13 @@ the plan is yours.
   night. Junk is treated as an asteroid with its step would be.
 - **The search.** The search area is wider and taller for each night that you wait. A follow-up is
   centered on it, it's no larger than the field, and the cursor can go to any cell. A real asteroid
-  is inside the area to shade on both plates, whichever you hold still.
+  is inside the area to shade on both plates, whichever you hold still, even after a hint.
+- **Hints.** A week has two at most, and none is handed back. One is refused exactly when it's the
+  case's first night, this search has had one or the week has had two, and then isn't used up. A
+  hint changes no exposure, point or deadline, and leaves the cursor, the plate, what's held still
+  and the blinking alone. It keeps all of the side that it names. A real asteroid never starts on
+  the other side, of which it keeps only as much as the jump needs. Each search starts with its
+  full area.
 - **Seeing the jump.** A star with an asteroid in its cell never looks as it would alone. In a
   follow-up, no other asteroid moves into the cell of sky that the wanted one leaves, or out of the
   one that it reaches.
@@ -103,6 +115,10 @@ These hold as long as the arithmetic doesn't overflow, which is checked at run t
 - **The shading.** That it covers just the search area, and shifts with the stars, is tested. With
   the camera held still, part of it can be off the field on plate B. That the asteroid itself is
   still on the screen there is only tested.
+- **Hints for junk.** That junk gets the same hints as an asteroid with its step, about as often,
+  and keeps its side from search to search, is tested.
+- **Showing hints.** The messages, "Hints left", the full area in the archive and the details, and
+  starting with two again after `s` or `r` have examples.
 - **Places.** Most claims use the game's own formulas for where an asteroid is and where a plate
   points. That picture works them out again by itself.
 - **A case's status.** The claims take it as given that a case is open, discarded or cold, and that
