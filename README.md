@@ -83,9 +83,9 @@ the plan is yours.
 - **Hints.** A week has two at most, and none is handed back. One is refused exactly when it's the
   case's first night, this search has had one or the week has had two, and then isn't used up. A
   hint changes no exposure, point or deadline, and leaves the cursor, the plate, what's held still
-  and the blinking alone. It keeps all of the side that it names. A real asteroid never starts on
-  the other side, of which it keeps only as much as the jump needs. Each search starts with its
-  full area.
+  and the blinking alone. The area to shade keeps all of the side that's named. A real asteroid
+  never starts on the other side, and its area passes the middle column only as far as its jump
+  does. Each search starts with its full area.
 - **Seeing the jump.** A star with an asteroid in its cell never looks as it would alone. In a
   follow-up, no other asteroid moves into the cell of sky that the wanted one leaves, or out of the
   one that it reaches.
