@@ -81,20 +81,21 @@ the plan is yours.
   centered on it, it's no larger than the field, and the cursor can go to any cell. A real asteroid
   is inside the area to shade on both plates, whichever you hold still, even after a hint.
 - **Hints.** A week has two at most, and none is handed back. One is refused exactly when it's the
-  case's first night, this search has had one or the week has had two, and then isn't used up. A
-  hint changes no exposure, point or deadline, and leaves the cursor, the plate, what's held still
-  and the blinking alone. The area to shade keeps all of the side that's named. A real asteroid
-  never starts on the other side, and its area passes the middle column only as far as its jump
-  does. Each search starts with its full area.
-- **Seeing the jump.** A star with an asteroid in its cell never looks as it would alone. In a
-  follow-up, no other asteroid moves into the cell of sky that the wanted one leaves, or out of the
-  one that it reaches.
+  case's first night, this search has had one or the week has had two. A refused hint isn't used up.
+  A hint changes no exposure, point or deadline, and leaves the cursor, the plate, what's held still
+  and the blinking alone. Each search starts with its full area.
+- **Working out a hint.** It keeps all of the side that it names. On plate A, a real asteroid is on
+  that side or in the middle column. Its hint passes the middle only as far as its jump does.
+- **What can't hide a jump.** A star with an asteroid in its cell never looks as it would alone on
+  that plate. In a follow-up, no other asteroid moves into the cell of sky that the wanted one
+  leaves, or out of the one that it reaches. But a variable star or a faulty pixel can still make an
+  end of the jump look the same on both plates. Very rarely, that happens to both ends.
 - **Marking.** A mark links a sighting exactly when the case's own asteroid is under the cursor, on
   either plate, whichever you hold still.
-- **Telling specks apart.** The telescope always moves between two plates. Its step is never that of
-  the queued asteroid on those plates, or of any asteroid on a follow-up's first plate, so none of
-  those stays with the camera. Nor does the step slide a star or a faulty pixel into the cell that
-  one of them leaves. The passers-by that are made for an asteroid never take its step.
+- **Telling specks apart.** The telescope always moves between two plates. A queued asteroid never
+  stays with the camera, and nor does any asteroid on a follow-up's plate A. The telescope's move
+  never slides a star or a faulty pixel into the cell that one of those leaves. The other asteroids
+  that are made to cross a case's path never take its step.
 - **The score** is the table's points for each discovery, and one for each discarded piece of junk.
 - **The possible score** doesn't depend on how you played, and no way of playing beats it. The
   report's plan keeps within the table's waits and each night's exposures, and its points and the
@@ -105,22 +106,26 @@ the plan is yours.
   you hold still. Until then, nothing follows the speck, and a missed pair picks out no cell.
   Opening the archive and pressing keys in it change nothing in your week or at your desk.
 
-These hold as long as the arithmetic doesn't overflow, which is checked at run time.
+These hold as long as the arithmetic doesn't overflow, which is checked at run time. It isn't proved
+that every seed gives a week: REVIEWS.md has one with which the game never starts.
 
 ## Where the proofs stop, and what's only tested
+- **The keys.** The rules are proved of the actions, such as taking a hint or spending an exposure.
+  That a key such as `h` or `f` does its action, and nothing else to your week, is only tested.
 - **The screen.** The proofs end at a cell's character and the area to shade. Putting those on the
-  screen, how bright a speck looks, and the keys are tested: every cell of a field is compared with
-  a plain picture, on both plates and in both alignments. The panels and the report have examples.
+  screen and how bright a speck looks are tested: every cell of a field is compared with a plain
+  picture, on both plates and in both alignments. The panels and the report have examples.
   A larger terminal is checked to show the same screens, with blank margins.
 - **The shading.** That it covers just the search area, and shifts with the stars, is tested. With
   the camera held still, part of it can be off the field on plate B. That the asteroid itself is
   still on the screen there is only tested.
 - **Hints for junk.** That junk gets the same hints as an asteroid with its step, about as often,
   and keeps its side from search to search, is tested.
-- **Showing hints.** The messages, "Hints left", the full area in the archive and the details, and
-  starting with two again after `s` or `r` have examples.
+- **Giving hints.** That you're given the very hint that was worked out, so that the supervisor
+  names the right side and the shading shrinks, is only tested. The messages, "Hints left", the full
+  area in the archive and the details, and starting with two again after `s` or `r` have examples.
 - **Places.** Most claims use the game's own formulas for where an asteroid is and where a plate
-  points. That picture works them out again by itself.
+  points. The tests' plain picture works them out again by itself.
 - **A case's status.** The claims take it as given that a case is open, discarded or cold, and that
   a faulty pixel is known. Those are tested, as is the size of each search area. Whole weeks are
   played beside a plain model of the rules, and each follow-up that's allowed in generated weather
