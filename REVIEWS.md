@@ -43,3 +43,50 @@ Cells are counted from the middle of the field.
   and running with no terminal.
 - Two trifles: `?` does nothing on the report, and `q` from the archive's help asks first even when
   the week is over.
+
+## 2027-01-08, a second review, at 22f0d70
+Two small bugs. Both are in messages, and neither costs a point or an exposure. The code hasn't
+changed since the review above, so its bug and its questions still stand. Cells are counted from the
+middle of the field.
+
+### Bug: a wrong mark on plate B can name the wrong thing
+- **Input:** `--seed 54`. Log S04 on Monday, and follow it up on Tuesday. Press `a` to hold the
+  camera still, pause on plate B with Space, and mark the `·` at 7 left and 1 up.
+- **The right answer:** "That's a different asteroid". NOTES.md says that marking a wrong speck "says
+  what it was", and the game invites a mark "on either plate". That speck is a passer-by, alone in
+  its cell. With the stars held still it's at 4 left, and marking it there gets the right answer.
+- **What it did:** it said "That's an ordinary star", of a speck that moves against the stars.
+- **Two more,** each logged on Monday, followed up on Tuesday, and marked while paused on plate B:
+  - `--seed 43`, S01, stars held still, 13 right and 1 down. A passer-by is called "a faulty pixel",
+    and a pixel that isn't under the cursor on this plate is crossed out.
+  - `--seed 7`, S02, camera held still, 1 right and 3 down. A faulty pixel is called "a different
+    asteroid", and isn't crossed out, though NOTES.md says that one that's marked shows as ×.
+- **How often:** in Tuesday's searches for 1,500 seeds, about 1 in 20 marks of a lone passer-by on
+  plate B named something else. So did about 1 in 70 marks of any lone wrong speck there.
+
+### Bug: a long list of cold trails is cut short
+- **Input:** `--seed 1127`. Log every speck from Monday to Friday. On Tuesday, link S02 (1 left, 2
+  up). On Wednesday, link S04 (18 right, 4 down) and then S07 (8 left, 2 up). Go on to Saturday.
+- **The right answer:** "Gone cold:" names all 13 cases. The tickets ask that everything fit in 80 by
+  24, and a test is called "there's room to name every trail that goes cold".
+- **What it did:** the message ended "S16, S17,…", and S19 left the logbook without being named.
+- **How often:** hardly ever. It takes 13 trails that go cold together on the overcast night. Logging
+  everything, with no links, gave 12 at most for the first million seeds, and 12 fit.
+
+### For the owner to decide
+4. **Should two other specks be able to act out the wanted step?** With `--seed 20`, log S01 on
+   Monday, and follow it up on Tuesday. The poster asks for a `*` that steps 2 left and 1 down, with
+   the stars held still. A `*` at 2 right seems to do just that, inside the shading. But it's two
+   faulty pixels, one on each plate, and marking it wastes the exposure. The real one is at 8 right
+   and 1 up. Holding the camera still shows the difference, so I don't call this a bug, but the
+   search's advice is only "Check the step". With no pixel crossed out, about 1 in 66 of 34,937
+   Tuesday searches had such a double. In a sixth of those, one of the two was a passer-by.
+
+### What else I tried
+- A script played 100 weeks on a real terminal, going only by the screen, including the two largest
+  seeds. It told every queued speck's kind rightly, and its own search for the best plan always
+  agreed with the possible score. In 97 weeks it followed the report's plan to exactly that score,
+  and then read the whole archive. In the other three it lost a toss-up between two likely specks.
+- Ctrl-Z and `fg` in a search, closing the terminal, redirected input and output, pasted text, a held
+  arrow key, other terminals' codes for keys, 16 colors, no colors, and a window of 500 by 200.
+- One trifle: Alt with a letter acts as that letter, so Alt-D discards a case.
