@@ -1,8 +1,15 @@
+import fnv
 import ./asteroid { family_for }
 import ./camera { Alignment }
 
 test "a seed always gives the same week, and another seed a different one" {
   expect Survey.new(7) == Survey.new(7) and Survey.new(7) != Survey.new(8)
+}
+
+// Players pass seeds to each other, so no change to the game may give one a different week.
+test "seeds keep their weeks" {
+  seeds = List.filled_by(1000, i => u64(i * 4_294_967)) + [975162008, 975162010, 4294967295]
+  expect fnv.hash_64(seeds.map(seed => "{Survey.new(seed)}").join("")) == 4590634853852880460
 }
 
 test "each night has five specks of all three kinds, unless it's overcast or Sunday" (seed: u64) {
