@@ -1088,6 +1088,10 @@ test "where plans tie, the report shows mine, even if I left some junk" {
 
 test "the plan on the screen can be followed for the possible score" (seed: u32) {
   set_time_limit(120s)
+  check_plan(seed)
+}
+
+fn check_plan(seed: u32) {
   var player = Player.new(seed)
   report = player.press("ny".repeat(7))
   _ = player.press("s")
@@ -1097,6 +1101,14 @@ test "the plan on the screen can be followed for the possible score" (seed: u32)
     and replayed.contains(possible)
     and replayed.contains(best_remark)
   expect not report.contains("…") and not replayed.contains("…")
+}
+
+test "a seed whose first variable star is far off gives a week, which r opens too" {
+  var fresh = Player { app: App.new(975162009) }, before = Player.new(975162008)
+  expect fresh.screen().contains("You have one week") and fresh.press("\r").count("new speck") == 5
+  expect before.press("ny".repeat(7)).contains("of a possible 129")
+  expect before.press("r") == fresh.screen() and before.app == fresh.app
+  check_plan(975162009)
 }
 
 test "the archive has room for a week in which every exposure was spent" {
