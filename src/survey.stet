@@ -17,6 +17,9 @@ const speck_reach = field.reach.minus(Point { x: 7, y: 3 })
 // Specks are further apart on the sky than any asteroid travels in a week.
 const speck_spacing = 5000
 
+// Each speck is drawn from a strip of sky that's one row high, and has this many places.
+const usual_strip_width = 5000
+
 // A speck's asteroids all start within this many rows of it.
 const band_reach = 2000
 
@@ -68,7 +71,8 @@ spec fn Speck.can_be_told_apart(self, sky_seed: u64, camera: Camera) -> Bool {
     }
 }
 
-pub fn Survey.new(seed: u64) -> Survey {
+// Tests pass a narrow strip, which makes an unlucky sky common.
+pub fn Survey.new(seed: u64, strip_width: Int = usual_strip_width) -> Survey {
   claim result.flags_real_asteroids()
   claim result.has_clear_paths()
   claim every speck in result.specks { speck.can_be_told_apart(result.sky.seed, result.camera) }
@@ -84,7 +88,7 @@ pub fn Survey.new(seed: u64) -> Survey {
     if forecast[night] == :overcast { continue }
     can_return = forecast[night + 1] != :overcast
     for kind in draw_queue(edit rng, edit unused_defects, can_return) {
-      survey.add_speck(edit rng, kind, night)
+      survey.add_speck(edit rng, kind, night, strip_width)
     }
   }
 
@@ -208,7 +212,7 @@ proof fn bands_are_apart() {
 }
 
 // Tries one place on the sky after another, until the speck stands clear of everything else.
-fn Survey.add_speck(edit self, edit rng: Rng, kind: Kind, night: Night) {
+fn Survey.add_speck(edit self, edit rng: Rng, kind: Kind, night: Night, strip_width: Int) {
   claim if (old self).flags_real_asteroids() { @flags_real_asteroids() }
   claim if (old self).has_room() { @has_room() }
   claim if (old self).flags_real_asteroids() and (old self).has_room() {
@@ -219,7 +223,7 @@ fn Survey.add_speck(edit self, edit rng: Rng, kind: Kind, night: Night) {
   claim @specks[@specks.size - 1].can_be_told_apart(@sky.seed, @camera)
 
   loop {
-    place = Point { x: rng.below(speck_spacing), y: speck_spacing * @specks.size }
+    place = Point { x: rng.below(strip_width), y: speck_spacing * @specks.size }
     source: Source = match kind {
       :asteroid(family) =>
         :asteroid(draw_asteroid(edit rng, family, place, Time { night, hour: 0 }))

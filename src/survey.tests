@@ -12,8 +12,11 @@ test "seeds keep their weeks" {
   expect fnv.hash_64(seeds.map(seed => "{Survey.new(seed)}").join("")) == 4590634853852880460
 }
 
+// This seed's week, and also its week from strips so narrow that most have no variable star.
+fn each_survey(seed: u64) -> Survey { Survey.new(seed, each(usual_strip_width, 20)) }
+
 test "each night has five specks of all three kinds, unless it's overcast or Sunday" (seed: u64) {
-  survey = Survey.new(seed)
+  survey = each_survey(seed)
   for night in 0..night_count {
     specks = survey.specks.filter(speck => speck.pair.night == night)
     if night == 6 or survey.forecast[night] == :overcast {
@@ -29,14 +32,14 @@ test "each night has five specks of all three kinds, unless it's overcast or Sun
 }
 
 test "nothing is in the queue twice" (seed: u64) {
-  specks = Survey.new(seed).specks
+  specks = each_survey(seed).specks
   for speck in specks {
     expect specks.count(other => other.source == speck.source) == 1
   }
 }
 
 test "every speck is alone in its cell and on the screen, in both plates" (seed: u64) {
-  survey = Survey.new(seed)
+  survey = each_survey(seed)
   for speck in survey.specks {
     for side in Side.all {
       plate = speck.pair.plate(side)
@@ -50,7 +53,7 @@ test "every speck is alone in its cell and on the screen, in both plates" (seed:
 }
 
 test "every speck behaves as its own kind does, and as no other" (seed: u64) {
-  for speck in Survey.new(seed).specks {
+  for speck in each_survey(seed).specks {
     (source, pair) = (speck.source, speck.pair)
     motion = source.motion_in(pair)
     changes = source.light(pair.plate(:first).time) != source.light(pair.plate(:second).time)
