@@ -28,6 +28,7 @@
 11. Looking through the archive costs nothing, and changes nothing in my week.
 12. I never get more than two hints in a week, or one in a search.
 13. A hint costs no exposure and no point, and changes no deadline.
+14. Every seed from 0 to 4294967295 gives a week at once, and no change to the game gives it another.
 
 ## Other rules
 - Every week has the same weather in a different order: three nights with 3 exposures, two with 2,

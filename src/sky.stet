@@ -41,3 +41,24 @@ pub fn Sky.star_at(self, place: Point) -> Star? {
   var rng = random.stream(@seed, (place.y <<% 32) +% place.x)
   Star { place, shine: try shine_for(rng.below(1000)) }
 }
+
+fn Sky.has_variable_at(self, place: Point) -> Bool {
+  @star_at(place) is some(star) and star.shine is :variable(_)
+}
+
+// Widens a strip of this row, which starts at column 0, until it has a variable star.
+pub fn Sky.widen_to_variable(self, row: Int, width: Int) -> Int {
+  claim any x in 0..result { @has_variable_at(Point { x, y: row }) }
+  claim every x in 0..width {
+    if @has_variable_at(Point { x, y: row }) { result == width }
+  }
+
+  var column = 0
+  while not @has_variable_at(Point { x: column, y: row }) {
+    invariant every x in 0..column { not @has_variable_at(Point { x, y: row }) }
+
+    column += 1
+  }
+
+  max(width, column + 1)
+}

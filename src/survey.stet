@@ -222,8 +222,11 @@ fn Survey.add_speck(edit self, edit rng: Rng, kind: Kind, night: Night, strip_wi
   claim @specks.size == old @specks.size + 1 and (old @specks).is_prefix_of(@specks)
   claim @specks[@specks.size - 1].can_be_told_apart(@sky.seed, @camera)
 
+  // Very rarely, a strip has no variable star to find.
+  row = speck_spacing * @specks.size
+  width = if kind is :variable { @sky.widen_to_variable(row, strip_width) } else { strip_width }
   loop {
-    place = Point { x: rng.below(strip_width), y: speck_spacing * @specks.size }
+    place = Point { x: rng.below(width), y: row }
     source: Source = match kind {
       :asteroid(family) =>
         :asteroid(draw_asteroid(edit rng, family, place, Time { night, hour: 0 }))
