@@ -1320,3 +1320,36 @@ test "a hinted field matches a plain picture, for a second sighting or a third" 
     player.app.end_night()
   }
 }
+
+// Pauses on this view of a search that has just begun, and marks a cell.
+fn Player.mark_in_view(edit self, side: Side, alignment: Alignment, cell: Point) -> Text {
+  pause = if side == :first { "b" } else { " " }
+  align = if alignment == :stars { "" } else { "a" }
+  @press("{pause}{align}{keys_to(cell)}\r")
+}
+
+test "a wrong mark names what's on the plate that's showing, and crosses out only that" {
+  marks: List<(u32, Size, Alignment, Side, Point, Str)> = [
+    (54, 3, :camera, :second, Point { x: -7, y: -1 }, "a different asteroid"),
+    (54, 3, :camera, :first, Point { x: -7, y: -1 }, "an ordinary star"),
+    (54, 3, :stars, :first, Point { x: -4, y: 0 }, "a different asteroid"),
+    (43, 0, :stars, :second, Point { x: 13, y: 1 }, "a different asteroid"),
+    (43, 0, :stars, :first, Point { x: 13, y: 1 }, "a faulty pixel"),
+    (7, 1, :camera, :second, Point { x: 1, y: 3 }, "a faulty pixel"),
+    (7, 1, :camera, :first, Point { x: 1, y: 3 }, "a different asteroid"),
+  ]
+
+  (seed, case, alignment, side, cell, name) = marks[each(0..marks.size)]
+  var player = Player.new(seed)
+  _ = player.press(down.repeat(case) + "lny")
+  _ = player.search_for(case_name(case))
+  desk = player.mark_in_view(side, alignment, cell)
+  expect desk.contains("No link. That's {name}")
+  crossed: List<Point> = if name == "a faulty pixel" { [cell] } else { [] }
+  expect player.crossed_pixels() == crossed
+  expect field.points().filter(spot => shown_at(desk, spot) == '×') == crossed
+}
+
+fn Player.crossed_pixels(self) -> List<Point> {
+  @app.week.known_defects.map(defect => defect.pixel)
+}
