@@ -171,7 +171,7 @@ pub fn App.mark(edit self) {
   }
 
   case = @week.search?.case else return
-  match @week.mark(@comparator.alignment, @cursor) {
+  match @week.mark(@comparator.side, @comparator.alignment, @cursor) {
     :empty_sky => return @say(:plain, "That's empty sky, on both plates. Keep looking.")
     :linked => @announce_link(case)
     :wrong(source) => {

@@ -73,6 +73,22 @@ pub fn cell_of(source: Source, pair: Pair, side: Side, alignment: Alignment) -> 
   if alignment == :stars { Point { x, y } } else { Point { x: x - nudge.x, y: y - nudge.y } }
 }
 
+// What's in this cell: any asteroids, then any faulty pixel, and then any star.
+pub fn contents(
+  survey: Survey,
+  pair: Pair,
+  side: Side,
+  alignment: Alignment,
+  cell: Point,
+) -> List<Source> {
+  pan = if side == :second and alignment == :camera { pair.nudge } else { Point { x: 0, y: 0 } }
+  place = Point { x: pair.center.x + pan.x + cell.x, y: pair.center.y + pan.y + cell.y }
+  var sources = survey.sky.asteroids.map(rock => Source.asteroid(rock))
+  for defect in survey.camera.defects { sources.push(:defect(defect)) }
+  if survey.sky.star_at(place) is some(star) { sources.push(:star(star)) }
+  sources.filter(source => cell_of(source, pair, side, alignment) == cell)
+}
+
 // The same picture, with the corners of an area drawn in where the sky is empty.
 pub fn with_corners(lines: [Text], area: Rect) -> List<Text> {
   var cells = lines.map(line => line.char_list())

@@ -154,7 +154,7 @@ fn play_move(edit week: Week, edit model: Model, edit rng: Rng) {
 
   if rng.chance(0.2) { return week.give_up_search() }
   place = model.cases[index].speck.source.place_on(search.pair.plate(:first))
-  _ = week.mark(:stars, place.minus(search.pair.center))
+  _ = week.mark(:first, :stars, place.minus(search.pair.center))
   model.find(index)
 }
 

@@ -16,7 +16,8 @@ fn follow(take survey: Survey, plan: Plan) -> Week {
       if week.night != visits.first and week.night != visits.second { continue }
       week.follow_up(case)
       pair = (week.search else panic("it has begun")).pair
-      expect week.mark(:stars, subject.place_on(pair.plate(:first)).minus(pair.center)) == :linked
+      expect week.mark(:first, :stars, subject.place_on(pair.plate(:first)).minus(pair.center))
+        == :linked
     }
 
     week.end_night()
@@ -53,6 +54,7 @@ fn most_by_playing(week: Week, case: Size = 0) -> Int {
   found.follow_up(case) catch _ { return most }
   pair = (found.search else panic("it has begun")).pair
   _ = found.mark(
+    :first,
     :stars,
     week.trails[case].subject().place_on(pair.plate(:first)).minus(pair.center),
   )

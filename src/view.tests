@@ -7,7 +7,7 @@ import ./calendar { night_name }
 import ./camera { Alignment, Camera, Defect, Pair, Side, Source, field }
 import ./geometry { Area, Point, Rect, origin }
 import ./plain_field
-import ./sky { Sky }
+import ./sky { Sky, Star }
 import ./survey { Speck, Survey }
 import ./week { Week }
 
@@ -942,7 +942,7 @@ fn Player.play_night(edit self, edit diary: List<DiaryNote>, edit rng: Rng) {
 
     search = week.search else continue
     cell = plain_field.cell_of(week.survey.specks[case].source, search.pair, :first, :stars)
-    outcome = if rng.chance(0.6) and week.mark(:stars, cell) == :linked {
+    outcome = if rng.chance(0.6) and week.mark(:first, :stars, cell) == :linked {
       "linked"
     } else {
       "missed"
@@ -1352,4 +1352,61 @@ test "a wrong mark names what's on the plate that's showing, and crosses out onl
 
 fn Player.crossed_pixels(self) -> List<Point> {
   @app.week.known_defects.map(defect => defect.pixel)
+}
+
+test "a mark tells me truly what I marked, in every view, paused or blinking" (
+  seed: u32,
+  choice: u8,
+) {
+  set_time_limit(120s)
+  var player = Player.new(seed)
+  _ = player.press("lllllny")
+  if player.app.week.exposures_left() == 0 { player.app.end_night() }
+  cases =
+    player.app.week.open_cases().filter(case => player.app.week.refusal_to_follow_up(case) is none)
+  _ = player.search_for(case_name(cases[choice % cases.size]))
+
+  // The first three views are blinking, and the rest are paused.
+  for keys in ["", "", "a", " ", "a "] {
+    _ = player.press(keys)
+    screen = player.wait(blink_period)
+    side: Side = if screen.contains("[A] B") { :first } else { :second }
+    player.check_marks(side, if screen.contains("camera held still") { :camera } else { :stars })
+  }
+}
+
+// Tries a mark on each cell of the middle row, and on each that has an asteroid or a faulty pixel
+// on either plate.
+fn Player.check_marks(self, side: Side, alignment: Alignment) {
+  survey = @app.week.survey
+  search = @app.week.search else panic("there's no search")
+  subject = survey.specks[search.case].source
+  movers = survey.sky.asteroids.map(rock => Source.asteroid(rock))
+    + survey.camera.defects.map(defect => Source.defect(defect))
+  var cells = cells_between((-24, 0), (24, 0))
+  for plate in Side.all {
+    cells.extend(movers.map(source => plain_field.cell_of(source, search.pair, plate, alignment)))
+  }
+
+  plates: [Side; 2] = if side == :first { [:first, :second] } else { [:second, :first] }
+  for cursor in cells.filter(cell => field.has(cell)) {
+    found =
+      plates.flat_map(plate => plain_field.contents(survey, search.pair, plate, alignment, cursor))
+    named: Source? = if found.has(subject) { subject } else { found.first() }
+    var trial = Player { app: App { ..@app, cursor } }
+    trial.app.mark()
+    expect trial.app.notice.text.contains(plain_verdict(named, named == subject))
+    expect trial.crossed_pixels()
+      == if named is some(:defect(defect)) { [defect.pixel] } else { [] }
+  }
+}
+
+table plain_verdict(named: Source?, is_subject: Bool) -> Str {
+  none               | _                              => "That's empty sky"
+  some(:asteroid(_)) | true                           => "Linked!"
+  _                  | true                           => "itself, but it's only"
+  some(:asteroid(_)) | false                          => "That's a different asteroid"
+  some(:defect(_))   | false                          => "That's a faulty pixel"
+  some(:star(Star { shine: :steady(_), .. })) | false => "That's an ordinary star"
+  _                  | false                          => "That's a variable star"
 }

@@ -358,9 +358,19 @@ pub spec fn Week.is_target_at(self, search: Search, alignment: Alignment, cell: 
       or rock.place_at(pair.plate(:second).time) == pair.place_shown(:second, alignment, cell))
 }
 
-// The player says that the speck at this cell is the one being searched for. The plates blink, so
-// it may be on either. Marking anything but empty sky ends the search.
-pub fn Week.mark(edit self, alignment: Alignment, cell: Point) -> Verdict {
+// In a shared cell, a wrong mark names the thing with the lowest rank.
+spec fn rank(source: Source) -> Int {
+  match source {
+    :asteroid(_) => 0
+    :defect(_) => 1
+    :star(_) => 2
+  }
+}
+
+// The player says that the speck at this cell is the one being searched for. `side` is the plate
+// that's showing, but the plates blink, so it may be on either. Marking anything but empty sky ends
+// the search.
+pub fn Week.mark(edit self, side: Side, alignment: Alignment, cell: Point) -> Verdict {
   require @search is not none
   claim if old @search is some(search) {
     (result == :linked) == (old self).is_target_at(search, alignment, cell)
@@ -372,6 +382,29 @@ pub fn Week.mark(edit self, alignment: Alignment, cell: Point) -> Verdict {
   }
 
   claim (@search is none) == (result != :empty_sky)
+  claim if result == :empty_sky { identical(self, old self) }
+
+  // A wrong mark names the case's own speck, or else what's on the plate that's showing. It goes by
+  // the other plate only if this one's cell is empty.
+  claim if old @search is some(search) {
+    on_a = (old self).sources_shown(search.pair, :first, alignment, cell)
+    on_b = (old self).sources_shown(search.pair, :second, alignment, cell)
+    subject = (old @trails)[search.case].subject()
+    goes_by_a = if side == :first { not on_a.is_empty() } else { on_b.is_empty() }
+    seen = if goes_by_a { on_a } else { on_b }
+    match result {
+      :empty_sky => on_a.is_empty() and on_b.is_empty()
+      :linked => true
+      :wrong(named) if on_a.has(subject) or on_b.has(subject) => named == subject
+      :wrong(named) => seen.has(named) and every other in seen { rank(named) <= rank(other) }
+    }
+  }
+
+  // A pixel is crossed out exactly when it's the thing named.
+  claim every defect: Defect {
+    @known_defects.has(defect)
+      == ((old @known_defects).has(defect) or result == :wrong(:defect(defect)))
+  }
 
   search = @search else panic("it's required")
   sources = @sources_shown(search.pair, :first, alignment, cell)

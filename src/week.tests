@@ -83,7 +83,7 @@ fn Week.cell_of(self, source: Source, side: Side = :first, alignment: Alignment 
 
 fn Week.find_again(edit self, case: Size) {
   @follow_up(case)
-  expect @mark(:stars, @cell_of(@trails[case].subject())) == :linked
+  expect @mark(:first, :stars, @cell_of(@trails[case].subject())) == :linked
 }
 
 test "two follow-ups on different nights earn a discovery" {
@@ -127,14 +127,15 @@ test "the asteroid can be marked on either plate, in either alignment" {
   week.follow_up(rock_case)
   expect week.cell_of(:asteroid(rock)) == rock.veer
   alignment = each(Alignment.all)
-  expect week.mark(alignment, week.cell_of(:asteroid(rock), each(Side.all), alignment)) == :linked
+  cell = week.cell_of(:asteroid(rock), each(Side.all), alignment)
+  expect week.mark(each(Side.all), alignment, cell) == :linked
 }
 
 test "empty sky can be marked for free, but a wrong speck ends the search" {
   var week = small_week()
   week.follow_up(rock_case)
-  expect week.mark(:stars, Point { x: 1, y: 0 }) == :empty_sky and week.search is not none
-  expect week.mark(:stars, defect.pixel) == :wrong(:defect(defect)) and week.search is none
+  expect week.mark(:first, :stars, Point { x: 1, y: 0 }) == :empty_sky and week.search is not none
+  expect week.mark(:first, :stars, defect.pixel) == :wrong(:defect(defect)) and week.search is none
   expect week.exposures_left() == 1 and week.known_defects == [defect]
   week.find_again(rock_case)
 }
@@ -142,7 +143,7 @@ test "empty sky can be marked for free, but a wrong speck ends the search" {
 test "finding the same faulty pixel again isn't a sighting" {
   var week = small_week()
   week.follow_up(defect_case)
-  expect week.mark(:camera, defect.pixel) == :wrong(:defect(defect))
+  expect week.mark(:first, :camera, defect.pixel) == :wrong(:defect(defect))
   expect week.trails[defect_case].sightings.size == 1
 }
 
@@ -322,7 +323,10 @@ fn Week.pick(self, choice: u8) -> Size {
 fn Week.try_search(edit self, edit tally: Tally, case: Size, cell: Point?) {
   @follow_up(case) catch _ { return }
   tally.exposures[@night] += 1
-  if cell is some(marked) and @mark(:stars, marked) == :linked { tally.links.increment(case) }
+  if cell is some(marked) and @mark(:first, :stars, marked) == :linked {
+    tally.links.increment(case)
+  }
+
   @give_up_search()
 }
 
@@ -491,7 +495,8 @@ test "marking a passer-by ends the search, and links nothing" {
   survey = Survey { ..small_week().survey, sky: Sky { seed: 1, asteroids: [rock, passer_by] } }
   var week = Week.new(Survey { ..survey, specks: [flagged(:asteroid(rock), 0)] })
   week.follow_up(rock_case)
-  expect week.mark(:stars, week.cell_of(:asteroid(passer_by))) == :wrong(:asteroid(passer_by))
+  expect week.mark(:first, :stars, week.cell_of(:asteroid(passer_by)))
+    == :wrong(:asteroid(passer_by))
   expect week.search is none and week.trails[rock_case].sightings.size == 1
   week.find_again(rock_case)
 }
@@ -506,7 +511,7 @@ test "the wanted speck is on the screen in every view, and marking an asteroid t
         var trial = copy week
         cell = week.cell_of(subject, side, alignment)
         expect field.has(cell)
-        expect trial.mark(alignment, cell)
+        expect trial.mark(side, alignment, cell)
           == if subject is :asteroid(_) { :linked } else { :wrong(subject) }
       }
     }
