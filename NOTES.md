@@ -29,6 +29,7 @@
 12. I never get more than two hints in a week, or one in a search.
 13. A hint costs no exposure and no point, and changes no deadline.
 14. Every seed from 0 to 4294967295 gives a week at once, and no change to the game gives it another.
+15. A wrong mark tells me truly what I marked. A pixel is crossed out exactly when it's the one named.
 
 ## Other rules
 - Every week has the same weather in a different order: three nights with 3 exposures, two with 2,
@@ -41,7 +42,10 @@
   the first, but the third is on a later night.
 - On its first night, an asteroid starts under the cursor. That's the reward for acting at once.
 - Marking empty sky is free. Marking a wrong speck ends the search and says what it was, but the
-  case stays open, and may be followed up again that night. A faulty pixel that's marked shows as ×.
+  case stays open, and may be followed up again that night.
+- A mark takes the case's own speck first, on either plate. Otherwise it names what's under the
+  cursor on the plate that's showing, paused or blinking, and goes by the other only if that cell is
+  empty. In a shared cell, it names an asteroid before a faulty pixel, and that before a star.
 - The telescope's move between two plates never slides anything into the cell that an asteroid
   leaves. So a queued asteroid's cell goes dark on plate B, whichever is held still.
 - Other asteroids cross the follow-up fields. They take a different step, and can't be discovered.

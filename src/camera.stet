@@ -26,6 +26,10 @@ pub data Pair { night: Night, hour: StartHour, center: Point, nudge: Point }
 
 pub type Side = first | second
 
+pub fn Side.other(self) -> Side {
+  if self == :first { :second } else { :first }
+}
+
 pub fn Pair.start(self) -> Time { Time { night: @night, hour: @hour } }
 
 pub fn Pair.plate(self, side: Side) -> Plate {
@@ -75,7 +79,7 @@ pub fn Source.light(self, time: Time) -> Light {
   }
 }
 
-// Everything that lights up this place on the plate.
+// Everything that lights up this place on the plate: asteroids, then faulty pixels, then the star.
 pub fn Camera.sources_at(self, sky: Sky, plate: Plate, place: Point) -> List<Source> {
   // A plate shows each asteroid, star and faulty pixel where it is, and shows nothing else.
   claim every source: Source {

@@ -26,9 +26,7 @@ pub data Comparator { side: Side = :first, alignment: Alignment = :stars, is_bli
 // thing.
 pub fn Comparator.restarted(self) -> Comparator { Comparator { is_blinking: @is_blinking } }
 
-pub fn Comparator.flip(edit self) {
-  @side = if @side == :first { :second } else { :first }
-}
+pub fn Comparator.flip(edit self) { @side = @side.other() }
 
 pub fn Comparator.flip_by_hand(edit self) {
   @is_blinking = false

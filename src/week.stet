@@ -407,8 +407,8 @@ pub fn Week.mark(edit self, side: Side, alignment: Alignment, cell: Point) -> Ve
   }
 
   search = @search else panic("it's required")
-  sources = @sources_shown(search.pair, :first, alignment, cell)
-    + @sources_shown(search.pair, :second, alignment, cell)
+  sources = @sources_shown(search.pair, side, alignment, cell)
+    + @sources_shown(search.pair, side.other(), alignment, cell)
   first = sources.first() else return :empty_sky
 
   // If the right speck lies on top of another, the player has the benefit of the doubt.
