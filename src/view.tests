@@ -1410,3 +1410,35 @@ table plain_verdict(named: Source?, is_subject: Bool) -> Str {
   some(:star(Star { shine: :steady(_), .. })) | false => "That's an ordinary star"
   _                  | false                          => "That's a variable star"
 }
+
+const quit_warning = "The week isn't saved."
+
+// Returns the screen after the window is resized and these keys are typed.
+fn Player.press_at(edit self, size: (Int, Int), keys: Str) -> Text {
+  @session.resize(size)
+  @press(keys)
+}
+
+test "q asks first in a window that's too small, where no key changes the week" {
+  var player = Player.new(1)
+  desk = player.press("l")
+  week = copy player.app.week
+  expect player.press_at((79, 24), "q").contains(quit_warning) and not player.session.has_quit()
+  expect player.press("dnd").contains("at least 80 by 24")
+  expect player.press_at((80, 24), "") == desk
+  question = player.press("n")
+  expect question.contains("End the night?")
+  _ = player.press_at((79, 24), "y")
+  expect player.press_at((80, 24), "") == question and not player.session.has_quit()
+  _ = player.press_at((79, 24), "qy")
+  expect player.session.has_quit() and player.app.week == week
+  expect pages.summary(player.app) == "0 discoveries and 0 points, with --seed 1"
+}
+
+test "once the week is over, q quits at once from the archive's help or a small window" {
+  (keys, width) = each(("p?", 80), ("", 79))
+  var player = Player.new(1)
+  _ = player.press("ny".repeat(7) + keys)
+  _ = player.press_at((width, 24), "q")
+  expect player.session.has_quit()
+}
