@@ -23,6 +23,11 @@ table tone_style(tone: Tone) -> Style {
 
 // This runs again after every key or timer, so the state changes only inside a handler.
 pub fn show(edit app: App) {
+  // An unfinished week is never quit until the player says yes.
+  claim before ui.quit() {
+    old app.week.is_over or ui.is_pressed(key: :char('y')) returned true
+  }
+
   ui.with_size((width, height) => {
     if width < columns or height < rows {
       ui.text("Please make the terminal at least {columns} by {rows}, or press q to quit.")

@@ -1442,3 +1442,63 @@ test "once the week is over, q quits at once from the archive's help or a small 
   _ = player.press_at((width, 24), "q")
   expect player.session.has_quit()
 }
+
+// The keys that lead to each screen and dialog, from the desk of seed 0.
+const routes: List<Text> = [
+  "",
+  "?",
+  "n",
+  "f",
+  "f?",
+  "p",
+  "p?",
+  "{down.repeat(3)}f\rny{down.repeat(5)}f{left.repeat(2)}\r",  // A discovery.
+  "ny".repeat(7),
+  "ny".repeat(7) + "p",
+  "ny".repeat(7) + "p?",
+]
+
+test "on every screen, at any size, q asks first unless the week is over" {
+  var player = Player.new(0)
+  _ = player.press(routes[each(0..routes.size)])
+  player.check_quitting(
+    each((80, 24), (200, 60), (79, 24), (80, 23), (21, 1), (7, 4), (1, 1), (0, 0))
+  )
+}
+
+test "wherever keys lead, q asks first unless the week is over" (
+  choices: List<u8>,
+  width: u8,
+  height: u8,
+) {
+  var player = Player.new(0)
+  _ = player.screen()
+  for choice in choices.first_items(30) {
+    events = player.session.active_events().filter(event => event is not :key(:char('q'), _))
+    player.session.send_event(events[choice % events.size])
+    _ = player.screen()
+  }
+
+  for size in [(80, 24), (Int(width), Int(height))] { player.check_quitting(size) }
+}
+
+// Tries q and each answer to it, in a window of this size.
+fn Player.check_quitting(self, size: (Int, Int)) {
+  var trial = Player { app: @app }
+  _ = trial.screen()
+  other_keys = "dlfxhpsrab? \r{down}{right}"
+  is_small = size.0 < 80 or size.1 < 24
+  before = trial.press_at(size, if is_small { "yn{other_keys}{escape}" } else { "" })
+  asked = trial.press("q")
+  expect trial.session.has_quit() == @app.week.is_over
+  if @app.week.is_over { return }
+
+  if size.0 >= quit_warning.size and size.1 >= 1 { expect asked.contains(quit_warning) }
+  for no in ["n", escape] {
+    expect trial.press("q{other_keys}") == asked
+    expect trial.press(no) == before and trial.app == @app and not trial.session.has_quit()
+  }
+
+  _ = trial.press("qy")
+  expect trial.session.has_quit() and trial.app.week == @app.week
+}
