@@ -30,6 +30,8 @@
 13. A hint costs no exposure and no point, and changes no deadline.
 14. Every seed from 0 to 4294967295 gives a week at once, and no change to the game gives it another.
 15. A wrong mark tells me truly what I marked. A pixel is crossed out exactly when it's the one named.
+16. `q` never ends an unfinished week until I've said yes.
+17. No key changes my week while the window is too small.
 
 ## Other rules
 - Every week has the same weather in a different order: three nights with 3 exposures, two with 2,
@@ -72,7 +74,8 @@
   cursor. Faulty pixels that I know by now show as ×. A case that's "too late" is still open.
 - The archive opens blinking or paused, as the desk was. Leaving it puts the desk back just as it
   was, including its plate, what's held still, the blinking and the last message.
-- `?` and `q` work in the archive. `q` asks first, unless the week is over.
+- `?` works in the archive.
+- `q` works in every dialog, including "End the night?". Saying no brings that dialog back.
 - Junk that I left doesn't stop the report from showing my own plan.
 - The supervisor says "Nobody could have done better" only for the possible score, junk included.
 - The desk's key line has no room for the space bar. The help, a search and the archive list it.

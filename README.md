@@ -31,6 +31,10 @@ cell add their light, and more than `@` shows as `●`.
 | `s`, `r` | On the report: starts the same week afresh, or the next one. |
 | `?`, `q` | Shows the help. Quits. |
 
+On every screen, `q` warns that the week isn't saved: `y` quits, and `n` or Esc goes back. Once the
+week is over, it quits at once. A window that's too small shows as much of that question as fits,
+and your week waits until it's large enough again.
+
 Three linked sightings earn a discovery. The queue gives you the first. For each of the others, on
 two different nights, you spend an exposure and pick your asteroid out of the shaded search area, in
 one try. That area grows each night that you wait, and the trail goes cold when it outgrows the

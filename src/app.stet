@@ -13,7 +13,7 @@ pub type Tone = plain | good | bad
 pub data Notice { text: Text, tone: Tone = :plain }
 
 // A box that takes every key until it's closed.
-pub type Dialog = help | discovery(case: Size) | end_night | quit
+pub type Dialog = help | discovery(case: Size) | end_night
 
 pub data App {
   seed: u32,
@@ -25,6 +25,8 @@ pub data App {
   cursor: Point = origin,
   notice: Notice,
   dialog: Dialog? = :help,
+  // Whether "Quit?" is being asked. Any dialog waits behind it.
+  is_quitting: Bool = false,
   // While it's open, it's shown in place of the desk or the report.
   archive: Archive? = none,
 }

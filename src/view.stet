@@ -1,6 +1,6 @@
 // What the screen shows, and what each key does.
 import extra/term_ui as ui
-import extra/tui { Key, Style }
+import extra/tui { Key, Run, Style }
 import ./app { App, Dialog, Tone }
 import ./archive { Archive }
 import ./comparator { Comparator }
@@ -10,6 +10,7 @@ import ./panels
 import ./week { Week }
 
 const blink_period = 500ms
+const unsaved_warning = "The week isn't saved."
 
 // The game's own size. It's drawn in the middle of a larger terminal.
 const columns = 80
@@ -28,12 +29,9 @@ pub fn show(edit app: App) {
     old app.week.is_over or ui.is_pressed(key: :char('y')) returned true
   }
 
+  quit_key(edit app)
   ui.with_size((width, height) => {
-    if width < columns or height < rows {
-      ui.text("Please make the terminal at least {columns} by {rows}, or press q to quit.")
-      if ui.is_pressed(:char('q')) { ui.quit() }
-      return
-    }
+    if width < columns or height < rows { return small_window(edit app) }
 
     padding = ((width - columns) / 2, (height - rows) / 2)
     ui.column(height: :fill, padding: padding, () => {
@@ -50,12 +48,47 @@ pub fn show(edit app: App) {
   })
 }
 
+// Takes q ahead of every screen and dialog, so that it works the same in all of them.
+fn quit_key(edit app: App) {
+  ui.intercept_keys(event => {
+    if event is not :key(:char('q'), :plain) { return false }
+    if app.week.is_over { ui.quit() } else { app.is_quitting = true }
+    true
+  })
+}
+
+// Puts q in the key line. It's `quit_key` that handles it.
+fn list_quit_key() { _ = ui.is_pressed(:char('q'), help: "quit") }
+
+fn small_window(edit app: App) {
+  // No key changes the week, or the screen that comes back with the window.
+  claim identical(app, App { ..old app, is_quitting: app.is_quitting })
+
+  if app.is_quitting {
+    squeezed_text("{unsaved_warning} Quit? y or n")
+    answer_quit(edit app)
+  } else {
+    ui.text("Please make the terminal at least {columns} by {rows}, or press q to quit.")
+  }
+}
+
+// Shows as much as fits. Unlike `ui.text`, it fills its last row, and spends no cell on an
+// ellipsis.
+fn squeezed_text(text: Str) {
+  ui.canvas((edit frame) => {
+    lines = tui.wrap([Run { text }], frame.columns).map(runs => runs.map(run => run.text).join(""))
+    for row, line in lines {
+      frame.put(0, row, if row == frame.rows - 1 { lines[row..].join("") } else { line }, Style {})
+    }
+  })
+}
+
 fn report(edit app: App) {
   ui.panel("The week's report", height: :fixed(rows - 1), padding: (2, 0), () => pages.report(app))
   if ui.is_pressed(:char('p'), help: "archive") { app.open_archive() }
   if ui.is_pressed(:char('s'), help: "same week again") { app.restart_week() }
   if ui.is_pressed(:char('r'), help: "play another week") { app.start_next_week() }
-  if ui.is_pressed(:char('q'), help: "quit") { ui.quit() }
+  list_quit_key()
   ui.key_help()
 }
 
@@ -90,7 +123,12 @@ fn archive_room(edit app: App) {
   // No key in the archive changes the week, or the place that the player goes back to. "End the
   // night?" is left out, since only the desk asks it, and p doesn't work until it's answered.
   claim if old app.dialog != :end_night {
-    identical(app, App { ..old app, archive: app.archive, dialog: app.dialog })
+    identical(app, App {
+      ..old app,
+      archive: app.archive,
+      dialog: app.dialog,
+      is_quitting: app.is_quitting,
+    })
   }
 
   if ui.is_pressed(:char('p'), help: "back") or ui.is_pressed(:escape) { app.archive = none }
@@ -125,11 +163,18 @@ fn browse(week: Week, edit visit: Archive) {
 // Ends a screen with its key line, or with the dialog that's open.
 fn help_and_quit(edit app: App) {
   if ui.is_pressed(:char('?'), help: "help") { app.dialog = :help }
-  if ui.is_pressed(:char('q'), help: "quit") {
-    if app.week.is_over { ui.quit() } else { app.dialog = :quit }
+  list_quit_key()
+  if app.is_quitting {
+    ui.dialog("quit", "Quit?", () => {
+      warn(unsaved_warning)
+      answer_quit(edit app)
+      ui.key_help()
+    })
+  } else if app.dialog is some(dialog) {
+    show_dialog(edit app, dialog)
+  } else {
+    ui.key_help()
   }
-
-  if app.dialog is some(dialog) { show_dialog(edit app, dialog) } else { ui.key_help() }
 }
 
 fn show_dialog(edit app: App, dialog: Dialog) {
@@ -150,30 +195,35 @@ fn show_dialog(edit app: App, dialog: Dialog) {
       wait_for_enter(edit app)
     })
     :end_night => ui.dialog("end night", "End the night?", () => {
-      if is_confirmed(edit app, "You'll lose {app.losses_at_dawn().join(" and ")}.") {
-        app.end_night()
+      warn("You'll lose {app.losses_at_dawn().join(" and ")}.")
+      if yes_or_no() is some(is_yes) {
+        app.dialog = none
+        if is_yes { app.end_night() }
       }
-    })
-    :quit => ui.dialog("quit", "Quit?", () => {
-      if is_confirmed(edit app, "The week isn't saved.") { ui.quit() }
+
+      ui.key_help()
     })
   }
 }
 
 fn wait_for_enter(edit app: App) {
   if ui.is_pressed(:enter, help: "to the telescope") or ui.is_pressed(:escape) { app.dialog = none }
-  if ui.is_pressed(:char('q')) { app.dialog = :quit }
   ui.key_help()
 }
 
-// Returns true when the player says yes. Either answer closes the dialog.
-fn is_confirmed(edit app: App, warning: Str) -> Bool {
-  ui.column(padding: (1, 1), () => ui.text(warning))
+fn warn(warning: Str) { ui.column(padding: (1, 1), () => ui.text(warning)) }
+
+// Returns none until the player answers.
+fn yes_or_no() -> Bool? {
   is_yes = ui.is_pressed(:char('y'), help: "yes")
   is_no = ui.is_pressed(:char('n'), help: "no") or ui.is_pressed(:escape)
-  if is_yes or is_no { app.dialog = none }
-  ui.key_help()
-  is_yes
+  if is_yes or is_no { is_yes } else { none }
+}
+
+fn answer_quit(edit app: App) {
+  is_yes = yes_or_no() else return
+  app.is_quitting = false
+  if is_yes { ui.quit() }
 }
 
 fn desk_keys(edit app: App) {

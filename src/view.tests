@@ -1502,3 +1502,14 @@ fn Player.check_quitting(self, size: (Int, Int)) {
   _ = trial.press("qy")
   expect trial.session.has_quit() and trial.app.week == @app.week
 }
+
+test "a small window shows as much of the question as fits" {
+  (size, shown) = each(
+    ((79, 24), "The week isn't saved. Quit? y or n"),
+    ((12, 3), "The week\nisn't saved.\nQuit? y or n"),
+    ((7, 2), "The\nweek is"),
+    ((20, 1), "The week isn't saved"),
+    ((1, 1), "T"),
+  )
+  expect Player.new(1).press_at(size, "q").trim_end() == shown
+}
