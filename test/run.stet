@@ -7,8 +7,10 @@ import extra/tui
 
 // Plays the program's output on `screen`, which is a terminal emulator, until that shows `text`.
 fn wait_for(terminal: net.Conn, edit screen: tui.Pane, text: Str) {
+  // The plates blink, so output keeps coming even if the text never does.
+  deadline = Clock.monotonic() + 10s
   while not screen.frame(0).text().contains(text) {
-    output = tasks.limit_waits(10s, () => terminal.next()) catch _ { none }
+    output = tasks.limit_waits(deadline - Clock.monotonic(), () => terminal.next()) catch _ { none }
     _ = screen.push(output else panic("it didn't show {text}, but {screen.frame(0).text()}"))
   }
 }
@@ -30,6 +32,21 @@ fn main() {
   terminal.add("\r".bytes)
   wait_for(terminal, edit screen, "Mon 21:00")
   wait_for(terminal, edit screen, "Mon 22:00")
+
+  // Alt with a letter does nothing at the desk or in the archive. Each ends with a plain key, whose
+  // effect shows that the others have been read.
+  terminal.add("\x1bd\x1bl\x1bf\x1bn\x1bqb".bytes)
+  wait_for(terminal, edit screen, "paused, b resumes")
+  desk = screen.frame(0).text()
+  if desk.count("new speck") != 5 or not desk.contains("Exposures ■■") {
+    panic("Alt led to {desk}")
+  }
+
+  terminal.add("p\x1bda".bytes)
+  wait_for(terminal, edit screen, "camera held still")
+  wait_for(terminal, edit screen, "Archive 1/5")
+  terminal.add("\x1b".bytes)
+  wait_for(terminal, edit screen, "S01 ●○○ new speck")
 
   // Spend an exposure, ask for a hint, give up the search, and sleep through the rest of the week.
   terminal.add("f".bytes)
