@@ -63,3 +63,24 @@ test "a seed that's out of range is refused" {
   Env.arguments = ["--seed", each("-1", "4294967296", "moon")]
   expect main() == 2
 }
+
+// Returns the game as it is after these keys are typed, and stops it with Ctrl-C.
+fn after_typing(start: App, keys: Str) -> App {
+  var app = copy start
+  Stdin.after(100ms, "{keys}\x03")
+  expect run_on_screen(edit app) is :interrupted
+  app
+}
+
+test "Alt with a letter does nothing, on any screen" {
+  run_as_written()
+  set_time_limit(120s)
+
+  // These lead to the desk, the help, a search, the archive, both questions and the report.
+  route = each("", "?", "f", "p", "n", "q", "ny".repeat(7))
+  before = after_typing(App.new(1), "\rb{route}")
+  Terminal.columns = each(80, 79)
+  for letter in "abcdefghijklmnopqrstuvwxyzABCDEFGHIJKLMNOPQRSTUVWXYZ".chars {
+    expect after_typing(before, "\x1b{letter}") == before
+  }
+}
