@@ -35,6 +35,9 @@ On every screen, `q` warns that the week isn't saved: `y` quits, and `n` or Esc 
 week is over, it quits at once. A window that's too small shows as much of that question as fits,
 and your week waits until it's large enough again.
 
+Alt with a letter does nothing. A terminal can't tell that from Esc followed at once by the letter
+(within 50 ms), so that counts as Alt too. The same goes for other keys, such as Enter and Space.
+
 Three linked sightings earn a discovery. The queue gives you the first. For each of the others, on
 two different nights, you spend an exposure and pick your asteroid out of the shaded search area, in
 one try. That area grows each night that you wait, and the trail goes cold when it outgrows the

@@ -48,7 +48,7 @@ fn Player.screen(edit self) -> Text { @frame().text() }
 
 // Returns the screen after these keys are typed.
 fn Player.press(edit self, keys: Str) -> Text {
-  @session.send_keys(keys, uses_alt: false)
+  @session.send_keys(keys)
   @screen()
 }
 
