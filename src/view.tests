@@ -1513,3 +1513,30 @@ test "a small window shows as much of the question as fits" {
   )
   expect Player.new(1).press_at(size, "q").trim_end() == shown
 }
+
+// The two rows below the field, as one line.
+fn message_on(screen: Str) -> Text { screen.lines()[21..23].join(" ").trim() }
+
+test "thirteen trails that go cold on the overcast night are all named" {
+  links: List<(Int, Str, Point)> = [
+    (1, "S02", Point { x: -1, y: -2 }),
+    (2, "S04", Point { x: 18, y: 4 }),
+    (2, "S07", Point { x: -8, y: -2 }),
+  ]
+
+  var player = Player.new(1127)
+  for night in 0..5 {
+    _ = player.press("lllll")
+    for (link_night, name, cell) in links {
+      if link_night != night { continue }
+      _ = player.search_for(name)
+      expect player.press(keys_to(cell) + "\r").contains("Linked!")
+    }
+
+    player.app.end_night()
+  }
+
+  expect message_on(player.screen())
+    == "Sat night is overcast: 0 exposures, and 0 new specks. "
+      + "Gone cold: S02, S04, S06, S07, S08, S09, S10, S12, S14, S15, S16, S17, S19."
+}
