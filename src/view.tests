@@ -9,6 +9,7 @@ import ./geometry { Area, Point, Rect, origin }
 import ./plain_field
 import ./sky { Sky, Star }
 import ./survey { Speck, Survey }
+import ./weather { Weather }
 import ./week { Week }
 
 const up = "\x1b[A"
@@ -1539,4 +1540,32 @@ test "thirteen trails that go cold on the overcast night are all named" {
   expect message_on(player.screen())
     == "Sat night is overcast: 0 exposures, and 0 new specks. "
       + "Gone cold: S02, S04, S06, S07, S08, S09, S10, S12, S14, S15, S16, S17, S19."
+}
+
+// A week has 25 cases, so this covers any way of playing.
+test "any number of cold trails are named, and the rest is shortened only if it wouldn't fit" {
+  (count, weather) = (each(1..=25), each(Weather.all))
+  var player = Player.new(1)
+  survey = player.app.week.survey
+
+  // Every case is Monday's main belt asteroid, which goes cold on Thursday.
+  specks = List.filled(count, survey.specks[0])
+  player.app.week = Week.new(Survey { ..survey, specks, forecast: [weather; 7] })
+  _ = player.press("l".repeat(count))
+  for _ in 0..3 { player.app.end_night() }
+
+  start = "Thu night is {weather.name}"
+  exposures = weather.allowance.with_noun("exposure", "exposures")
+  advice = if weather == :overcast { " The dome stays shut, so press n." } else { "" }
+  cold = "Gone cold: {List.filled_by(count, case => case_name(case)).join(", ")}."
+  whole = "{start}: {exposures}, and 0 new specks.{advice} {cold}"
+  message = message_on(player.screen())
+  expect message.starts_with(start) and message.ends_with(cold)
+  expect (message == whole) == fits_two_rows(whole)
+}
+
+fn fits_two_rows(text: Str) -> Bool {
+  var session = ui.Session.new((80, 2))
+  frame = session.render((edit provider) => with ui.View = edit provider { ui.text(text) })
+  not frame.text().contains("…")
 }
