@@ -62,6 +62,8 @@
 - On Sunday, a follow-up is refused for a case that has only one sighting.
 - A follow-up that can't lead to a discovery is refused because clouds would prevent the third
   sighting. Where another refusal applies too, that one is given.
+- "Gone cold:" names every trail that has just gone cold. Only if that wouldn't fit, the night's
+  message drops "The dome stays shut", and then its counts of exposures and new specks.
 - "Mon 01:00" means the small hours of Monday night.
 - Nothing is saved. Quitting prints the score and the seed, and the possible score too once the week
   is over. "Play another week" uses the next seed.

@@ -1,13 +1,19 @@
 // The state of the interface, and what the player can do to it.
+import extra/tui { Run }
 import ./archive { Archive }
-import ./calendar { night_name }
+import ./calendar { Night, night_name }
 import ./camera { Source, field }
 import ./comparator { Comparator, Slide }
 import ./geometry { Point, Rect, origin }
 import ./survey { Survey }
+import ./weather { Weather }
 import ./week { Week, discard_points }
 
 pub type Tone = plain | good | bad
+
+// The room that the screen keeps for a notice.
+pub const notice_columns = 80
+pub const notice_rows = 2
 
 // What the game last had to say.
 pub data Notice { text: Text, tone: Tone = :plain }
@@ -238,17 +244,23 @@ pub fn App.end_night(edit self) {
   if @week.is_over { return }
 
   night = @week.night
-  weather = @week.survey.forecast[night]
   fresh = @week.trails.count(trail => trail.status(night) == :queued)
-  exposures = weather.allowance.with_noun("exposure", "exposures")
-  var text = "{night_name(night)} night is {weather.name}: {exposures}, and {fresh} new specks."
-  if weather == :overcast { text.add(" The dome stays shut, so press n.") }
-
   cold = were_open.filter(case => @week.trails[case].status(night) == :cold)
-  if not cold.is_empty() {
-    text.add(" Gone cold: {cold.map(case => case_name(case)).join(", ")}.")
-  }
-
+  text = night_message(night, @week.survey.forecast[night], fresh, cold)
   @say(if cold.is_empty() { :plain } else { :bad }, text)
   @select(0)
+}
+
+// Every cold trail is named, and the rest is shortened if they need the room.
+fn night_message(night: Night, weather: Weather, fresh: Size, cold: [Size]) -> Text {
+  outlook = "{night_name(night)} night is {weather.name}"
+  counts = "{weather.allowance.with_noun("exposure", "exposures")}, and {fresh} new specks"
+  advice = if weather == :overcast { " The dome stays shut, so press n." } else { "" }
+  names = cold.map(case => case_name(case)).join(", ")
+  losses = if cold.is_empty() { "" } else { " Gone cold: {names}." }
+  for text in ["{outlook}: {counts}.{advice}{losses}", "{outlook}: {counts}.{losses}"] {
+    if tui.wrap([Run { text }], notice_columns).size <= notice_rows { return text }
+  }
+
+  "{outlook}.{losses}"
 }

@@ -1,7 +1,7 @@
 // What the screen shows, and what each key does.
 import extra/term_ui as ui
 import extra/tui { Key, Run, Style }
-import ./app { App, Dialog, Tone }
+import ./app { App, Dialog, Tone, notice_columns, notice_rows }
 import ./archive { Archive }
 import ./comparator { Comparator }
 import ./geometry { Point }
@@ -111,7 +111,10 @@ fn observatory(edit app: App) {
     })
   })
 
-  ui.column(height: :fixed(2), () => ui.text(app.notice.text, style: tone_style(app.notice.tone)))
+  ui.column(width: :fixed(notice_columns), height: :fixed(notice_rows), () => {
+    ui.text(app.notice.text, style: tone_style(app.notice.tone))
+  })
+
   if app.week.search is none { desk_keys(edit app) } else { search_keys(edit app) }
 
   // The desk's key line has no room for the space bar.
