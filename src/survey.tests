@@ -12,6 +12,14 @@ test "seeds keep their weeks" {
   expect fnv.hash_64(seeds.map(seed => "{Survey.new(seed)}").join("")) == 4590634853852880460
 }
 
+test "seeds whose strips have few variable stars, or none, keep their weeks too" {
+  (seed, fingerprint): (u64, u64) = each(
+    (3192361, 9948137829714993381),     // The first in S10's strip is in column 4737.
+    (4000176116, 7672957175060296301),  // S08's strip has none, but S08 is an asteroid.
+  )
+  expect fnv.hash_64("{Survey.new(seed)}") == fingerprint
+}
+
 // This seed's week, and also its week from strips so narrow that most have no variable star.
 fn each_survey(seed: u64) -> Survey { Survey.new(seed, each(usual_strip_width, 20)) }
 
