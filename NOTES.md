@@ -1,11 +1,7 @@
 # Notes
 
 ## Open questions
-- **What should a hint shade when the asteroid jumps across the middle column?** The ticket stops
-  the shading at that column, which would leave the asteroid outside it on one plate, against rule 5.
-  The rule wins: the supervisor points to its side on plate A, and the shading runs past the middle
-  just far enough to hold it on plate B, which is 1 to 3 columns. If only real cases did that, it
-  would give them away, so junk with the same step does it as often. Is that what you want?
+None.
 
 ## Rules that must always hold
 1. Every field shows the same sky through the same camera. Stars keep their places, faulty pixels
@@ -16,7 +12,9 @@
 5. The search is fair: a real asteroid is inside the shading on both plates, whichever I hold still,
    and marking it links it. With the stars held still, all of the search area is on the screen.
 6. I can tell what a speck is by looking: an asteroid moves against both the stars and the camera, a
-   faulty pixel stays with the camera, and a variable star changes in place.
+   faulty pixel stays with the camera, and a variable star changes in place. But a crowded
+   follow-up can deceive me, as real plates do. A variable star or a faulty pixel may hide an end of
+   the jump, or very rarely both. Two other specks may together seem to take the wanted step.
 7. The logbook gives me a deadline exactly when the case, if real, can still be discovered, and no
    follow-up is allowed that couldn't lead there.
 8. With the stars held still, no steady star or other asteroid, by itself, hides either end of my
@@ -32,6 +30,8 @@
 15. A wrong mark tells me truly what I marked. A pixel is crossed out exactly when it's the one named.
 16. `q` never ends an unfinished week until I've said yes.
 17. No key changes my week while the window is too small.
+18. A hint points to the asteroid's side on plate A. Its shading runs past the middle column just far
+    enough to hold the jump, and junk does the same.
 
 ## Other rules
 - Every week has the same weather in a different order: three nights with 3 exposures, two with 2,
@@ -76,7 +76,7 @@
   cursor. Faulty pixels that I know by now show as ×. A case that's "too late" is still open.
 - The archive opens blinking or paused, as the desk was. Leaving it puts the desk back just as it
   was, including its plate, what's held still, the blinking and the last message.
-- `?` works in the archive.
+- `?` works in the archive, and does nothing on the report.
 - `q` works in every dialog, including "End the night?". Saying no brings that dialog back.
 - Junk that I left doesn't stop the report from showing my own plan.
 - The supervisor says "Nobody could have done better" only for the possible score, junk included.

@@ -29,7 +29,7 @@ cell add their light, and more than `@` shows as `●`.
 | `n` | Ends the night. |
 | `p` | At the desk or on the report: opens the archive. Esc or `p` goes back. |
 | `s`, `r` | On the report: starts the same week afresh, or the next one. |
-| `?`, `q` | Shows the help. Quits. |
+| `?`, `q` | Shows the help, except on the report. Quits. |
 
 On every screen, `q` warns that the week isn't saved: `y` quits, and `n` or Esc goes back. Once the
 week is over, it quits at once. A window that's too small shows as much of that question as fits,
@@ -43,6 +43,11 @@ two different nights, you spend an exposure and pick your asteroid out of the sh
 one try. That area grows each night that you wait, and the trail goes cold when it outgrows the
 field. The week has 14 exposures and at least ten asteroids, so you'll have to choose.
 
+A wrong mark tells you what's under the cursor on the plate that's showing, or on the other if that
+cell is empty. A crowded follow-up can deceive you, as real plates do. A variable star or a faulty
+pixel may hide an end of the jump, or very rarely both, and two other specks may together seem to
+take the wanted step.
+
 The logbook gives each case a deadline: the last night on which a follow-up could still lead to its
 discovery, going by the forecast and tonight's exposures. If there's none, it says "too late", its
 details say that it can't be discovered, and a follow-up is refused at no cost.
@@ -53,10 +58,11 @@ details say that it can't be discovered, and a follow-up is refused at no cost.
 | Main belt | 2 | 10 | 2 |
 | Near-Earth | 3 or 4 | 25 | 1 |
 
-**A hint** shrinks the shading to the asteroid's side, from that edge to the middle column, until the
-search ends. If the asteroid jumps across that column, the shading runs on just far enough to hold
-it on both plates. Junk gets the same sorts of hint, so one doesn't tell you whether a case is real.
-You get two a week, one in a search at most, and none on a case's first night. They cost nothing.
+**A hint** shrinks the shading to the asteroid's side on plate A, from that edge to the middle
+column, until the search ends. If the asteroid jumps across that column, the shading runs on just
+far enough to hold it on both plates. Junk does the same, so a hint doesn't tell you whether a case
+is real. You get two a week, one in a search at most, and none on a case's first night. They cost
+nothing.
 
 ## Going back over the week
 **The archive** has every pair of plates taken so far, by case and then by time, each marked
@@ -98,7 +104,12 @@ the plan is yours.
   leaves, or out of the one that it reaches. But a variable star or a faulty pixel can still make an
   end of the jump look the same on both plates. Very rarely, that happens to both ends.
 - **Marking.** A mark links a sighting exactly when the case's own asteroid is under the cursor, on
-  either plate, whichever you hold still.
+  either plate, whichever you hold still. Sky that's empty on both plates changes nothing in your
+  week. A wrong mark picks the case's own speck if it's there on either plate. Otherwise it goes by
+  the plate that's showing, or the other if that cell is empty, and picks an asteroid before a
+  faulty pixel, and that before a star. It crosses out a pixel exactly when it picks that one.
+- **Quitting.** The game's screens never quit an unfinished week except on `y`. Ctrl-C and signals
+  still end it at once. The screen for a window that's too small changes nothing in your week.
 - **Telling specks apart.** The telescope always moves between two plates. A queued asteroid never
   stays with the camera, and nor does any asteroid on a follow-up's plate A. The telescope's move
   never slides a star or a faulty pixel into the cell that one of those leaves. The other asteroids
@@ -113,12 +124,18 @@ the plan is yours.
   you hold still. Until then, nothing follows the speck, and a missed pair picks out no cell.
   Opening the archive and pressing keys in it change nothing in your week or at your desk.
 
-These hold as long as the arithmetic doesn't overflow, which is checked at run time. It isn't proved
-that every seed gives a week: REVIEWS.md has one with which the game never starts.
+These hold as long as the arithmetic doesn't overflow, which is checked at run time.
 
 ## Where the proofs stop, and what's only tested
 - **The keys.** The rules are proved of the actions, such as taking a hint or spending an exposure.
   That a key such as `h` or `f` does its action, and nothing else to your week, is only tested.
+- **`q` and Alt.** That `q` asks its question, that no goes back and that Alt with a letter does
+  nothing are tested screen by screen, in large and small windows.
+- **The messages.** That a mark goes by the very plate that's on the screen, and the words for what
+  it picked, are tested against a plain picture. "Gone cold:" is read back for 1 to 25 trails.
+- **Seeds.** It isn't proved that every seed gives a week, since specks are placed by random tries.
+  Widening a strip of sky is proved to give one with a variable star, and to leave alone one that
+  had any. Tests make weeks from strips that mostly need it, and pin a thousand seeds' weeks.
 - **The screen.** The proofs end at a cell's character and the area to shade. Putting those on the
   screen and how bright a speck looks are tested: every cell of a field is compared with a plain
   picture, on both plates and in both alignments. The panels and the report have examples.
