@@ -1,6 +1,7 @@
 import ./asteroid { Asteroid }
 import ./calendar { Night, Time }
-import ./camera { Defect, Pair, Source, StartHour }
+import ./camera { Defect, Pair, StartHour }
+import ./fixtures { seen }
 import ./geometry { Point }
 import ./sky { Star }
 import ./survey { Speck }
@@ -8,22 +9,14 @@ import ./survey { Speck }
 fn rock_with(step: Int, veer: Int) -> Speck {
   motion = Point { x: step, y: 0 }
   rock = Asteroid { start: origin, motion, veer: Point { x: veer, y: 1 }, light: 2 }
-  seen_on_monday(:asteroid(rock), 1)
+  seen(:asteroid(rock))
 }
 
 // A variable star if it has no step, or else a faulty pixel.
 fn junk_with(step: Int, column: Int = 7) -> Speck {
   place = Point { x: column, y: 0 }
-  if step == 0 {
-    return seen_on_monday(:star(Star { place, shine: :variable(0) }), 1)
-  }
-
-  seen_on_monday(:defect(Defect { pixel: place, light: 2 }), step)
-}
-
-fn seen_on_monday(source: Source, nudge: Int) -> Speck {
-  pair = Pair { night: 0, hour: 0, center: origin, nudge: Point { x: nudge, y: 1 } }
-  Speck { source, pair }
+  if step == 0 { return seen(:star(Star { place, shine: :variable(0) })) }
+  seen(:defect(Defect { pixel: place, light: 2 }), nudge: Point { x: step, y: 1 })
 }
 
 fn hint_for(speck: Speck, night: Night, seed: u64 = 0, hour: StartHour = 2) -> Hint {

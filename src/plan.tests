@@ -1,23 +1,17 @@
 import ./asteroid { Asteroid }
-import ./camera { Camera, Pair }
+import ./fixtures { find_again, seen, week_of }
 import ./geometry { Point, origin }
-import ./sky { Sky }
 import ./weather { Forecast }
 
 // Plays a week by this plan, and discards all the junk. A refusal or a miss fails the test.
-fn follow(take survey: Survey, plan: Plan) -> Week {
-  var week = Week.new(survey)
+fn follow(take week: Week, plan: Plan) -> Week {
   while not week.is_over {
     for case in week.open_cases() {
       subject = week.trails[case].subject()
       if subject is not :asteroid(_) { week.discard(case) }
       visits = plan.visits[case] else continue
       week.log(case) catch :already_logged {}
-      if week.night != visits.first and week.night != visits.second { continue }
-      week.follow_up(case)
-      pair = (week.search else panic("it has begun")).pair
-      expect week.mark(:first, :stars, subject.place_on(pair.plate(:first)).minus(pair.center))
-        == :linked
+      if week.night == visits.first or week.night == visits.second { find_again(edit week, case) }
     }
 
     week.end_night()
@@ -34,13 +28,13 @@ test "the possible score differs from week to week" {
 test "following the best plan earns exactly its score" (seed: u64) {
   survey = Survey.new(seed)
   plan = best_plan(survey)
-  week = follow(survey, plan)
+  week = follow(Week.new(survey), plan)
   expect week.score() == plan.score
   expect week.discovery_count() == plan.visits.count(visits => visits is not none)
 }
 
-// The most that can be scored from here, by trying every move that the game allows. It takes each
-// night's cases in order, and knows nothing of waits, weather or points.
+// The most that can be scored from here in a week with no junk, by trying every move that the game
+// allows. It takes each night's cases in order, and knows nothing of waits, weather or points.
 fn most_by_playing(week: Week, case: Size = 0) -> Int {
   if week.is_over { return week.score() }
   var passed = copy week, found = copy week
@@ -51,13 +45,7 @@ fn most_by_playing(week: Week, case: Size = 0) -> Int {
 
   passed.log(case) catch _ {}
   most = most_by_playing(passed, case + 1)
-  found.follow_up(case) catch _ { return most }
-  pair = (found.search else panic("it has begun")).pair
-  _ = found.mark(
-    :first,
-    :stars,
-    week.trails[case].subject().place_on(pair.plate(:first)).minus(pair.center),
-  )
+  find_again(edit found, case) catch _ { return most }
   max(most, most_by_playing(found, case + 1))
 }
 
@@ -68,16 +56,15 @@ test "in any weather, the best plan earns as much as the best way of playing" (
   arrivals: [(Night, Columns); 4],
 ) {
   set_time_limit(120s)
-  var survey = Survey { sky: Sky { seed: 1 }, camera: Camera { defects: [] }, forecast, specks: [] }
+  var specks = List<Speck>()
   for case, (night, columns) in arrivals {
     start = Point { x: 0, y: 5000 * case }
     rock = Asteroid { start, motion: Point { x: columns, y: 0 }, veer: origin, light: 2 }
-    pair = Pair { night, hour: 0, center: start, nudge: Point { x: -3, y: 0 } }
-    survey.sky.asteroids.push(rock)
-    survey.specks.push(Speck { source: :asteroid(rock), pair })
+    specks.push(seen(:asteroid(rock), night))
   }
 
-  plan = best_plan(survey)
-  expect plan.score == most_by_playing(Week.new(survey))
-  expect plan.score == follow(survey, plan).score()
+  week = week_of(specks, forecast)
+  plan = best_plan(week.survey)
+  expect plan.score == most_by_playing(week)
+  expect plan.score == follow(week, plan).score()
 }

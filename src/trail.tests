@@ -1,5 +1,6 @@
 import ./asteroid { Asteroid }
-import ./camera { Defect, StartHour }
+import ./camera { Defect }
+import ./fixtures { seen }
 import ./geometry { origin }
 import ./sky { Star }
 
@@ -7,19 +8,15 @@ fn rock_with_speed(x: Int) -> Source {
   :asteroid(Asteroid { start: origin, motion: Point { x, y: 1 }, veer: origin, light: 2 })
 }
 
-fn seen(source: Source, night: Night, hour: StartHour) -> Speck {
-  Speck { source, pair: Pair { night, hour, center: origin, nudge: Point { x: -1, y: 1 } } }
-}
-
 // A speck that was flagged and logged on Tuesday.
 fn logged(source: Source) -> Trail {
-  var trail = Trail.new(seen(source, 1, 0))
+  var trail = Trail.new(seen(source, night: 1))
   trail.log()
   trail
 }
 
 test "a speck waits in the queue for one night" {
-  trail = Trail.new(seen(rock_with_speed(2), 1, 0))
+  trail = Trail.new(seen(rock_with_speed(2), night: 1))
   expect trail.status(0) == :upcoming and trail.status(1) == :queued
   expect trail.status(2) == :overwritten
 }
@@ -41,16 +38,16 @@ test "the search area follows the motion, and grows each night" {
 test "a new sighting shrinks the search area, and the third is a discovery" {
   rock = rock_with_speed(2)
   var trail = logged(rock)
-  expect trail.link(seen(rock, 3, 2))
+  expect trail.link(seen(rock, night: 3, hour: 2))
   expect trail.reach(3) == top_speed and trail.status(5) == :logged
-  expect not trail.can_use(seen(rock, 3, 3).pair)
-  expect trail.link(seen(rock, 5, 2))
+  expect not trail.can_use(seen(rock, night: 3, hour: 3).pair)
+  expect trail.link(seen(rock, night: 5, hour: 2))
   expect trail.status(5) == :discovered and trail.status(6) == :discovered
 }
 
 test "another asteroid isn't linked" {
   var trail = logged(rock_with_speed(2))
-  expect not trail.link(seen(rock_with_speed(-2), 1, 2))
+  expect not trail.link(seen(rock_with_speed(-2), night: 1, hour: 2))
   expect trail.sightings.size == 1
 }
 
@@ -60,5 +57,5 @@ test "a faulty pixel or a variable star isn't linked, even to itself" {
     Source.star(Star { place: origin, shine: :variable(0) }),
   )
   var trail = logged(source)
-  expect not trail.link(seen(source, 1, 2))
+  expect not trail.link(seen(source, night: 1, hour: 2))
 }

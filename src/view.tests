@@ -4,7 +4,8 @@ import extra/tui { Color, Frame }
 import ./app { case_name }
 import ./asteroid { Asteroid }
 import ./calendar { night_name }
-import ./camera { Alignment, Camera, Defect, Pair, Side, Source, field }
+import ./camera { Alignment, Defect, Pair, Side, Source, field }
+import ./fixtures { seen, week_of }
 import ./geometry { Area, Point, Rect, origin }
 import ./plain_field
 import ./sky { Sky, Star }
@@ -24,21 +25,15 @@ type Player { app: App, session: ui.Session = ui.Session.new((80, 24)) }
 // A player who has closed the opening help.
 fn Player.new(seed: u32) -> Player { Player { app: App { ..App.new(seed), dialog: none } } }
 
-// A player on a clear Monday, whose only case is the first of these asteroids.
-fn Player.with_asteroids(
-  take asteroids: List<Asteroid>,
-  take defects: List<Defect> = [],
-) -> Player {
-  pair = Pair { night: 0, hour: 0, center: origin, nudge: Point { x: -3, y: 0 } }
-  var player = Player.new(1)
-  player.app.week = Week.new(Survey {
-    specks: [Speck { source: :asteroid(asteroids[0]), pair }],
-    sky: Sky { seed: 1, asteroids },
-    camera: Camera { defects },
-    forecast: [:clear; 7],
-  })
+fn Player.in_week(take week: Week) -> Player { Player { app: App { ..Player.new(1).app, week } } }
 
-  player
+// A player in a clear week, whose only case is this asteroid.
+fn Player.with_asteroid(
+  rock: Asteroid,
+  passers_by: [Asteroid] = [],
+  defects: [Defect] = [],
+) -> Player {
+  Player.in_week(week_of([seen(:asteroid(rock))], passers_by: passers_by, other_defects: defects))
 }
 
 fn Player.frame(edit self) -> Frame {
@@ -129,7 +124,7 @@ test "an asteroid leaves its cell in a follow-up, with a look-alike one nudge aw
 
   start = (place else panic("there's no faint star")).minus(motion.times(2))
   rock = Asteroid { start, motion, veer: origin, light: 1 }
-  var player = Player.with_asteroids([rock], [Defect { pixel: nudge.times(-1), light: 1 }])
+  var player = Player.with_asteroid(rock, defects: [Defect { pixel: nudge.times(-1), light: 1 }])
   expect shown_at(player.press(each("f", "fa")), origin) == '·'
   expect shown_at(player.press(" "), origin) == ' '
 }
@@ -151,7 +146,7 @@ test "both ends of a jump blink, whatever steady star is behind either" {
 
   // The follow-up's plates are taken in hours 2 and 3.
   start = (star else panic("no star is that bright")).minus(motion.times(each(2, 3)))
-  var player = Player.with_asteroids([Asteroid { start, motion, veer: origin, light: each(1..=5) }])
+  var player = Player.with_asteroid(Asteroid { start, motion, veer: origin, light: each(1..=5) })
   first = player.press("f")
   second = player.press(" ")
   for end in [origin, motion] { expect shown_at(first, end) != shown_at(second, end) }
@@ -302,7 +297,7 @@ test "the header shows the forecast, and counts down every night's exposures" {
 
 test "the logbook, the discovery and the report agree on a near-Earth asteroid's points" {
   rock = Asteroid { start: origin, motion: Point { x: 3, y: 0 }, veer: origin, light: 2 }
-  var player = Player.with_asteroids([rock])
+  var player = Player.with_asteroid(rock)
   expect player.find_again().contains("If real   25 points")
   _ = player.press("n")
   expect player.find_again().contains("(near-Earth, 25 points)")
@@ -617,15 +612,8 @@ test "an asteroid shows, and can be marked, on top of a faulty pixel that's cros
   // This sky has no star behind that pixel, on any of the plates below.
   defect = Defect { pixel: Point { x: 3, y: -2 }, light: 1 }
   rock = Asteroid { start: origin, motion: Point { x: 2, y: 0 }, veer: defect.pixel, light: 2 }
-  pair = Pair { night: 0, hour: 0, center: origin, nudge: Point { x: -1, y: 1 } }
-  var player = Player.new(1)
-  player.app.week = Week.new(Survey {
-    sky: Sky { seed: 1, asteroids: [rock] },
-    camera: Camera { defects: [defect] },
-    forecast: [:clear; 7],
-    specks: [Speck { source: :defect(defect), pair }, Speck { source: :asteroid(rock), pair }],
-  })
-
+  specks = [Source.defect(defect), :asteroid(rock)].map(source => seen(source))
+  var player = Player.in_week(week_of(specks))
   expect shown_at(player.press("d"), defect.pixel) == '×'
   expect shown_at(player.press("lnyf"), defect.pixel) == '*'
   expect shown_at(player.press("a "), defect.pixel) == '×'
@@ -666,7 +654,7 @@ test "the wanted poster shows how the asteroid looks, and the step that it takes
     (Point { x: -1, y: 1 }, "1 left, 1 down"),
   )
   (light, likeness) = each((1, "·"), (2, "+"), (3, "*"))
-  var player = Player.with_asteroids([Asteroid { start: origin, motion, veer: origin, light }])
+  var player = Player.with_asteroid(Asteroid { start: origin, motion, veer: origin, light })
   screen = player.press("f")
   expect screen.contains(words) and screen.contains("It looks like {likeness}")
   middle = Point { x: 40, y: -3 }  // This is the poster's, counted in the same way as a cell.
@@ -676,7 +664,7 @@ test "the wanted poster shows how the asteroid looks, and the step that it takes
 test "marking a passer-by says so, and leaves the case open" {
   rock = Asteroid { start: origin, motion: Point { x: 2, y: 0 }, veer: origin, light: 2 }
   passer_by = Asteroid { ..rock, start: Point { x: 0, y: 1 }, motion: Point { x: 1, y: 0 } }
-  var player = Player.with_asteroids([rock, passer_by])
+  var player = Player.with_asteroid(rock, passers_by: [passer_by])
   screen = player.press("f" + keys_to(Point { x: -2, y: 1 }) + "\r")
   expect screen.contains("That's a different asteroid") and screen.contains("S01 ●○○ main belt")
 }
@@ -1264,7 +1252,7 @@ test "after a hint, an asteroid that jumps across the middle column is shaded in
     light: 2,
   }
 
-  var player = Player.with_asteroids([rock])
+  var player = Player.with_asteroid(rock)
   expect player.press("lnyfh").contains(points_left)
   pair = (player.app.week.search else panic("it was refused")).pair
   expect plain_field.cell_of(:asteroid(rock), pair, :second, :stars) == Point { x: 3, y: 3 }
@@ -1281,7 +1269,7 @@ test "after a hint, a speck on the other side can still be marked" {
   }
 
   defect = Defect { pixel: Point { x: 9, y: -3 }, light: 2 }
-  var player = Player.with_asteroids([rock], [defect])
+  var player = Player.with_asteroid(rock, defects: [defect])
   expect player.press("lnyfh").contains(points_left)
   expect player.press(keys_to(defect.pixel) + "\r").contains("No link. That's a faulty pixel")
 }
@@ -1545,12 +1533,10 @@ test "thirteen trails that go cold on the overcast night are all named" {
 // A week has 25 cases, so this covers any way of playing.
 test "any number of cold trails are named, and the rest is shortened only if it wouldn't fit" {
   (count, weather) = (each(1..=25), each(Weather.all))
-  var player = Player.new(1)
-  survey = player.app.week.survey
 
-  // Every case is Monday's main belt asteroid, which goes cold on Thursday.
-  specks = List.filled(count, survey.specks[0])
-  player.app.week = Week.new(Survey { ..survey, specks, forecast: [weather; 7] })
+  // Every case is the same main belt asteroid, which is seen on Monday and goes cold on Thursday.
+  rock = Asteroid { start: origin, motion: Point { x: 2, y: 0 }, veer: origin, light: 2 }
+  var player = Player.in_week(week_of(List.filled(count, seen(:asteroid(rock))), [weather; 7]))
   _ = player.press("l".repeat(count))
   for _ in 0..3 { player.app.end_night() }
 

@@ -1,7 +1,7 @@
 import ./asteroid { Asteroid }
-import ./camera { Camera, Pair, Source }
+import ./fixtures { cell_in_search, current_search, find_again, seen, week_of }
 import ./geometry { Point, origin }
-import ./sky { Sky, Star }
+import ./sky { Star }
 import ./survey { Speck }
 import ./weather { Forecast }
 
@@ -22,22 +22,15 @@ const tuesday_rock = Asteroid { ..rock, start: Point { x: 0, y: 5000 } }
 const defect = Defect { pixel: Point { x: 9, y: -3 }, light: 2 }
 const variable = Star { place: Point { x: 0, y: -5000 }, shine: :variable(0) }
 
-fn flagged(source: Source, night: Night) -> Speck {
-  Speck { source, pair: Pair { night, hour: 0, center: origin, nudge: Point { x: -3, y: 0 } } }
-}
-
 fn small_week() -> Week {
-  Week.new(Survey {
-    sky: Sky { seed: 1, asteroids: [rock, tuesday_rock] },
-    camera: Camera { defects: [defect] },
-    forecast: [:hazy, :clear, :overcast, :patchy, :hazy, :clear, :clear],
-    specks: [
-      flagged(:asteroid(rock), 0),
-      flagged(:defect(defect), 0),
-      flagged(:star(variable), 0),
-      flagged(:asteroid(tuesday_rock), 1),
-    ],
-  })
+  specks: List<Speck> = [
+    seen(:asteroid(rock)),
+    seen(:defect(defect)),
+    seen(:star(variable)),
+    seen(:asteroid(tuesday_rock), night: 1),
+  ]
+
+  week_of(specks, forecast: [:hazy, :clear, :overcast, :patchy, :hazy, :clear, :clear])
 }
 
 test "a logged speck is kept at dawn, behind the new queue, and the rest are overwritten" {
@@ -73,26 +66,13 @@ test "the week ends after seven nights" {
   expect week.is_over and week.open_cases().is_empty()
 }
 
-fn Week.current_search(self) -> Search { @search else panic("there's no search") }
-
-// The cell at which the search shows this source.
-fn Week.cell_of(self, source: Source, side: Side = :first, alignment: Alignment = :stars) -> Point {
-  pair = @current_search().pair
-  source.place_on(pair.plate(side)).minus(pair.place_shown(side, alignment, origin))
-}
-
-fn Week.find_again(edit self, case: Size) {
-  @follow_up(case)
-  expect @mark(:first, :stars, @cell_of(@trails[case].subject())) == :linked
-}
-
 test "two follow-ups on different nights earn a discovery" {
   var week = small_week()
-  week.find_again(rock_case)
+  find_again(edit week, rock_case)
   expect week.follow_up(rock_case) fails :linked_tonight
   expect week.score() == 0
   week.end_night()
-  week.find_again(rock_case)
+  find_again(edit week, rock_case)
   expect week.trails[rock_case].status(week.night) == :discovered and week.score() == 10
   expect week.follow_up(rock_case) fails :closed
   expect week.discard(rock_case) fails :closed
@@ -106,17 +86,11 @@ test "a discovery is worth what README.md says, and waits as long" {
     (4, "near-Earth", 25, 1),
   )
   wanted = Asteroid { ..rock, motion: Point { x: columns * each(1, -1), y: 1 }, veer: origin }
-  var week = Week.new(Survey {
-    sky: Sky { seed: 1, asteroids: [wanted] },
-    camera: Camera { defects: [] },
-    forecast: [:clear; 7],
-    specks: [flagged(:asteroid(wanted), 0)],
-  })
-
-  week.find_again(0)
+  var week = week_of([seen(:asteroid(wanted))])
+  find_again(edit week, 0)
   expect week.trails[0].family().title == title and week.last_chance(0) == nights
   for _ in 0..nights { week.end_night() }
-  week.find_again(0)
+  find_again(edit week, 0)
   expect week.score() == points and week.discovery_count() == 1
 }
 
@@ -125,9 +99,9 @@ test "the asteroid can be marked on either plate, in either alignment" {
   week.log(rock_case)
   week.end_night()
   week.follow_up(rock_case)
-  expect week.cell_of(:asteroid(rock)) == rock.veer
+  expect cell_in_search(week, :asteroid(rock)) == rock.veer
   alignment = each(Alignment.all)
-  cell = week.cell_of(:asteroid(rock), each(Side.all), alignment)
+  cell = cell_in_search(week, :asteroid(rock), each(Side.all), alignment)
   expect week.mark(each(Side.all), alignment, cell) == :linked
 }
 
@@ -137,7 +111,7 @@ test "empty sky can be marked for free, but a wrong speck ends the search" {
   expect week.mark(:first, :stars, Point { x: 1, y: 0 }) == :empty_sky and week.search is not none
   expect week.mark(:first, :stars, defect.pixel) == :wrong(:defect(defect)) and week.search is none
   expect week.exposures_left() == 1 and week.known_defects == [defect]
-  week.find_again(rock_case)
+  find_again(edit week, rock_case)
 }
 
 test "finding the same faulty pixel again isn't a sighting" {
@@ -167,7 +141,7 @@ test "the week remembers each exposure's case, and the area that it had that nig
   week.end_night()
   week.follow_up(tuesday_case)
   week.give_up_search()
-  week.find_again(rock_case)
+  find_again(edit week, rock_case)
   expect week.exposures.map(taken => (taken.case, taken.pair.start().label(), taken.area.width()))
     == [(rock_case, "Mon 23:00", 9), (tuesday_case, "Tue 23:00", 9), (rock_case, "Tue 00:00", 27)]
 }
@@ -210,8 +184,7 @@ test "a cold trail can't be followed up" {
 }
 
 test "Sunday's exposures aren't wasted on a trail that can't be finished" {
-  survey = Survey { ..small_week().survey, specks: [flagged(:asteroid(rock), 5)] }
-  var week = Week.new(survey)
+  var week = week_of([seen(:asteroid(rock), night: 5)])
   for _ in 0..5 { week.end_night() }
   week.log(0)
   week.end_night()
@@ -241,7 +214,7 @@ test "any asteroid in the queue can be discovered, by a player who follows it al
     if trail.subject() is not :asteroid(_) { continue }
     var week = copy start
     while not week.is_over {
-      if week.refusal_to_follow_up(case) is none { week.find_again(case) }
+      if week.refusal_to_follow_up(case) is none { find_again(edit week, case) }
       week.end_night()
     }
 
@@ -282,7 +255,7 @@ fn Week.check_deadline(self, case: Size) {
 fn Week.discovers_by_hurrying(self, case: Size) -> Bool {
   var week = copy self
   while week.is_open(case) {
-    if week.refusal_to_follow_up(case) is none { week.find_again(case) }
+    if week.refusal_to_follow_up(case) is none { find_again(edit week, case) }
     week.end_night()
   }
 
@@ -294,13 +267,7 @@ test "in any weather, each follow-up that's allowed can end in a discovery" (
   first_night: Night,
 ) {
   wanted = Asteroid { ..rock, motion: Point { x: each(1, -2, 3), y: 1 }, veer: origin }
-  var week = Week.new(Survey {
-    sky: Sky { seed: 1, asteroids: [wanted] },
-    camera: Camera { defects: [] },
-    forecast,
-    specks: [flagged(:asteroid(wanted), first_night)],
-  })
-
+  var week = week_of([seen(:asteroid(wanted), first_night)], forecast)
   while week.night < first_night { week.end_night() }
   week.check_deadline(0)
   while week.refusal_to_follow_up(0) is none {
@@ -334,7 +301,7 @@ fn Week.try_search(edit self, edit tally: Tally, case: Size, cell: Point?) {
 fn Week.peek(self, case: Size) -> Point? {
   var trial = copy self
   trial.follow_up(case) catch _ { return none }
-  trial.cell_of(trial.trails[case].subject())
+  cell_in_search(trial, trial.trails[case].subject())
 }
 
 test "no way of playing overspends a night, or discovers junk" (seed: u64, moves: List<Move>) {
@@ -367,7 +334,7 @@ fn play_well(seed: u64) -> Week {
     }
 
     for case in week.open_cases().sorted_by(each_case => -week.trails[each_case].sightings.size) {
-      if week.refusal_to_follow_up(case) is none { week.find_again(case) }
+      if week.refusal_to_follow_up(case) is none { find_again(edit week, case) }
       if week.trails[case].status(week.night) == :queued { week.log(case) }
     }
 
@@ -409,7 +376,7 @@ fn Week.asteroids_on(self, pair: Pair) -> List<Asteroid> {
 // the queue.
 test "no asteroid in view stays with the camera, as a faulty pixel does" {
   for week in every_search(each(0, 6, 26, 41)) {
-    search = week.current_search()
+    search = current_search(week)
     for pair in [search.pair, week.trails[search.case].latest().pair] {
       expect week.asteroids_on(pair).all(other => other.motion != pair.nudge)
     }
@@ -418,19 +385,19 @@ test "no asteroid in view stays with the camera, as a faulty pixel does" {
 
 test "an asteroid's cell loses it and gains nothing, whichever is held still" (seed: u64) {
   for week in every_search(seed) {
-    search = week.current_search()
+    search = current_search(week)
     for pair in [week.trails[search.case].latest().pair, search.pair] {
-      for seen in week.asteroids_on(pair) { week.check_jump(pair, seen) }
+      for mover in week.asteroids_on(pair) { week.check_jump(pair, mover) }
     }
   }
 }
 
-fn Week.check_jump(self, pair: Pair, seen: Asteroid) {
-  cell = seen.place_at(pair.start()).minus(pair.center)
+fn Week.check_jump(self, pair: Pair, mover: Asteroid) {
+  cell = mover.place_at(pair.start()).minus(pair.center)
   for alignment in Alignment.all {
     before = @sources_shown(pair, :first, alignment, cell)
     for source in @sources_shown(pair, :second, alignment, cell) {
-      expect source != :asteroid(seen)
+      expect source != :asteroid(mover)
 
       // No nudge could keep another asteroid from moving to the same place on the sky.
       expect before.has(source) or (alignment == :stars and source is :asteroid(_))
@@ -453,14 +420,14 @@ test "no other asteroid hides an end of the wanted one's jump, at any hour" (see
 fn Week.check_ends(self, search: Search) {
   wanted = @trails[search.case].subject()
   if wanted is not :asteroid(_) { return }
-  left_behind = @sources_shown(search.pair, :second, :stars, @cell_of(wanted, :first))
-  ahead = @sources_shown(search.pair, :first, :stars, @cell_of(wanted, :second))
+  left_behind = @sources_shown(search.pair, :second, :stars, cell_in_search(self, wanted, :first))
+  ahead = @sources_shown(search.pair, :first, :stars, cell_in_search(self, wanted, :second))
   expect (left_behind + ahead).all(source => source is not :asteroid(_))
 }
 
 test "only the wanted asteroid takes the wanted step, anywhere in a follow-up" (seed: u64) {
   for week in every_search(seed) {
-    search = week.current_search()
+    search = current_search(week)
     trail = week.trails[search.case]
     look_alikes = week.asteroids_on(search.pair).filter(other => other.motion == trail.motion())
     expect look_alikes == if trail.subject() is :asteroid(wanted) { [wanted] } else { [] }
@@ -471,7 +438,7 @@ test "another asteroid crosses about two in three of the follow-ups that are put
   var put_off = 0, crossed = 0
   for seed in 0..20 {
     for week in every_search(u64(seed)) {
-      search = week.current_search()
+      search = current_search(week)
       trail = week.trails[search.case]
       if trail.subject() is not :asteroid(_) or trail.latest().pair.night == week.night { continue }
       put_off += 1
@@ -492,24 +459,23 @@ test "marking a passer-by ends the search, and links nothing" {
     light: 2,
   }
 
-  survey = Survey { ..small_week().survey, sky: Sky { seed: 1, asteroids: [rock, passer_by] } }
-  var week = Week.new(Survey { ..survey, specks: [flagged(:asteroid(rock), 0)] })
+  var week = week_of([seen(:asteroid(rock))], passers_by: [passer_by])
   week.follow_up(rock_case)
-  expect week.mark(:first, :stars, week.cell_of(:asteroid(passer_by)))
+  expect week.mark(:first, :stars, cell_in_search(week, :asteroid(passer_by)))
     == :wrong(:asteroid(passer_by))
   expect week.search is none and week.trails[rock_case].sightings.size == 1
-  week.find_again(rock_case)
+  find_again(edit week, rock_case)
 }
 
 test "the wanted speck is on the screen in every view, and marking an asteroid there links it" (
   seed: u64,
 ) {
   for week in every_search(seed) {
-    subject = week.trails[week.current_search().case].subject()
+    subject = week.trails[current_search(week).case].subject()
     for side in Side.all {
       for alignment in Alignment.all {
         var trial = copy week
-        cell = week.cell_of(subject, side, alignment)
+        cell = cell_in_search(week, subject, side, alignment)
         expect field.has(cell)
         expect trial.mark(side, alignment, cell)
           == if subject is :asteroid(_) { :linked } else { :wrong(subject) }
