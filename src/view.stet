@@ -9,7 +9,7 @@ import ./pages
 import ./panels
 import ./week { Week }
 
-const blink_period = 500ms
+pub const blink_period = 500ms
 const unsaved_warning = "The week isn't saved."
 
 // The game's own size. It's drawn in the middle of a larger terminal.

@@ -1,57 +1,21 @@
 // A Session runs the view with no terminal.
 import random { Rng }
-import extra/tui { Color, Frame }
-import ./app { case_name }
+import extra/tui { Color }
+import ./app { App, case_name }
 import ./asteroid { Asteroid }
 import ./calendar { night_name }
 import ./camera { Alignment, Defect, Pair, Side, Source, field }
 import ./fixtures { seen, week_of }
 import ./geometry { Area, Point, Rect, origin }
+import ./pages
 import ./plain_field
+import ./screens/player { Player, down, escape, keys_to, left, right, shift_right, up }
+import ./screens/reading {
+  answers, cells_between, cells_where, field_text, message_on, shaded_cells, shown_at,
+}
 import ./sky { Sky, Star }
-import ./survey { Speck, Survey }
+import ./survey { Survey }
 import ./weather { Weather }
-import ./week { Week }
-
-const up = "\x1b[A"
-const down = "\x1b[B"
-const right = "\x1b[C"
-const left = "\x1b[D"
-const escape = "\x1b"
-const shift_right = "\x1b[1;2C"
-
-type Player { app: App, session: ui.Session = ui.Session.new((80, 24)) }
-
-// A player who has closed the opening help.
-fn Player.new(seed: u32) -> Player { Player { app: App { ..App.new(seed), dialog: none } } }
-
-fn Player.in_week(take week: Week) -> Player { Player { app: App { ..Player.new(1).app, week } } }
-
-// A player in a clear week, whose only case is this asteroid.
-fn Player.with_asteroid(
-  rock: Asteroid,
-  passers_by: [Asteroid] = [],
-  defects: [Defect] = [],
-) -> Player {
-  Player.in_week(week_of([seen(:asteroid(rock))], passers_by: passers_by, other_defects: defects))
-}
-
-fn Player.frame(edit self) -> Frame {
-  @session.render((edit provider) => with ui.View = edit provider { show(edit @app) })
-}
-
-fn Player.screen(edit self) -> Text { @frame().text() }
-
-// Returns the screen after these keys are typed.
-fn Player.press(edit self, keys: Str) -> Text {
-  @session.send_keys(keys)
-  @screen()
-}
-
-fn Player.wait(edit self, time: Duration) -> Text {
-  @session.advance(time)
-  @screen()
-}
 
 test "the plates blink by themselves, until one is flipped by hand" {
   var player = Player.new(1)
@@ -61,23 +25,6 @@ test "the plates blink by themselves, until one is flipped by hand" {
   expect player.wait(blink_period).contains("Mon 21:00")
   _ = player.press("b")
   expect player.wait(blink_period).contains("Mon 22:00")
-}
-
-// The character that the comparator shows at this cell of the field.
-fn shown_at(screen: Str, cell: Point) -> Char {
-  screen.lines()[cell.y + 11].char_list()[cell.x + 25]
-}
-
-// Selects the first open case whose subject passes the test.
-fn Player.select(edit self, is_wanted: fn(Source) -> Bool) {
-  while not is_wanted(@app.week.trails[@app.selected_case() else panic("no case")].subject()) {
-    _ = @press(down)
-  }
-}
-
-fn Player.focus(self) -> Point {
-  slide = @app.slide() else panic("there's no slide")
-  @app.comparator.focus(slide) else panic("nothing is picked out")
 }
 
 test "on the screen, a faulty pixel jumps until the camera is held still" (seed: u32) {
@@ -182,28 +129,6 @@ test "a terminal that's too small says so" {
   var player = Player.new(1)
   player.session.resize((79, 24))
   expect player.press("d").contains("at least 80 by 24") and player.app.week.score() == 0
-}
-
-// The keys that take the cursor from the middle of the field to this cell.
-fn keys_to(cell: Point) -> Text {
-  across = if cell.x < 0 { left } else { right }
-  along = if cell.y < 0 { up } else { down }
-  across.repeat(cell.x.abs()) + along.repeat(cell.y.abs())
-}
-
-// Follows up the selected case, and marks its subject. Returns the screen after that.
-fn Player.find_again(edit self) -> Text {
-  _ = @press("f")
-  @mark_subject()
-}
-
-fn Player.mark_subject(edit self) -> Text {
-  screen = @screen()
-  search = @app.week.search else panic("it was refused")
-  subject = @app.week.trails[search.case].subject()
-  cell = subject.place_on(search.pair.plate(:first)).minus(search.pair.center)
-  expect shown_at(screen, cell) != ' '
-  @press(keys_to(cell) + "\r")
 }
 
 test "an asteroid is found on two nights, and gets a name" {
@@ -453,35 +378,6 @@ test "a long logbook scrolls to the selected case" {
     and not screen.contains("S06 ●")
 }
 
-// The field's rows, without its border.
-fn field_text(frame: Frame, margin: Int = 0, top: Int = 0) -> List<Text> {
-  lines = frame.text().lines()[top + 3..top + 20]
-  lines.map(line => line.char_list()[margin + 1..margin + 50].map(char => "{char}").join(""))
-}
-
-// The cells of the field whose style passes the test, a row at a time.
-fn cells_where(frame: Frame, is_wanted: fn(Style) -> Bool) -> List<Point> {
-  var cells = List<Point>()
-  for row, runs in frame.runs()[3..20] {
-    styles = runs.flat_map(run => List.filled(run.text.char_count(), run.style))
-    for column, style in styles[1..50] {
-      if is_wanted(style) { cells.push(Point { x: column - 24, y: row - 8 }) }
-    }
-  }
-
-  cells
-}
-
-// The cells that are shaded, including the one that's highlighted or has the cursor.
-fn shaded_cells(frame: Frame) -> List<Point> {
-  cells_where(frame, style => style.background != Color.numbered(16) or style.reverse)
-}
-
-// The cells between a top left corner and a bottom right one.
-fn cells_between(from: (Int, Int), to: (Int, Int)) -> List<Point> {
-  field.points().filter(cell => from.0 <= cell.x <= to.0 and from.1 <= cell.y <= to.1)
-}
-
 test "with the camera held still, the shading shifts with the stars, and the cursor doesn't" {
   var player = Player.new(2)
   _ = player.press(down.repeat(2) + "fa")
@@ -555,12 +451,6 @@ table plain_reach(columns_moved: Int, nights: Int) -> Point {
   0..=1 | _ => Point { x: 4 + 6 * nights, y: 2 + 2 * nights }
   2     | _ => Point { x: 4 + 9 * nights, y: 2 + 2 * nights }
   _     | _ => Point { x: 4 + 14 * nights, y: 2 + 4 * nights }
-}
-
-// Another player, who looks at this case without changing the first one's week.
-fn Player.looking_at(self, case: Size) -> Player {
-  selected = @app.week.open_cases().find(case) else panic("it isn't open")
-  Player { app: App { ..@app, selected } }
 }
 
 // Discards the queue's faulty pixels, apart from this case, and returns where they are.
@@ -702,17 +592,6 @@ fn Player.log_whole_week(edit self) {
   }
 }
 
-// The row that's selected, in the list beside the comparator.
-fn Player.selected_row(edit self) -> Text {
-  rows = @frame().runs()[3..12].filter_map(runs => runs.last_where(run => run.style.reverse)?.text)
-  rows.join("\n").trim()
-}
-
-// The cells of the field that are highlighted, or have the cursor.
-fn Player.highlights(edit self) -> List<Point> {
-  cells_where(@frame(), style => style.underline or style.reverse)
-}
-
 fn has_pointers(screen: Str) -> Bool { screen.contains(">") or screen.contains("<") }
 
 test "the archive opens on the selected case's latest pair, with the shading that it had" {
@@ -818,19 +697,6 @@ test "quitting from the archive asks first, unless the week is over" {
   expect not player.session.has_quit()
   _ = player.press("q")
   expect player.session.has_quit()
-}
-
-// What the screen says that a case was.
-fn answers(screen: Str) -> List<Str> {
-  ["an asteroid", "a faulty pixel", "a variable star"].filter(words => screen.contains(words))
-}
-
-// Checks that this cell alone is highlighted, and that the pointers are on its row.
-fn Player.check_highlight(edit self, x: Int, y: Int) {
-  screen = @screen()
-  expect @highlights() == [Point { x, y }] and screen.count(">") == 1 and screen.count("<") == 1
-  expect shown_at(screen, Point { x: -25, y }) == '>'
-  expect shown_at(screen, Point { x: 25, y }) == '<'
 }
 
 fn Player.check_unanswered_miss(edit self) {
@@ -1115,15 +981,6 @@ test "the archive has room for a week in which every exposure was spent" {
 const points_left = "Your supervisor points to the left."
 const points_right = "Your supervisor points to the right."
 
-// Selects this case, and returns the screen after following it up.
-fn Player.search_for(edit self, name: Str) -> Text {
-  cases = @app.week.open_cases()
-  position = cases.find_where(case => case_name(case) == name) else panic("it isn't open")
-  screen = @press(up.repeat(cases.size) + down.repeat(position) + "f")
-  expect screen.contains("{name} follow-up")
-  screen
-}
-
 // Asks for a hint, and checks that nothing changes but the message.
 fn Player.check_refused_hint(edit self, reason: Str, hints_left: Int) {
   before = copy @app
@@ -1339,10 +1196,6 @@ test "a wrong mark names what's on the plate that's showing, and crosses out onl
   expect field.points().filter(spot => shown_at(desk, spot) == '×') == crossed
 }
 
-fn Player.crossed_pixels(self) -> List<Point> {
-  @app.week.known_defects.map(defect => defect.pixel)
-}
-
 test "a mark tells me truly what I marked, in every view, paused or blinking" (
   seed: u32,
   choice: u8,
@@ -1401,12 +1254,6 @@ table plain_verdict(named: Source?, is_subject: Bool) -> Str {
 }
 
 const quit_warning = "The week isn't saved."
-
-// Returns the screen after the window is resized and these keys are typed.
-fn Player.press_at(edit self, size: (Int, Int), keys: Str) -> Text {
-  @session.resize(size)
-  @press(keys)
-}
 
 test "q asks first in a window that's too small, where no key changes the week" {
   var player = Player.new(1)
@@ -1502,9 +1349,6 @@ test "a small window shows as much of the question as fits" {
   )
   expect Player.new(1).press_at(size, "q").trim_end() == shown
 }
-
-// The two rows below the field, as one line.
-fn message_on(screen: Str) -> Text { screen.lines()[21..23].join(" ").trim() }
 
 test "thirteen trails that go cold on the overcast night are all named" {
   links: List<(Int, Str, Point)> = [

@@ -1,0 +1,131 @@
+// The player that the tests in this folder use. It types into the real view, with no terminal.
+import extra/term_ui as ui
+import extra/tui { Frame }
+import ../app { App, case_name }
+import ../asteroid { Asteroid }
+import ../camera { Defect, Source }
+import ../fixtures { seen, week_of }
+import ../geometry { Point }
+import ../view
+import ../week { Week }
+import ./reading { cells_where, shown_at }
+
+pub const up = "\x1b[A"
+pub const down = "\x1b[B"
+pub const right = "\x1b[C"
+pub const left = "\x1b[D"
+pub const escape = "\x1b"
+pub const shift_right = "\x1b[1;2C"
+
+// The keys that take the cursor from the middle of the field to this cell.
+pub fn keys_to(cell: Point) -> Text {
+  across = if cell.x < 0 { left } else { right }
+  along = if cell.y < 0 { up } else { down }
+  across.repeat(cell.x.abs()) + along.repeat(cell.y.abs())
+}
+
+pub data Player { app: App, session: ui.Session = ui.Session.new((80, 24)) }
+
+// A player who has closed the opening help.
+pub fn Player.new(seed: u32) -> Player { Player { app: App { ..App.new(seed), dialog: none } } }
+
+pub fn Player.in_week(take week: Week) -> Player {
+  Player { app: App { ..Player.new(1).app, week } }
+}
+
+// A player in a clear week, whose only case is this asteroid.
+pub fn Player.with_asteroid(
+  rock: Asteroid,
+  passers_by: [Asteroid] = [],
+  defects: [Defect] = [],
+) -> Player {
+  Player.in_week(week_of([seen(:asteroid(rock))], passers_by: passers_by, other_defects: defects))
+}
+
+// Another player, who looks at this case without changing the first one's week.
+pub fn Player.looking_at(self, case: Size) -> Player {
+  selected = @app.week.open_cases().find(case) else panic("it isn't open")
+  Player { app: App { ..@app, selected } }
+}
+
+pub fn Player.frame(edit self) -> Frame {
+  @session.render((edit provider) => with ui.View = edit provider { view.show(edit @app) })
+}
+
+pub fn Player.screen(edit self) -> Text { @frame().text() }
+
+// Returns the screen after these keys are typed.
+pub fn Player.press(edit self, keys: Str) -> Text {
+  @session.send_keys(keys)
+  @screen()
+}
+
+// Returns the screen after the window is resized and these keys are typed.
+pub fn Player.press_at(edit self, size: (Int, Int), keys: Str) -> Text {
+  @session.resize(size)
+  @press(keys)
+}
+
+pub fn Player.wait(edit self, time: Duration) -> Text {
+  @session.advance(time)
+  @screen()
+}
+
+// Selects the first open case whose subject passes the test.
+pub fn Player.select(edit self, is_wanted: fn(Source) -> Bool) {
+  while not is_wanted(@app.week.trails[@app.selected_case() else panic("no case")].subject()) {
+    _ = @press(down)
+  }
+}
+
+// Selects this case, and returns the screen after following it up.
+pub fn Player.search_for(edit self, name: Str) -> Text {
+  cases = @app.week.open_cases()
+  position = cases.find_where(case => case_name(case) == name) else panic("it isn't open")
+  screen = @press(up.repeat(cases.size) + down.repeat(position) + "f")
+  expect screen.contains("{name} follow-up")
+  screen
+}
+
+pub fn Player.mark_subject(edit self) -> Text {
+  screen = @screen()
+  search = @app.week.search else panic("it was refused")
+  subject = @app.week.trails[search.case].subject()
+  cell = subject.place_on(search.pair.plate(:first)).minus(search.pair.center)
+  expect shown_at(screen, cell) != ' '
+  @press(keys_to(cell) + "\r")
+}
+
+// Follows up the selected case, and marks its subject. Returns the screen after that.
+pub fn Player.find_again(edit self) -> Text {
+  _ = @press("f")
+  @mark_subject()
+}
+
+pub fn Player.focus(self) -> Point {
+  slide = @app.slide() else panic("there's no slide")
+  @app.comparator.focus(slide) else panic("nothing is picked out")
+}
+
+pub fn Player.crossed_pixels(self) -> List<Point> {
+  @app.week.known_defects.map(defect => defect.pixel)
+}
+
+// The row that's selected, in the list beside the comparator.
+pub fn Player.selected_row(edit self) -> Text {
+  rows = @frame().runs()[3..12].filter_map(runs => runs.last_where(run => run.style.reverse)?.text)
+  rows.join("\n").trim()
+}
+
+// The cells of the field that are highlighted, or have the cursor.
+pub fn Player.highlights(edit self) -> List<Point> {
+  cells_where(@frame(), style => style.underline or style.reverse)
+}
+
+// Checks that this cell alone is highlighted, and that the pointers are on its row.
+pub fn Player.check_highlight(edit self, x: Int, y: Int) {
+  screen = @screen()
+  expect @highlights() == [Point { x, y }] and screen.count(">") == 1 and screen.count("<") == 1
+  expect shown_at(screen, Point { x: -25, y }) == '>'
+  expect shown_at(screen, Point { x: 25, y }) == '<'
+}
