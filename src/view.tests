@@ -5,7 +5,7 @@ import ./app { App, case_name }
 import ./asteroid { Asteroid }
 import ./calendar { night_name }
 import ./camera { Alignment, Defect, Pair, Side, Source, field }
-import ./fixtures { seen, week_of }
+import ./fixtures { current_search, seen, week_of }
 import ./geometry { Area, Point, Rect, origin }
 import ./pages
 import ./plain_field
@@ -29,7 +29,7 @@ test "the plates blink by themselves, until one is flipped by hand" {
 
 test "on the screen, a faulty pixel jumps until the camera is held still" (seed: u32) {
   var player = Player.new(seed)
-  player.select(source => source is :defect(_))
+  player.select(player.first_case(source => source is :defect(_)))
   speck = shown_at(player.screen(), player.focus())
   expect speck != ' ' and shown_at(player.press(" "), player.focus()) == ' '
   expect shown_at(player.press("a"), player.focus()) == speck
@@ -37,7 +37,7 @@ test "on the screen, a faulty pixel jumps until the camera is held still" (seed:
 
 test "on the screen, a variable star changes in place" (seed: u32) {
   var player = Player.new(seed)
-  player.select(source => source is :star(_))
+  player.select(player.first_case(source => source is :star(_)))
   first = shown_at(player.screen(), player.focus())
   second = shown_at(player.press(" "), player.focus())
   expect first != ' ' and second != ' ' and first != second
@@ -45,7 +45,7 @@ test "on the screen, a variable star changes in place" (seed: u32) {
 
 test "on the screen, an asteroid takes its step" (seed: u32) {
   var player = Player.new(seed)
-  player.select(source => source is :asteroid(_))
+  player.select(player.first_case(source => source is :asteroid(_)))
   motion = player.app.week.trails[player.app.selected].motion()
   speck = shown_at(player.screen(), player.focus())
   second = player.press(" ")
@@ -57,7 +57,8 @@ test "a queued asteroid leaves the highlight when the camera is held still" {
   // There's a star as bright as S02, three columns to its left.
   var player = Player.new(8)
   expect player.app.week.trails[1].subject() is :asteroid(_)
-  expect shown_at(player.press(down + "a"), player.focus()) == '·'
+  player.select("S02")
+  expect shown_at(player.press("a"), player.focus()) == '·'
   expect shown_at(player.press(" "), player.focus()) == ' '
 }
 
@@ -79,7 +80,7 @@ test "an asteroid leaves its cell in a follow-up, with a look-alike one nudge aw
 test "an asteroid that jumps onto the brightest kind of star still shows" {
   var player = Player.new(1840)
   star = Point { x: 2, y: 0 }
-  first = player.press(down + "f")
+  first = player.search_for("S02")
   second = player.press(" ")
   expect shown_at(first, star) == '@' and shown_at(second, star) == '●'
   expect shown_at(first, origin) == '●' and shown_at(second, origin) == '+'
@@ -100,17 +101,17 @@ test "both ends of a jump blink, whatever steady star is behind either" {
 }
 
 test "a passer-by doesn't make the wanted asteroid look like a star" {
-  var player = Player.new(57)
+  var player = Player.in_search(57, "S02", "Tue")
   start = Point { x: 9, y: -2 }
-  first = player.press(down + "lny" + down.repeat(5) + "f")
-  expect first.contains("S02 follow-up") and shown_at(first, start) == '+'
+  first = player.screen()
+  expect shown_at(first, start) == '+'
   expect shown_at(player.press(" "), start) == ' '
   expect player.press(keys_to(Point { x: 7, y: -1 }) + "\r").contains("Linked! S02 is real.")
 }
 
 test "a discarded faulty pixel scores, and is crossed out in other fields" {
   var player = Player.new(1)
-  player.select(source => source is :defect(_))
+  player.select(player.first_case(source => source is :defect(_)))
   pixel = player.focus()
   screen = player.press("d")
   expect screen.contains("was a faulty pixel") and screen.contains("Score 1")
@@ -119,10 +120,13 @@ test "a discarded faulty pixel scores, and is crossed out in other fields" {
 
 test "the logbook shows a trail's deadline and search area, until it goes cold" {
   var player = Player.new(1)
-  screen = player.press("l" + down.repeat(4))
+  player.log("S01")
+  player.select("S01")
+  screen = player.screen()
   expect screen.contains("S01 ●○○ main belt  by Wed") and screen.contains("tomorrow 27 × 9")
-  expect player.press("nyn").contains("S01 ●○○ main belt  tonight!")
-  expect player.press("ny").contains("Gone cold: S01.")
+  player.sleep_until("Tue")  // It's overcast, so n doesn't ask.
+  expect player.press("n").contains("S01 ●○○ main belt  tonight!")
+  expect player.end_night().contains("Gone cold: S01.")
 }
 
 test "a terminal that's too small says so" {
@@ -133,12 +137,13 @@ test "a terminal that's too small says so" {
 
 test "an asteroid is found on two nights, and gets a name" {
   var player = Player.new(1)
-  screen = player.find_again()
+  screen = player.find_again("S01")
   expect screen.contains("Find it on another night, by Wed.") and screen.contains("Exposures ■□")
   expect player.press("f").contains("You've linked that one tonight.")
-  expect player.press("nyf").contains("There are no exposures left tonight.")
-  _ = player.press("n" + down.repeat(5))
-  expect player.find_again().contains("Deadline")
+  player.sleep_until("Tue")
+  expect player.press("f").contains("There are no exposures left tonight.")
+  player.sleep_until("Wed")
+  expect player.find_again("S01").contains("Deadline")
   after = player.press("\r")
   expect after.contains("Discoveries 1   Score 10") and not after.contains("S01 ●")
 }
@@ -148,7 +153,7 @@ test "a right mark links, on either plate, whatever is held still" {
   var player = Player.new(1)
   _ = player.press(if alignment == :stars { "f" } else { "fa" })
   screen = player.press(if side == :first { "" } else { " " })
-  pair = (player.app.week.search else panic("it was refused")).pair
+  pair = current_search(player.app.week).pair
   place = player.app.week.trails[0].subject().place_on(pair.plate(side))
   cell = place.minus(pair.plate(if alignment == :stars { :first } else { side }).center)
   expect shown_at(screen, cell) != ' '
@@ -168,8 +173,8 @@ test "a search shows the step to look for, and giving up leaves the exposure spe
 
 test "following up a variable star shows what it is" {
   var player = Player.new(1)
-  player.select(source => source is :star(_))
-  expect player.find_again().contains("it's only a variable star")
+  star = player.first_case(source => source is :star(_))
+  expect player.find_again(star).contains("it's only a variable star")
   expect player.press("d").contains("Score 1")
 }
 
@@ -195,9 +200,8 @@ test "the cursor is drawn where it is, and each search starts afresh" {
 }
 
 test "a linked case shows its latest sighting, and its search area starts again from there" {
-  var player = Player.new(1)
-  _ = player.press("lnyn" + down.repeat(5))
-  expect player.find_again().contains("tomorrow 27 × 9")
+  var player = Player.in_search(1, "S01", "Wed")
+  expect player.mark_subject().contains("tomorrow 27 × 9")
   sighting = player.app.week.trails[0].sightings[1]
   center = sighting.place().minus(sighting.pair.center)
   player.check_field([], sighting.pair, Area { center, reach: Point { x: 4, y: 2 } })
@@ -223,9 +227,9 @@ test "the header shows the forecast, and counts down every night's exposures" {
 test "the logbook, the discovery and the report agree on a near-Earth asteroid's points" {
   rock = Asteroid { start: origin, motion: Point { x: 3, y: 0 }, veer: origin, light: 2 }
   var player = Player.with_asteroid(rock)
-  expect player.find_again().contains("If real   25 points")
+  expect player.find_again("S01").contains("If real   25 points")
   _ = player.press("n")
-  expect player.find_again().contains("(near-Earth, 25 points)")
+  expect player.find_again("S01").contains("(near-Earth, 25 points)")
   report = player.press("\r" + "n".repeat(6))
   expect report.contains("1 discovery and 25 points") and report.contains("+25")
   expect report.contains("{"Junk discarded: 0 of 0".pad_end(44)}+0")
@@ -258,10 +262,12 @@ test "quitting asks first" {
 
 test "the report says what became of each asteroid, and r starts another week" {
   var player = Player.new(1)
-  _ = player.find_again()
-  _ = player.press(up.repeat(3) + "d" + "nyn" + down.repeat(5))
-  _ = player.find_again()
-  screen = player.press("\r" + "ny".repeat(5))
+  _ = player.find_again("S01")
+  _ = player.discard("S03")
+  player.sleep_until("Wed")
+  _ = player.find_again("S01")
+  _ = player.press("\r")
+  screen = player.end_week()
   expect screen.contains("1 discovery and 10 points of a possible 142, with --seed 1")
   expect screen.contains("S01  ●●●  main belt   Deadline              +10")
   expect screen.contains("S03  ●○○  Trojan      thrown away")
@@ -271,9 +277,11 @@ test "the report says what became of each asteroid, and r starts another week" {
 
 test "s starts the same week afresh, but only from the report" {
   var player = Player.new(1)
-  _ = player.find_again()
-  expect player.press(up.repeat(4) + "ddlsb").contains("Exposures ■□")
-  expect player.press("ny".repeat(7)).contains("s same week again")
+  _ = player.find_again("S01")
+  for name in ["S02", "S03"] { _ = player.discard(name) }
+  player.log("S04")
+  expect player.press("sb").contains("Exposures ■□")
+  expect player.end_week().contains("s same week again")
   expect not player.app.week.known_defects.is_empty()
   expect player.press("s") == Player.new(1).press("") and player.app == Player.new(1).app
   expect player.press("?").contains("play the same week again")
@@ -285,7 +293,7 @@ test "the report has room for a week with every asteroid that the survey can fla
   })
 
   var player = Player.new(u32(seed else panic("no week has 15 asteroids")))
-  screen = player.press("ny".repeat(7))
+  screen = player.end_week()
   expect screen.count("left in the queue") == 15 and screen.contains("Junk discarded: 0 of 10")
 }
 
@@ -302,7 +310,9 @@ test "a link that can't be finished before the clouds is refused, and changes no
   })
 
   var player = Player.new(seed else panic("no week is like that"))
-  _ = player.press("lny" + down.repeat(5))
+  player.log("S01")
+  player.sleep_until("Tue")
+  player.select("S01")
   before = copy player.app.week
   screen = player.press("f")
   expect screen.contains(clouds_refusal) and screen.contains("near-Earth too late")
@@ -312,8 +322,11 @@ test "a link that can't be finished before the clouds is refused, and changes no
 test "the logbook's deadline leaves a night for the third sighting" {
   // Wednesday is overcast, and S04 can only wait one night.
   var player = Player.new(0)
-  expect player.press(down.repeat(3) + "l").contains("S04 ●○○ near-Earth tonight!")
-  expect player.press("ny" + down.repeat(5)).contains("S04 ●○○ near-Earth too late")
+  player.log("S04")
+  expect player.screen().contains("S04 ●○○ near-Earth tonight!")
+  player.sleep_until("Tue")
+  player.select("S04")
+  expect player.screen().contains("S04 ●○○ near-Earth too late")
   screen = player.press("f")
   expect screen.contains(clouds_refusal) and screen.contains("Exposures ■■■")
   after = player.press("d")
@@ -322,8 +335,12 @@ test "the logbook's deadline leaves a night for the third sighting" {
 
 test "a case that's too late says so in its details, in place of its points and search areas" {
   var player = Player.new(0)
-  in_time = player.press(down.repeat(3) + "l" + down)
-  too_late = player.press("ny" + down.repeat(5))
+  player.log("S04")
+  player.select("S04")
+  in_time = player.screen()
+  player.sleep_until("Tue")
+  player.select("S04")
+  too_late = player.screen()
   expect too_late.contains("It can't be discovered.") and not in_time.contains("can't be")
   expect too_late.contains("Seen      Mon") and too_late.contains("A to B")
   for words in ["If real", "25 points", "Search area", " tonight ", " tomorrow "] {
@@ -333,8 +350,10 @@ test "a case that's too late says so in its details, in place of its points and 
 
 test "a near-Earth asteroid that's linked at once is discovered before the clouds" {
   var player = Player.new(0)
-  expect player.press(down.repeat(3) + "f\r").contains("S04 ●●○ near-Earth by Tue")
-  expect player.press("ny" + down.repeat(5) + "f").contains("S04 follow-up")
+  _ = player.search_for("S04")
+  expect player.press("\r").contains("S04 ●●○ near-Earth by Tue")
+  player.sleep_until("Tue")
+  _ = player.search_for("S04")
   expect player.press(left.repeat(2) + "\r").contains("(near-Earth, 25 points)")
   expect player.press("\r").contains("Discoveries 1   Score 25")
 }
@@ -343,11 +362,12 @@ test "the clouds rule out junk just as they would an asteroid with its step" {
   // Tuesday is overcast.
   var player = Player.new(15)
   expect player.app.week.trails[3].motion() == Point { x: 3, y: 1 }
-  screen = player.press(down.repeat(3) + "f")
+  player.select("S04")
+  screen = player.press("f")
   expect screen.contains(clouds_refusal) and screen.contains("Exposures ■■ ")
   expect screen.contains("S04 ●○○ new speck")
   expect player.press("l").contains("S04 ●○○ near-Earth too late")
-  after = player.press(down + "d")
+  after = player.discard("S04")
   expect after.contains("S04 was a faulty pixel") and after.contains("Score 1")
 }
 
@@ -372,7 +392,10 @@ test "a screen of any size can be drawn" (width: u8, height: u8) {
 
 test "a long logbook scrolls to the selected case" {
   var player = Player.new(1)
-  screen = player.press("lllllnyn" + down.repeat(9))
+  for case in 0..5 { player.log(case_name(case)) }
+  player.sleep_until("Wed")
+  player.select("S05")
+  screen = player.screen()
   expect screen.contains("Cases 10/10")
     and screen.contains("S05 ●")
     and not screen.contains("S06 ●")
@@ -380,7 +403,8 @@ test "a long logbook scrolls to the selected case" {
 
 test "with the camera held still, the shading shifts with the stars, and the cursor doesn't" {
   var player = Player.new(2)
-  _ = player.press(down.repeat(2) + "fa")
+  _ = player.search_for("S03")
+  _ = player.press("a")
   expect shaded_cells(player.frame()) == cells_between((-4, -2), (4, 2))
   expect cells_where(player.frame(), style => style.reverse) == [origin]
 
@@ -392,8 +416,8 @@ test "with the camera held still, the shading shifts with the stars, and the cur
 }
 
 test "shading that shifts off the field isn't drawn" {
-  var player = Player.new(1)
-  screen = player.press("lnyn" + down.repeat(5) + "fa ")
+  var player = Player.in_search(1, "S01", "Wed")
+  screen = player.press("a ")
   expect screen.contains("S01 follow-up")
   expect shaded_cells(player.frame()) == cells_between((-24, -7), (19, 5))
   expect not screen.contains("┌") and not screen.contains("└")
@@ -504,8 +528,10 @@ test "an asteroid shows, and can be marked, on top of a faulty pixel that's cros
   rock = Asteroid { start: origin, motion: Point { x: 2, y: 0 }, veer: defect.pixel, light: 2 }
   specks = [Source.defect(defect), :asteroid(rock)].map(source => seen(source))
   var player = Player.in_week(week_of(specks))
-  expect shown_at(player.press("d"), defect.pixel) == '×'
-  expect shown_at(player.press("lnyf"), defect.pixel) == '*'
+  expect shown_at(player.discard("S01"), defect.pixel) == '×'
+  player.log("S02")
+  player.sleep_until("Tue")
+  expect shown_at(player.search_for("S02"), defect.pixel) == '*'
   expect shown_at(player.press("a "), defect.pixel) == '×'
   expect player.press(keys_to(defect.pixel) + "\r").contains("Linked!")
 }
@@ -592,35 +618,42 @@ fn Player.log_whole_week(edit self) {
   }
 }
 
+fn Player.open_archive_at(edit self, row: Str) {
+  _ = @press("p")
+  while not @screen().contains("Archive 1/") { _ = @press(up) }
+  while @selected_row() != row {
+    if @screen() == @press(down) { panic("the archive has no {row}") }
+  }
+}
+
 fn has_pointers(screen: Str) -> Bool { screen.contains(">") or screen.contains("<") }
 
 test "the archive opens on the selected case's latest pair, with the shading that it had" {
-  var player = Player.new(57)
-  search = player.press(down + "lny" + down.repeat(5) + "f")
+  var player = Player.in_search(57, "S02", "Tue")
+  search = player.screen()
   taken = field_text(player.frame())
   expect player.press("p") == search and player.app.archive is none
   _ = player.press("x")
-  for next_night in ["pny" + down.repeat(9), ""] {
+  for night in ["Tue", "Wed"] {
+    player.sleep_until(night)
+    player.select("S02")
     screen = player.press("p")
     expect player.selected_row() == "S02 Tue 23:00 missed" and screen.contains("Archive 3/")
     expect field_text(player.frame()) == taken
     expect shaded_cells(player.frame()) == cells_between((-13, -4), (13, 4))
     expect player.highlights().is_empty() and not has_pointers(screen)
-    if player.app.week.night == 1 { expect screen.contains("Archive 3/11") }
-    _ = player.press(next_night)
+    if night == "Tue" { expect screen.contains("Archive 3/11") }
+    _ = player.press(escape)
   }
 
-  expect player.app.week.night == 2
-  expect player.press(escape).contains("It can't be discovered.")
+  expect player.screen().contains("It can't be discovered.")
 }
 
 test "the archive lists pairs by case and then by time, and a wrong mark is a miss" {
   var player = Player.new(1)
-  player.select(source => source is :star(_))
-  star = player.app.selected_case() else panic("it's selected")
-  _ = player.find_again()
-  _ = player.press("d" + up.repeat(4))
-  _ = player.find_again()
+  expect player.find_again("S04").contains("it's only a variable star")
+  _ = player.discard("S04")
+  _ = player.find_again("S01")
   _ = player.press("p" + up.repeat(9))
   var rows = List<Text>()
   for _ in 0..8 {
@@ -629,7 +662,7 @@ test "the archive lists pairs by case and then by time, and a wrong mark is a mi
   }
 
   var expected = List.filled_by(5, case => "{case_name(case)} Mon 21:00 queue")
-  expected.insert(star + 1, "{case_name(star)} Mon 23:00 missed")
+  expected.insert(4, "S04 Mon 23:00 missed")
   expected.insert(1, "S01 Mon 00:00 linked")
   expect rows == expected + [expected[6]]
 }
@@ -670,7 +703,8 @@ test "the archive's plates blink, and each pair starts on plate A with the stars
 
 test "the desk's keys do nothing in the archive, and Esc or p goes back to where I was" {
   var player = Player.new(1)
-  place = player.press(each("fx" + up + "a ", "ny".repeat(7)))
+  is_on_report = each(false, true)
+  place = if is_on_report { player.end_week() } else { player.press("fx" + up + "a ") }
   before = copy player.app
   opened = player.press("p")
   for key in ["d", "l", "f", "n", "r", "s", "x", "\r"] { expect player.press(key) == opened }
@@ -686,14 +720,16 @@ test "the help and the key lines mention the archive" {
   help = player.press("?")
   expect help.contains("Open the archive") and help.contains("enter to the telescope")
   expect player.press(escape).contains("Archive 1/5")
-  expect player.press("p" + "ny".repeat(7))
-    .contains("p archive  s same week again  r play another week  q quit")
+  _ = player.press("p")
+  expect player.end_week().contains("p archive  s same week again  r play another week  q quit")
 }
 
 test "quitting from the archive asks first, unless the week is over" {
   var player = Player.new(1)
   expect player.press("pq").contains("The week isn't saved.")
-  _ = player.press("np" + "ny".repeat(7) + "p")
+  _ = player.press("np")
+  _ = player.end_week()
+  _ = player.press("p")
   expect not player.session.has_quit()
   _ = player.press("q")
   expect player.session.has_quit()
@@ -706,15 +742,19 @@ fn Player.check_unanswered_miss(edit self) {
 }
 
 test "a missed pair shows where the asteroid was, once its trail is cold" {
-  var player = Player.new(57)
-  _ = player.press(down + "lny" + down.repeat(5) + "fxp")
+  var player = Player.in_search(57, "S02", "Tue")
+  _ = player.press("xp")
   player.check_unanswered_miss()
-  _ = player.press("pny" + down.repeat(9) + "p")
+  _ = player.press("p")
+  player.sleep_until("Wed")
+  player.select("S02")
+  _ = player.press("p")
   player.check_unanswered_miss()
-  expect player.press("pny").contains("Gone cold: S02.")
+  _ = player.press("p")
+  expect player.end_night().contains("Gone cold: S02.")
 
-  expect answers(player.press("p" + up.repeat(30) + down.repeat(2))) == ["an asteroid"]
-  expect player.selected_row() == "S02 Tue 23:00 missed"
+  player.open_archive_at("S02 Tue 23:00 missed")
+  expect answers(player.screen()) == ["an asteroid"]
   expect shaded_cells(player.frame()) == cells_between((-13, -4), (13, 4))
   player.check_highlight(9, -2)
   _ = player.press(" ")
@@ -725,7 +765,8 @@ test "a missed pair shows where the asteroid was, once its trail is cold" {
 
 test "a linked pair is answered at once, and the case's others when it's closed" {
   var player = Player.new(2)
-  linked = player.press(down.repeat(2) + "fxf\rp")
+  player.select("S03")
+  linked = player.press("fxf\rp")
   expect linked.contains("Archive 5/7") and answers(linked) == ["an asteroid"]
   expect player.selected_row() == "S03 Mon 00:00 linked"
   player.check_highlight(0, 0)
@@ -737,18 +778,21 @@ test "a linked pair is answered at once, and the case's others when it's closed"
   expect answers(player.press(up)).is_empty() and player.selected_row() == "S03 Mon 21:00 queue"
 
   expect player.press("pd").contains("S03 was an asteroid")
-  _ = player.press("p" + up.repeat(6) + down)
-  for _ in 0..3 { expect answers(player.press(down)) == ["an asteroid"] }
+  player.open_archive_at("S03 Mon 21:00 queue")
+  for key in ["", down, down] { expect answers(player.press(key)) == ["an asteroid"] }
   _ = player.press(up + "a ")
   player.check_highlight(5, 1)
 }
 
 test "an answer earns no point, and crosses out no pixel" {
   var player = Player.new(0)
-  _ = player.press(down + "fxp")
+  _ = player.search_for("S02")
+  _ = player.press("xp")
   player.check_unanswered_miss()
-  for _ in 0..3 { player.app.end_night() }
-  screen = player.press("pp" + up.repeat(30) + down.repeat(2) + "a")
+  _ = player.press("p")
+  player.sleep_until("Thu")
+  player.open_archive_at("S02 Mon 23:00 missed")
+  screen = player.press("a")
   expect player.selected_row() == "S02 Mon 23:00 missed" and answers(screen) == ["a faulty pixel"]
   expect shown_at(screen, Point { x: -10, y: 5 }) == '*'
   player.check_highlight(-10, 5)
@@ -761,7 +805,7 @@ test "an answer earns no point, and crosses out no pixel" {
 
 test "when the week is over, every pair is answered" {
   var player = Player.new(77)
-  report = player.press("ny".repeat(7))
+  report = player.end_week()
   expect report.contains("of a possible 145,") and report.count("left in the queue") == 15
   expect report.contains("Junk discarded: 0 of 10")
   expect player.press("p").contains("Archive 1/25")
@@ -906,7 +950,7 @@ const best_remark = "“Nobody could have done better. Keep the key to the dome.
 
 test "the report gives the possible score, and a plan that earns it" {
   var player = Player.new(58)
-  report = player.press("ny".repeat(7))
+  report = player.end_week()
   expect report.contains("0 discoveries and 0 points of a possible 159, with --seed 58")
   expect report.contains("The sky will still be there") and planned_rows(report) == plan_for_58
 }
@@ -948,7 +992,7 @@ test "the plan on the screen can be followed for the possible score" (seed: u32)
 
 fn check_plan(seed: u32) {
   var player = Player.new(seed)
-  report = player.press("ny".repeat(7))
+  report = player.end_week()
   _ = player.press("s")
   replayed = player.follow_rows(planned_rows(report))
   possible = "of a possible {player.app.week.score()},"
@@ -961,7 +1005,7 @@ fn check_plan(seed: u32) {
 test "a seed whose first variable star is far off gives a week, which r opens too" {
   var fresh = Player { app: App.new(975162009) }, before = Player.new(975162008)
   expect fresh.screen().contains("You have one week") and fresh.press("\r").count("new speck") == 5
-  expect before.press("ny".repeat(7)).contains("of a possible 129")
+  expect before.end_week().contains("of a possible 129")
   expect before.press("r") == fresh.screen() and before.app == fresh.app
   check_plan(975162009)
 }
@@ -992,7 +1036,8 @@ fn Player.check_refused_hint(edit self, reason: Str, hints_left: Int) {
 test "each of two hints halves one search's shading, and the archive keeps all of it" {
   var player = Player.new(57)
   whole = cells_between((-13, -4), (13, 4))
-  _ = player.press("llny")
+  for name in ["S01", "S02"] { player.log(name) }
+  player.sleep_until("Tue")
   expect player.search_for("S02").contains("Hints left: 2")
   expect shaded_cells(player.frame()) == whole
   first = player.press("h")
@@ -1026,9 +1071,8 @@ test "each of two hints halves one search's shading, and the archive keeps all o
 }
 
 test "a hint leaves the cursor and the alignment alone, and outlasts a mark on empty sky" {
-  var player = Player.new(4)
-  _ = player.press(down.repeat(2) + "lnyny")
-  expect player.search_for("S03").contains("Wed 23:00")
+  var player = Player.in_search(4, "S03", "Wed")
+  expect player.screen().contains("Wed 23:00")
   cursor = Point { x: 3, y: 0 }
   _ = player.press(keys_to(cursor) + "a")
   for (key, message) in [("h", points_left), ("\r", "That's empty sky")] {
@@ -1043,9 +1087,7 @@ test "a hint leaves the cursor and the alignment alone, and outlasts a mark on e
 }
 
 test "a hint leaves the plate and the blinking alone" {
-  var player = Player.new(57)
-  _ = player.press("lny")
-  _ = player.search_for("S01")
+  var player = Player.in_search(57, "S01", "Tue")
   _ = player.wait(blink_period)
   _ = player.wait(blink_period / 2)
   is_paused = each(false, true)
@@ -1069,10 +1111,8 @@ test "a hint is refused on a case's first night" {
 }
 
 test "junk gets a hint in the same words" {
-  var player = Player.new(0)
+  var player = Player.in_search(0, "S02", "Tue")
   expect player.app.week.trails[1].subject() is :defect(_)
-  _ = player.press(down + "lny")
-  _ = player.search_for("S02")
   screen = player.press("h")
   expect screen.contains(points_left) != screen.contains(points_right)
   (from, to) = if screen.contains(points_left) { (-13, 0) } else { (0, 13) }
@@ -1110,8 +1150,10 @@ test "after a hint, an asteroid that jumps across the middle column is shaded in
   }
 
   var player = Player.with_asteroid(rock)
-  expect player.press("lnyfh").contains(points_left)
-  pair = (player.app.week.search else panic("it was refused")).pair
+  player.log("S01")
+  player.sleep_until("Tue")
+  expect player.press("fh").contains(points_left)
+  pair = current_search(player.app.week).pair
   expect plain_field.cell_of(:asteroid(rock), pair, :second, :stars) == Point { x: 3, y: 3 }
   area = Area { center: origin, reach: Point { x: 18, y: 6 } }
   player.check_field([], pair, area, columns: (-18, 3))
@@ -1127,7 +1169,9 @@ test "after a hint, a speck on the other side can still be marked" {
 
   defect = Defect { pixel: Point { x: 9, y: -3 }, light: 2 }
   var player = Player.with_asteroid(rock, defects: [defect])
-  expect player.press("lnyfh").contains(points_left)
+  player.log("S01")
+  player.sleep_until("Tue")
+  expect player.press("fh").contains(points_left)
   expect player.press(keys_to(defect.pixel) + "\r").contains("No link. That's a faulty pixel")
 }
 
@@ -1175,20 +1219,18 @@ fn Player.mark_in_view(edit self, side: Side, alignment: Alignment, cell: Point)
 }
 
 test "a wrong mark names what's on the plate that's showing, and crosses out only that" {
-  marks: List<(u32, Size, Alignment, Side, Point, Str)> = [
-    (54, 3, :camera, :second, Point { x: -7, y: -1 }, "a different asteroid"),
-    (54, 3, :camera, :first, Point { x: -7, y: -1 }, "an ordinary star"),
-    (54, 3, :stars, :first, Point { x: -4, y: 0 }, "a different asteroid"),
-    (43, 0, :stars, :second, Point { x: 13, y: 1 }, "a different asteroid"),
-    (43, 0, :stars, :first, Point { x: 13, y: 1 }, "a faulty pixel"),
-    (7, 1, :camera, :second, Point { x: 1, y: 3 }, "a faulty pixel"),
-    (7, 1, :camera, :first, Point { x: 1, y: 3 }, "a different asteroid"),
+  marks: List<(u32, Str, Alignment, Side, Point, Str)> = [
+    (54, "S04", :camera, :second, Point { x: -7, y: -1 }, "a different asteroid"),
+    (54, "S04", :camera, :first, Point { x: -7, y: -1 }, "an ordinary star"),
+    (54, "S04", :stars, :first, Point { x: -4, y: 0 }, "a different asteroid"),
+    (43, "S01", :stars, :second, Point { x: 13, y: 1 }, "a different asteroid"),
+    (43, "S01", :stars, :first, Point { x: 13, y: 1 }, "a faulty pixel"),
+    (7, "S02", :camera, :second, Point { x: 1, y: 3 }, "a faulty pixel"),
+    (7, "S02", :camera, :first, Point { x: 1, y: 3 }, "a different asteroid"),
   ]
 
   (seed, case, alignment, side, cell, name) = marks[each(0..marks.size)]
-  var player = Player.new(seed)
-  _ = player.press(down.repeat(case) + "lny")
-  _ = player.search_for(case_name(case))
+  var player = Player.in_search(seed, case, "Tue")
   desk = player.mark_in_view(side, alignment, cell)
   expect desk.contains("No link. That's {name}")
   crossed: List<Point> = if name == "a faulty pixel" { [cell] } else { [] }
@@ -1202,8 +1244,9 @@ test "a mark tells me truly what I marked, in every view, paused or blinking" (
 ) {
   set_time_limit(120s)
   var player = Player.new(seed)
-  _ = player.press("lllllny")
-  if player.app.week.exposures_left() == 0 { player.app.end_night() }
+  for case in 0..5 { player.log(case_name(case)) }
+  player.sleep_until("Tue")
+  if player.app.week.exposures_left() == 0 { player.sleep_until("Wed") }
   cases =
     player.app.week.open_cases().filter(case => player.app.week.refusal_to_follow_up(case) is none)
   _ = player.search_for(case_name(cases[choice % cases.size]))
@@ -1221,7 +1264,7 @@ test "a mark tells me truly what I marked, in every view, paused or blinking" (
 // on either plate.
 fn Player.check_marks(self, side: Side, alignment: Alignment) {
   survey = @app.week.survey
-  search = @app.week.search else panic("there's no search")
+  search = current_search(@app.week)
   subject = survey.specks[search.case].source
   movers = survey.sky.asteroids.map(rock => Source.asteroid(rock))
     + survey.camera.defects.map(defect => Source.defect(defect))

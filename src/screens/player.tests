@@ -3,8 +3,9 @@ import extra/term_ui as ui
 import extra/tui { Frame }
 import ../app { App, case_name }
 import ../asteroid { Asteroid }
+import ../calendar { night_count, night_name }
 import ../camera { Defect, Source }
-import ../fixtures { seen, week_of }
+import ../fixtures { cell_in_search, current_search, seen, week_of }
 import ../geometry { Point }
 import ../view
 import ../week { Week }
@@ -42,6 +43,15 @@ pub fn Player.with_asteroid(
   Player.in_week(week_of([seen(:asteroid(rock))], passers_by: passers_by, other_defects: defects))
 }
 
+// A player who logged one of Monday's cases, and has just followed it up on a later night.
+pub fn Player.in_search(seed: u32, case: Str, night: Str) -> Player {
+  var player = Player.new(seed)
+  player.log(case)
+  player.sleep_until(night)
+  _ = player.search_for(case)
+  player
+}
+
 // Another player, who looks at this case without changing the first one's week.
 pub fn Player.looking_at(self, case: Size) -> Player {
   selected = @app.week.open_cases().find(case) else panic("it isn't open")
@@ -71,35 +81,73 @@ pub fn Player.wait(edit self, time: Duration) -> Text {
   @screen()
 }
 
-// Selects the first open case whose subject passes the test.
-pub fn Player.select(edit self, is_wanted: fn(Source) -> Bool) {
-  while not is_wanted(@app.week.trails[@app.selected_case() else panic("no case")].subject()) {
-    _ = @press(down)
-  }
+// Selects an open case, such as "S01", with Up or Down.
+pub fn Player.select(edit self, name: Str) {
+  position = @app.week.open_cases().find_where(case => case_name(case) == name)
+    else panic("{name} isn't open")
+  _ = @press(keys_to(Point { x: 0, y: position - @app.selected }))
+  expect @selected_name() == name
 }
 
-// Selects this case, and returns the screen after following it up.
+pub fn Player.log(edit self, name: Str) {
+  @select(name)
+  expect @press("l").contains("{name} is in the logbook.")
+}
+
+// Returns the screen after discarding this case.
+pub fn Player.discard(edit self, name: Str) -> Text {
+  @select(name)
+  @press("d")
+}
+
+// Returns the screen after following up this case, which mustn't be refused.
 pub fn Player.search_for(edit self, name: Str) -> Text {
-  cases = @app.week.open_cases()
-  position = cases.find_where(case => case_name(case) == name) else panic("it isn't open")
-  screen = @press(up.repeat(cases.size) + down.repeat(position) + "f")
+  @select(name)
+  screen = @press("f")
   expect screen.contains("{name} follow-up")
   screen
 }
 
+// Returns the screen after marking the case's own speck, in a search that has just begun.
 pub fn Player.mark_subject(edit self) -> Text {
-  screen = @screen()
-  search = @app.week.search else panic("it was refused")
-  subject = @app.week.trails[search.case].subject()
-  cell = subject.place_on(search.pair.plate(:first)).minus(search.pair.center)
-  expect shown_at(screen, cell) != ' '
+  subject = @app.week.trails[current_search(@app.week).case].subject()
+  cell = cell_in_search(@app.week, subject)
+  expect shown_at(@screen(), cell) != ' '
   @press(keys_to(cell) + "\r")
 }
 
-// Follows up the selected case, and marks its subject. Returns the screen after that.
-pub fn Player.find_again(edit self) -> Text {
-  _ = @press("f")
+pub fn Player.find_again(edit self, name: Str) -> Text {
+  _ = @search_for(name)
   @mark_subject()
+}
+
+// Returns the screen after pressing n, and saying yes if the game asks.
+pub fn Player.end_night(edit self) -> Text { @press("ny") }
+
+// Ends each night before this one, such as "Wed".
+pub fn Player.sleep_until(edit self, night: Str) {
+  for _ in 0..night_count {
+    if night_name(@app.week.night) == night { return }
+    _ = @end_night()
+  }
+
+  panic("{night} never came")
+}
+
+// Ends each night that's left, and returns the report.
+pub fn Player.end_week(edit self) -> Text {
+  @sleep_until("Sun")
+  @end_night()
+}
+
+// The name of the first open case whose subject passes the test.
+pub fn Player.first_case(self, is_wanted: fn(Source) -> Bool) -> Text {
+  found = @app.week.open_cases().first_where(case => is_wanted(@app.week.trails[case].subject()))
+  case_name(found else panic("no case is like that"))
+}
+
+pub fn Player.selected_name(self) -> Text {
+  case_name(@app.selected_case() else panic("no case is selected"))
 }
 
 pub fn Player.focus(self) -> Point {
