@@ -4,14 +4,16 @@ import extra/tui { Color }
 import ./app { App, case_name }
 import ./asteroid { Asteroid }
 import ./calendar { night_name }
-import ./camera { Alignment, Defect, Pair, Side, Source, field }
+import ./camera { Alignment, Defect, Side, Source, field }
 import ./fixtures { current_search, seen, week_of }
 import ./geometry { Area, Point, Rect, origin }
 import ./pages
 import ./plain_field
+import ./screens/expected_field { ExpectedField, Highlight, check_field }
 import ./screens/player { Player, down, escape, keys_to, left, right, shift_right, up }
 import ./screens/reading {
-  answers, cells_between, cells_where, field_text, message_on, shaded_cells, shown_at,
+  answers, cells_between, cells_where, check_highlight, field_text, highlights, message_on,
+  shaded_cells, shown_at,
 }
 import ./sky { Sky, Star }
 import ./survey { Survey }
@@ -202,9 +204,7 @@ test "the cursor is drawn where it is, and each search starts afresh" {
 test "a linked case shows its latest sighting, and its search area starts again from there" {
   var player = Player.in_search(1, "S01", "Wed")
   expect player.mark_subject().contains("tomorrow 27 × 9")
-  sighting = player.app.week.trails[0].sightings[1]
-  center = sighting.place().minus(sighting.pair.center)
-  player.check_field([], sighting.pair, Area { center, reach: Point { x: 4, y: 2 } })
+  check_field(edit player, ExpectedField.of_speck(player.app.week.trails[0].sightings[1]))
 }
 
 test "the header shows the forecast, and counts down every night's exposures" {
@@ -427,49 +427,6 @@ test "shading that shifts off the field isn't drawn" {
   }
 }
 
-// Checks every cell of the field, and its labels, on both plates and in both alignments. `area` is
-// what plate A shades, or just its `columns` after a hint, and `answer` is the object that the
-// highlight follows.
-fn Player.check_field(
-  edit self,
-  crossed: [Point],
-  pair: Pair,
-  area: Area,
-  answer: Source? = none,
-  columns: (Int, Int)? = none,
-) {
-  views: [(Side, Alignment, Str); 4] = [
-    (:first, :stars, " "),
-    (:second, :stars, "a"),
-    (:second, :camera, " "),
-    (:first, :camera, "a"),
-  ]
-
-  is_follow_up = pair.hour > 0 and (@app.week.search is not none or @app.archive is not none)
-  (from, to) = columns else (area.center.x - area.reach.x, area.center.x + area.reach.x)
-  (top, bottom) = (area.center.y - area.reach.y, area.center.y + area.reach.y)
-  for (side, alignment, key_to_next) in views {
-    shifts = is_follow_up and side == :second and alignment == :camera
-    Point { x, y } = if shifts { pair.nudge } else { origin }
-    shaded = Rect { left: from - x, right: to - x, top: top - y, bottom: bottom - y }
-    on_screen = cells_between((shaded.left, shaded.top), (shaded.right, shaded.bottom))
-    frame = @frame()
-    picture = plain_field.picture(@app.week.survey, crossed, pair, side, alignment)
-    expect field_text(frame) == plain_field.with_corners(picture, shaded)
-
-    // An answer's highlight can be outside the shading, and so can the cursor after a hint.
-    followed = answer.map(source => plain_field.cell_of(source, pair, side, alignment))
-    cursor: Point? = if columns is none { none } else { @app.cursor }
-    expect shaded_cells(frame)
-      == field.points().filter(cell => on_screen.has(cell) or cell == followed or cell == cursor)
-    if followed is some(cell) { @check_highlight(cell.x, cell.y) }
-    expect cells_where(frame, style => style.color == style.background).is_empty()
-    expect frame.text().contains("{alignment.name} held still")
-    expect frame.text().contains(if side == :first { "[A] B" } else { "A [B]" })
-    @session.send_keys(key_to_next)
-  }
-}
-
 // How far the shading reaches after this many nights, for a speck that moves this many columns.
 table plain_reach(columns_moved: Int, nights: Int) -> Point {
   0..=1 | _ => Point { x: 4 + 6 * nights, y: 2 + 2 * nights }
@@ -501,10 +458,9 @@ test "every field matches a plain picture, however long its trail waits" (seed: 
   }
 
   player.app.week.log(case)
-  highlight = Area { center: speck.place().minus(speck.pair.center), reach: Point { x: 4, y: 2 } }
   while player.app.week.is_open(case) {
     var trial = player.looking_at(case)
-    trial.check_field(crossed, speck.pair, highlight)
+    check_field(edit trial, ExpectedField.of_speck(speck), crossed)
     nights = player.app.week.night - speck.pair.night
     reach = plain_reach(speck.source.motion_in(speck.pair).x.abs(), nights)
     is_too_late = player.app.week.last_chance(case) is none
@@ -514,7 +470,8 @@ test "every field matches a plain picture, however long its trail waits" (seed: 
     _ = trial.press("f")
     if trial.app.week.search is some(search) {
       expect reach.x <= 24 and reach.y <= 8
-      trial.check_field(crossed, search.pair, Area { center: origin, reach })
+      shading = Rect { left: -reach.x, right: reach.x, top: -reach.y, bottom: reach.y }
+      check_field(edit trial, ExpectedField.of_search(search.pair, shading), crossed)
     }
 
     crossed.extend(player.cross_out_others(case))
@@ -626,8 +583,6 @@ fn Player.open_archive_at(edit self, row: Str) {
   }
 }
 
-fn has_pointers(screen: Str) -> Bool { screen.contains(">") or screen.contains("<") }
-
 test "the archive opens on the selected case's latest pair, with the shading that it had" {
   var player = Player.in_search(57, "S02", "Tue")
   search = player.screen()
@@ -641,7 +596,7 @@ test "the archive opens on the selected case's latest pair, with the shading tha
     expect player.selected_row() == "S02 Tue 23:00 missed" and screen.contains("Archive 3/")
     expect field_text(player.frame()) == taken
     expect shaded_cells(player.frame()) == cells_between((-13, -4), (13, 4))
-    expect player.highlights().is_empty() and not has_pointers(screen)
+    check_highlight(player.frame(), none)
     if night == "Tue" { expect screen.contains("Archive 3/11") }
     _ = player.press(escape)
   }
@@ -680,7 +635,7 @@ test "an open case's pair from the queue looks as it does at the desk, in every 
     (at_desk, in_archive) = (desk.press(keys), visitor.press(keys))
     expect field_text(visitor.frame()) == field_text(desk.frame())
     expect shaded_cells(visitor.frame()) == shaded_cells(desk.frame())
-    expect visitor.highlights() == desk.highlights()
+    expect highlights(visitor.frame()) == highlights(desk.frame())
     for side in [-25, 25] {
       pointer = Point { ..desk.focus(), x: side }
       expect shown_at(in_archive, pointer) == shown_at(at_desk, pointer)
@@ -738,7 +693,7 @@ test "quitting from the archive asks first, unless the week is over" {
 fn Player.check_unanswered_miss(edit self) {
   screen = @screen()
   expect @selected_row().ends_with("missed") and answers(screen).is_empty()
-  expect @highlights().is_empty() and not has_pointers(screen)
+  check_highlight(@frame(), none)
 }
 
 test "a missed pair shows where the asteroid was, once its trail is cold" {
@@ -756,11 +711,11 @@ test "a missed pair shows where the asteroid was, once its trail is cold" {
   player.open_archive_at("S02 Tue 23:00 missed")
   expect answers(player.screen()) == ["an asteroid"]
   expect shaded_cells(player.frame()) == cells_between((-13, -4), (13, 4))
-  player.check_highlight(9, -2)
+  check_highlight(player.frame(), Point { x: 9, y: -2 })
   _ = player.press(" ")
-  player.check_highlight(7, -1)
+  check_highlight(player.frame(), Point { x: 7, y: -1 })
   _ = player.press("a")
-  player.check_highlight(4, -2)
+  check_highlight(player.frame(), Point { x: 4, y: -2 })
 }
 
 test "a linked pair is answered at once, and the case's others when it's closed" {
@@ -769,9 +724,9 @@ test "a linked pair is answered at once, and the case's others when it's closed"
   linked = player.press("fxf\rp")
   expect linked.contains("Archive 5/7") and answers(linked) == ["an asteroid"]
   expect player.selected_row() == "S03 Mon 00:00 linked"
-  player.check_highlight(0, 0)
+  check_highlight(player.frame(), Point { x: 0, y: 0 })
   _ = player.press(" ")
-  player.check_highlight(3, 0)
+  check_highlight(player.frame(), Point { x: 3, y: 0 })
   _ = player.press(up)
   expect player.selected_row() == "S03 Mon 23:00 missed"
   player.check_unanswered_miss()
@@ -781,7 +736,7 @@ test "a linked pair is answered at once, and the case's others when it's closed"
   player.open_archive_at("S03 Mon 21:00 queue")
   for key in ["", down, down] { expect answers(player.press(key)) == ["an asteroid"] }
   _ = player.press(up + "a ")
-  player.check_highlight(5, 1)
+  check_highlight(player.frame(), Point { x: 5, y: 1 })
 }
 
 test "an answer earns no point, and crosses out no pixel" {
@@ -795,11 +750,11 @@ test "an answer earns no point, and crosses out no pixel" {
   screen = player.press("a")
   expect player.selected_row() == "S02 Mon 23:00 missed" and answers(screen) == ["a faulty pixel"]
   expect shown_at(screen, Point { x: -10, y: 5 }) == '*'
-  player.check_highlight(-10, 5)
+  check_highlight(player.frame(), Point { x: -10, y: 5 })
   _ = player.press(" ")
-  player.check_highlight(-10, 5)
+  check_highlight(player.frame(), Point { x: -10, y: 5 })
   _ = player.press("a")
-  player.check_highlight(-9, 4)
+  check_highlight(player.frame(), Point { x: -9, y: 4 })
   expect player.press("p").contains("Score 0") and player.app.week.known_defects.is_empty()
 }
 
@@ -819,16 +774,14 @@ test "when the week is over, every pair is answered" {
 }
 
 // A pair of plates as the player noted it down, when it was taken.
-data DiaryNote { case: Size, pair: Pair, area: Area, outcome: Text }
+data DiaryNote { case: Size, unanswered: ExpectedField, outcome: Text }
 
 // Makes some moves at random, and notes down every pair that tonight brings.
 fn Player.play_night(edit self, edit diary: List<DiaryNote>, edit rng: Rng) {
   edit week = @app.week
   for case, speck in week.survey.specks {
     if speck.pair.night != week.night { continue }
-    center = plain_field.cell_of(speck.source, speck.pair, :first, :stars)
-    area = Area { center, reach: Point { x: 4, y: 2 } }
-    diary.push(DiaryNote { case, pair: speck.pair, area, outcome: "queue" })
+    diary.push(DiaryNote { case, unanswered: ExpectedField.of_speck(speck), outcome: "queue" })
   }
 
   for _ in 0..rng.below(8) {
@@ -848,8 +801,9 @@ fn Player.play_night(edit self, edit diary: List<DiaryNote>, edit rng: Rng) {
     }
 
     week.give_up_search()
-    area = Area { center: origin, reach: search.area.reach }
-    diary.push(DiaryNote { case, pair: search.pair, area, outcome })
+    searched = ExpectedField.of_search(search.pair, Rect.around(origin, search.area.reach))
+    unanswered = ExpectedField { ..searched, highlight: :nothing }
+    diary.push(DiaryNote { case, unanswered, outcome })
   }
 }
 
@@ -877,18 +831,15 @@ test "the archive matches the player's own diary, at any point in a week" (seed:
   for note in diary {
     source = week.survey.specks[note.case].source
     is_answered = note.outcome == "linked" or not week.open_cases().has(note.case)
-    row = "{case_name(note.case)} {note.pair.start().label()} {note.outcome}"
+    row = "{case_name(note.case)} {note.unanswered.pair.start().label()} {note.outcome}"
     expect player.selected_row() == row
     expect answers(player.screen()) == if is_answered { [plain_answer(source)] } else { [] }
-    if not is_answered {
-      expect player.highlights() == if note.outcome == "queue" { [note.area.center] } else { [] }
-    }
+    highlight: Highlight = if is_answered { :object(source) } else { note.unanswered.highlight }
+    expected = ExpectedField { ..note.unanswered, highlight }
+    check_highlight(player.frame(), expected.highlight_in(:first, :stars))
 
     // Comparing every cell is slow, so it's done for a sample.
-    if rng.chance(0.1) {
-      crossed = week.known_defects.map(defect => defect.pixel)
-      player.check_field(crossed, note.pair, note.area, if is_answered { source } else { none })
-    }
+    if rng.chance(0.1) { check_field(edit player, expected, player.crossed_pixels()) }
 
     _ = player.press(down)
   }
@@ -1017,7 +968,7 @@ test "the archive has room for a week in which every exposure was spent" {
   for row in 1..=39 {
     screen = player.screen()
     expect screen.contains("Archive {row}/39") and not screen.contains("…")
-    expect not player.selected_row().is_empty() and player.highlights().size == 1
+    expect not player.selected_row().is_empty() and highlights(player.frame()).size == 1
     _ = player.press(down)
   }
 }
@@ -1078,7 +1029,7 @@ test "a hint leaves the cursor and the alignment alone, and outlasts a mark on e
   for (key, message) in [("h", points_left), ("\r", "That's empty sky")] {
     screen = player.press(key)
     expect screen.contains(message) and screen.contains("camera held still")
-    expect player.highlights() == [cursor]
+    expect highlights(player.frame()) == [cursor]
     expect shaded_cells(player.frame()).filter(cell => cell != cursor)
       == cells_between((-16, -6), (0, 6))
   }
@@ -1155,8 +1106,8 @@ test "after a hint, an asteroid that jumps across the middle column is shaded in
   expect player.press("fh").contains(points_left)
   pair = current_search(player.app.week).pair
   expect plain_field.cell_of(:asteroid(rock), pair, :second, :stars) == Point { x: 3, y: 3 }
-  area = Area { center: origin, reach: Point { x: 18, y: 6 } }
-  player.check_field([], pair, area, columns: (-18, 3))
+  shading = Rect { left: -18, right: 3, top: -6, bottom: 6 }
+  check_field(edit player, ExpectedField.of_search(pair, shading))
 }
 
 test "after a hint, a speck on the other side can still be marked" {
@@ -1196,10 +1147,15 @@ test "a hinted field matches a plain picture, for a second sighting or a third" 
       [a, b] = Side.all.map(side => plain_field.cell_of(speck.source, search.pair, side, :stars).x)
         else panic("there are two plates")
       is_left = if a == 0 { b < 0 } else { a < 0 }
-      reach = search.area.reach
-      columns = if is_left { (-reach.x, max(b, 0)) } else { (min(b, 0), reach.x) }
+      whole = Rect.around(origin, search.area.reach)
+      shading = if is_left {
+        Rect { ..whole, right: max(b, 0) }
+      } else {
+        Rect { ..whole, left: min(b, 0) }
+      }
+
       expect screen.contains(if is_left { points_left } else { points_right })
-      trial.check_field([], search.pair, Area { center: origin, reach }, columns: columns)
+      check_field(edit trial, ExpectedField.of_search(search.pair, shading))
     }
 
     if waited == links_after % 4 and trial.app.week.search is not none {

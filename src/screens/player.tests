@@ -9,7 +9,7 @@ import ../fixtures { cell_in_search, current_search, seen, week_of }
 import ../geometry { Point }
 import ../view
 import ../week { Week }
-import ./reading { cells_where, shown_at }
+import ./reading { shown_at }
 
 pub const up = "\x1b[A"
 pub const down = "\x1b[B"
@@ -163,17 +163,4 @@ pub fn Player.crossed_pixels(self) -> List<Point> {
 pub fn Player.selected_row(edit self) -> Text {
   rows = @frame().runs()[3..12].filter_map(runs => runs.last_where(run => run.style.reverse)?.text)
   rows.join("\n").trim()
-}
-
-// The cells of the field that are highlighted, or have the cursor.
-pub fn Player.highlights(edit self) -> List<Point> {
-  cells_where(@frame(), style => style.underline or style.reverse)
-}
-
-// Checks that this cell alone is highlighted, and that the pointers are on its row.
-pub fn Player.check_highlight(edit self, x: Int, y: Int) {
-  screen = @screen()
-  expect @highlights() == [Point { x, y }] and screen.count(">") == 1 and screen.count("<") == 1
-  expect shown_at(screen, Point { x: -25, y }) == '>'
-  expect shown_at(screen, Point { x: 25, y }) == '<'
 }

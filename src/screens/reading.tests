@@ -32,6 +32,24 @@ pub fn shaded_cells(frame: Frame) -> List<Point> {
   cells_where(frame, style => style.background != Color.numbered(16) or style.reverse)
 }
 
+// The cells that are highlighted, or have the cursor.
+pub fn highlights(frame: Frame) -> List<Point> {
+  cells_where(frame, style => style.underline or style.reverse)
+}
+
+// Checks that this cell alone is highlighted, and that the pointers are on its row. With no cell,
+// there should be neither.
+pub fn check_highlight(frame: Frame, expected: Point?) {
+  screen = frame.text()
+  if expected is some(cell) {
+    expect highlights(frame) == [cell] and screen.count(">") == 1 and screen.count("<") == 1
+    expect shown_at(screen, Point { ..cell, x: -25 }) == '>'
+    expect shown_at(screen, Point { ..cell, x: 25 }) == '<'
+  } else {
+    expect highlights(frame).is_empty() and not screen.contains(">") and not screen.contains("<")
+  }
+}
+
 // The cells between a top left corner and a bottom right one.
 pub fn cells_between(from: (Int, Int), to: (Int, Int)) -> List<Point> {
   field.points().filter(cell => from.0 <= cell.x <= to.0 and from.1 <= cell.y <= to.1)
