@@ -2,6 +2,8 @@
 import sockets { FakeSignals }
 import system { FakeEnv, FakeLog, FakeStdin, FakeStdout }
 import unix { FakeTerminal }
+import ./screens/player { Player }
+import ./screens/routes { Screen, go_to }
 
 with Env = FakeEnv.new(),
   Log = FakeLog.new(),
@@ -76,11 +78,11 @@ test "Alt with a letter does nothing, on any screen" {
   run_as_written()
   set_time_limit(120s)
 
-  // These lead to the desk, the help, a search, the archive, both questions and the report.
-  route = each("", "?", "f", "p", "n", "q", "ny".repeat(7))
-  before = after_typing(App.new(1), "\rb{route}")
+  var player = Player.new(1)
+  _ = player.press("b")  // Blinking would change the game between keys.
+  go_to(edit player, each(Screen.all))
   Terminal.columns = each(80, 79)
   for letter in "abcdefghijklmnopqrstuvwxyzABCDEFGHIJKLMNOPQRSTUVWXYZ".chars {
-    expect after_typing(before, "\x1b{letter}") == before
+    expect after_typing(player.app, "\x1b{letter}") == player.app
   }
 }

@@ -15,6 +15,7 @@ import ./screens/reading {
   answers, cells_between, cells_where, check_highlight, field_text, highlights, message_on,
   shaded_cells, shown_at,
 }
+import ./screens/routes { Screen, go_to }
 import ./sky { Sky, Star }
 import ./survey { Survey }
 import ./weather { Weather }
@@ -509,10 +510,13 @@ test "the help hides all of the game, on a terminal with an odd number of column
 }
 
 test "a larger terminal only adds blank margins" (more_columns: u8, more_rows: u8) {
-  // These lead to the help, the desk, a search, the archive and the report.
-  for keys in ["?", "", "f", "p", "ny".repeat(7)] {
+  for screen in Screen.all {
+    // A small dialog is centered on the terminal and not on the game, so it can be a row lower.
+    if screen is :desk_quit | :search_quit | :end_night | :discovery { continue }
+
     var player = Player.new(1)
-    small = player.press(keys).trim_end().lines()
+    go_to(edit player, screen)
+    small = player.screen().trim_end().lines()
     player.session.resize((80 + Int(more_columns), 24 + Int(more_rows)))
     margin = " ".repeat(more_columns / 2)
     moved = small.map(line => if line.is_empty() { "\n" } else { "{margin}{line}\n" }).join("")
@@ -1047,9 +1051,10 @@ test "a hint leaves the plate and the blinking alone" {
   expect player.wait(blink_period / 2).contains(if is_paused { "A [B]" } else { "[A] B" })
 }
 
-test "h does nothing at the desk, in the archive, on the report or behind a dialog" {
+test "h does nothing outside a search, or behind a dialog" {
   var player = Player.new(2)
-  screen = player.press(each("", "p", "ny".repeat(7), "f?", "fq"))
+  go_to(edit player, each(Screen.all.filter(other => other != :search)))
+  screen = player.screen()
   before = copy player.app
   expect player.press("h") == screen and player.app == before
 }
@@ -1271,31 +1276,17 @@ test "q asks first in a window that's too small, where no key changes the week" 
 }
 
 test "once the week is over, q quits at once from the archive's help or a small window" {
-  (keys, width) = each(("p?", 80), ("", 79))
+  (screen, width) = each((Screen.report_archive_help, 80), (Screen.report, 79))
   var player = Player.new(1)
-  _ = player.press("ny".repeat(7) + keys)
+  go_to(edit player, screen)
   _ = player.press_at((width, 24), "q")
   expect player.session.has_quit()
 }
 
-// The keys that lead to each screen and dialog, from the desk of seed 0.
-const routes: List<Text> = [
-  "",
-  "?",
-  "n",
-  "f",
-  "f?",
-  "p",
-  "p?",
-  "{down.repeat(3)}f\rny{down.repeat(5)}f{left.repeat(2)}\r",  // A discovery.
-  "ny".repeat(7),
-  "ny".repeat(7) + "p",
-  "ny".repeat(7) + "p?",
-]
-
 test "on every screen, at any size, q asks first unless the week is over" {
   var player = Player.new(0)
-  _ = player.press(routes[each(0..routes.size)])
+  not_yet_asking = Screen.all.filter(screen => screen is not :desk_quit | :search_quit)
+  go_to(edit player, each(not_yet_asking))
   player.check_quitting(
     each((80, 24), (200, 60), (79, 24), (80, 23), (21, 1), (7, 4), (1, 1), (0, 0))
   )
