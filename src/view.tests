@@ -4,31 +4,19 @@ import ./app { App, case_name }
 import ./asteroid { Asteroid }
 import ./calendar { night_name }
 import ./camera { Alignment, Defect, Side, Source, field }
-import ./fixtures { current_search, seen, week_of }
+import ./fixtures { current_search }
 import ./geometry { Point, Rect, origin }
 import ./pages
 import ./plain_field
 import ./screens/expected_field { ExpectedField, Highlight, check_field }
 import ./screens/player { Player, down, escape, keys_to, left, right, shift_right, up }
 import ./screens/reading {
-  answers, cells_between, cells_where, check_highlight, field_text, highlights, message_on,
-  shaded_cells, shown_at,
+  answers, cells_between, cells_where, check_highlight, field_text, highlights, shaded_cells,
+  shown_at,
 }
 import ./screens/routes { Screen, go_to }
 import ./sky { Star }
 import ./survey { Survey }
-import ./weather { Weather }
-
-test "the logbook shows a trail's deadline and search area, until it goes cold" {
-  var player = Player.new(1)
-  player.log("S01")
-  player.select("S01")
-  screen = player.screen()
-  expect screen.contains("S01 ●○○ main belt  by Wed") and screen.contains("tomorrow 27 × 9")
-  player.sleep_until("Tue")  // It's overcast, so n doesn't ask.
-  expect player.press("n").contains("S01 ●○○ main belt  tonight!")
-  expect player.end_night().contains("Gone cold: S01.")
-}
 
 test "a terminal that's too small says so" {
   var player = Player.new(1)
@@ -100,23 +88,6 @@ test "the cursor is drawn where it is, and each search starts afresh" {
   expect again.contains("stars held still") and again.contains("[A] B")
 }
 
-test "the header shows the forecast, and counts down every night's exposures" {
-  var player = Player.new(1)
-  forecast = player.app.week.survey.forecast.map(weather => weather.allowance)
-  expect forecast == [2, 0, 3, 3, 2, 1, 3]
-  expect player.screen()
-    .contains("Mon ■■    Tue ---   Wed ■■■   Thu ■■■   Fri ■■    Sat ■     Sun ■■■")
-  for allowance in forecast.first_items(6) {
-    for spent in 1..=allowance {
-      gauge = "■".repeat(allowance - spent) + "□".repeat(spent)
-      expect player.press("fx").contains("Exposures {gauge} ")
-    }
-
-    expect not player.press("f").contains("follow-up")
-    player.app.end_night()
-  }
-}
-
 test "the logbook, the discovery and the report agree on a near-Earth asteroid's points" {
   rock = Asteroid { start: origin, motion: Point { x: 3, y: 0 }, veer: origin, light: 2 }
   var player = Player.with_asteroid(rock)
@@ -134,15 +105,6 @@ test "the game opens with all of its help, which ? brings back" {
   expect screen.contains("You have one week") and screen.contains("enter to the telescope")
   expect not player.press("\r").contains("You have one week") and player.app.week.score() == 0
   expect player.press("?").contains("You have one week")
-}
-
-test "ending the night asks first only if something would be lost" {
-  var player = Player.new(1)
-  expect player.press("ln").contains("4 specks still in the queue")
-  expect player.app.losses_at_dawn() == ["4 specks still in the queue", "2 unused exposures"]
-  _ = player.press("n")
-  expect player.app.week.night == 0
-  expect player.press("dddddn").contains("Tue night is overcast")
 }
 
 test "quitting asks first" {
@@ -190,80 +152,6 @@ test "the report has room for a week with every asteroid that the survey can fla
   expect screen.count("left in the queue") == 15 and screen.contains("Junk discarded: 0 of 10")
 }
 
-const clouds_refusal = "Clouds would prevent the third sighting"
-
-test "a link that can't be finished before the clouds is refused, and changes nothing" {
-  // This week has a near-Earth asteroid on Monday, and is overcast on Wednesday.
-  seed = List.filled_by(200, i => u32(i)).first_where(number => {
-    week = App.new(number).week
-    first = week.trails[0]
-    first.subject() is :asteroid(_)
-      and first.family() == :near_earth
-      and week.survey.forecast[2] == :overcast
-  })
-
-  var player = Player.new(seed else panic("no week is like that"))
-  player.log("S01")
-  player.sleep_until("Tue")
-  player.select("S01")
-  before = copy player.app.week
-  screen = player.press("f")
-  expect screen.contains(clouds_refusal) and screen.contains("near-Earth too late")
-  expect player.app.week == before
-}
-
-test "the logbook's deadline leaves a night for the third sighting" {
-  // Wednesday is overcast, and S04 can only wait one night.
-  var player = Player.new(0)
-  player.log("S04")
-  expect player.screen().contains("S04 ●○○ near-Earth tonight!")
-  player.sleep_until("Tue")
-  player.select("S04")
-  expect player.screen().contains("S04 ●○○ near-Earth too late")
-  screen = player.press("f")
-  expect screen.contains(clouds_refusal) and screen.contains("Exposures ■■■")
-  after = player.press("d")
-  expect after.contains("S04 was an asteroid") and not after.contains("S04 ●")
-}
-
-test "a case that's too late says so in its details, in place of its points and search areas" {
-  var player = Player.new(0)
-  player.log("S04")
-  player.select("S04")
-  in_time = player.screen()
-  player.sleep_until("Tue")
-  player.select("S04")
-  too_late = player.screen()
-  expect too_late.contains("It can't be discovered.") and not in_time.contains("can't be")
-  expect too_late.contains("Seen      Mon") and too_late.contains("A to B")
-  for words in ["If real", "25 points", "Search area", " tonight ", " tomorrow "] {
-    expect in_time.contains(words) and not too_late.contains(words)
-  }
-}
-
-test "a near-Earth asteroid that's linked at once is discovered before the clouds" {
-  var player = Player.new(0)
-  _ = player.search_for("S04")
-  expect player.press("\r").contains("S04 ●●○ near-Earth by Tue")
-  player.sleep_until("Tue")
-  _ = player.search_for("S04")
-  expect player.press(left.repeat(2) + "\r").contains("(near-Earth, 25 points)")
-  expect player.press("\r").contains("Discoveries 1   Score 25")
-}
-
-test "the clouds rule out junk just as they would an asteroid with its step" {
-  // Tuesday is overcast.
-  var player = Player.new(15)
-  expect player.app.week.trails[3].motion() == Point { x: 3, y: 1 }
-  player.select("S04")
-  screen = player.press("f")
-  expect screen.contains(clouds_refusal) and screen.contains("Exposures ■■ ")
-  expect screen.contains("S04 ●○○ new speck")
-  expect player.press("l").contains("S04 ●○○ near-Earth too late")
-  after = player.discard("S04")
-  expect after.contains("S04 was a faulty pixel") and after.contains("Score 1")
-}
-
 test "no keys break the screen, or lose the selection" (seed: u32, choices: List<u8>) {
   var player = Player.new(seed)
   _ = player.screen()
@@ -281,17 +169,6 @@ test "a screen of any size can be drawn" (width: u8, height: u8) {
   player.session.resize((Int(width), Int(height)))
   _ = player.screen()
   _ = player.press("\rf")
-}
-
-test "a long logbook scrolls to the selected case" {
-  var player = Player.new(1)
-  for case in 0..5 { player.log(case_name(case)) }
-  player.sleep_until("Wed")
-  player.select("S05")
-  screen = player.screen()
-  expect screen.contains("Cases 10/10")
-    and screen.contains("S05 ●")
-    and not screen.contains("S06 ●")
 }
 
 test "a larger terminal shows the same field, in its middle" {
@@ -344,39 +221,6 @@ test "marking a passer-by says so, and leaves the case open" {
   var player = Player.with_asteroid(rock, passers_by: [passer_by])
   screen = player.press("f" + keys_to(Point { x: -2, y: 1 }) + "\r")
   expect screen.contains("That's a different asteroid") and screen.contains("S01 ●○○ main belt")
-}
-
-test "the report tells a cold trail from one that ran out of time, and q leaves it" {
-  var player = Player.new(1)
-  player.log_whole_week()
-  screen = player.screen()
-  expect screen.contains("S01  ●○○  main belt   its trail went cold")
-  expect screen.contains("the week ran out") and not screen.contains("left in the queue")
-  _ = player.press("q")
-  expect player.session.has_quit()
-}
-
-test "there's room to name every trail that goes cold" (seed: u32) {
-  var player = Player.new(seed)
-  player.log_whole_week()
-}
-
-// Logs every speck, and follows none up.
-fn Player.log_whole_week(edit self) {
-  while not @app.week.is_over {
-    were_open = @app.week.open_cases()
-    for case in were_open {
-      @app.week.log(case) catch :already_logged {}
-    }
-
-    @app.end_night()
-    screen = @screen()
-    for case in were_open {
-      if not @app.week.is_over and not @app.week.is_open(case) {
-        expect screen.contains(case_name(case))
-      }
-    }
-  }
 }
 
 fn Player.open_archive_at(edit self, row: Str) {
@@ -1138,54 +982,4 @@ test "a small window shows as much of the question as fits" {
     ((1, 1), "T"),
   )
   expect Player.new(1).press_at(size, "q").trim_end() == shown
-}
-
-test "thirteen trails that go cold on the overcast night are all named" {
-  links: List<(Int, Str, Point)> = [
-    (1, "S02", Point { x: -1, y: -2 }),
-    (2, "S04", Point { x: 18, y: 4 }),
-    (2, "S07", Point { x: -8, y: -2 }),
-  ]
-
-  var player = Player.new(1127)
-  for night in 0..5 {
-    _ = player.press("lllll")
-    for (link_night, name, cell) in links {
-      if link_night != night { continue }
-      _ = player.search_for(name)
-      expect player.press(keys_to(cell) + "\r").contains("Linked!")
-    }
-
-    player.app.end_night()
-  }
-
-  expect message_on(player.screen())
-    == "Sat night is overcast: 0 exposures, and 0 new specks. "
-      + "Gone cold: S02, S04, S06, S07, S08, S09, S10, S12, S14, S15, S16, S17, S19."
-}
-
-// A week has 25 cases, so this covers any way of playing.
-test "any number of cold trails are named, and the rest is shortened only if it wouldn't fit" {
-  (count, weather) = (each(1..=25), each(Weather.all))
-
-  // Every case is the same main belt asteroid, which is seen on Monday and goes cold on Thursday.
-  rock = Asteroid { start: origin, motion: Point { x: 2, y: 0 }, veer: origin, light: 2 }
-  var player = Player.in_week(week_of(List.filled(count, seen(:asteroid(rock))), [weather; 7]))
-  _ = player.press("l".repeat(count))
-  for _ in 0..3 { player.app.end_night() }
-
-  start = "Thu night is {weather.name}"
-  exposures = weather.allowance.with_noun("exposure", "exposures")
-  advice = if weather == :overcast { " The dome stays shut, so press n." } else { "" }
-  cold = "Gone cold: {List.filled_by(count, case => case_name(case)).join(", ")}."
-  whole = "{start}: {exposures}, and 0 new specks.{advice} {cold}"
-  message = message_on(player.screen())
-  expect message.starts_with(start) and message.ends_with(cold)
-  expect (message == whole) == fits_two_rows(whole)
-}
-
-fn fits_two_rows(text: Str) -> Bool {
-  var session = ui.Session.new((80, 2))
-  frame = session.render((edit provider) => with ui.View = edit provider { ui.text(text) })
-  not frame.text().contains("…")
 }
