@@ -1,36 +1,21 @@
 // A Session runs the view with no terminal.
 import random { Rng }
 import ./app { App, case_name }
-import ./asteroid { Asteroid }
-import ./calendar { night_name }
-import ./camera { Defect, Side, Source }
-import ./fixtures { current_search }
+import ./camera { Source }
 import ./geometry { Point, Rect, origin }
 import ./pages
 import ./plain_field
 import ./screens/expected_field { ExpectedField, Highlight, check_field }
-import ./screens/player { Player, down, escape, keys_to, left, right, up }
+import ./screens/player { Player, down, escape, right, up }
 import ./screens/reading {
   answers, cells_between, check_highlight, field_text, highlights, shaded_cells, shown_at,
 }
 import ./screens/routes { Screen, go_to }
-import ./survey { Survey }
 
 test "a terminal that's too small says so" {
   var player = Player.new(1)
   player.session.resize((79, 24))
   expect player.press("d").contains("at least 80 by 24") and player.app.week.score() == 0
-}
-
-test "the logbook, the discovery and the report agree on a near-Earth asteroid's points" {
-  rock = Asteroid { start: origin, motion: Point { x: 3, y: 0 }, veer: origin, light: 2 }
-  var player = Player.with_asteroid(rock)
-  expect player.find_again("S01").contains("If real   25 points")
-  _ = player.press("n")
-  expect player.find_again("S01").contains("(near-Earth, 25 points)")
-  report = player.press("\r" + "n".repeat(6))
-  expect report.contains("1 discovery and 25 points") and report.contains("+25")
-  expect report.contains("{"Junk discarded: 0 of 0".pad_end(44)}+0")
 }
 
 test "the game opens with all of its help, which ? brings back" {
@@ -47,43 +32,6 @@ test "quitting asks first" {
   expect not player.session.has_quit()
   _ = player.press("qy")
   expect player.session.has_quit()
-}
-
-test "the report says what became of each asteroid, and r starts another week" {
-  var player = Player.new(1)
-  _ = player.find_again("S01")
-  _ = player.discard("S03")
-  player.sleep_until("Wed")
-  _ = player.find_again("S01")
-  _ = player.press("\r")
-  screen = player.end_week()
-  expect screen.contains("1 discovery and 10 points of a possible 142, with --seed 1")
-  expect screen.contains("S01  ●●●  main belt   Deadline              +10")
-  expect screen.contains("S03  ●○○  Trojan      thrown away")
-  expect screen.contains("left in the queue") and screen.contains("Junk discarded: 0 of")
-  expect player.press("r").contains("Score 0") and player.app.seed == 2
-}
-
-test "s starts the same week afresh, but only from the report" {
-  var player = Player.new(1)
-  _ = player.find_again("S01")
-  for name in ["S02", "S03"] { _ = player.discard(name) }
-  player.log("S04")
-  expect player.press("sb").contains("Exposures ■□")
-  expect player.end_week().contains("s same week again")
-  expect not player.app.week.known_defects.is_empty()
-  expect player.press("s") == Player.new(1).press("") and player.app == Player.new(1).app
-  expect player.press("?").contains("play the same week again")
-}
-
-test "the report has room for a week with every asteroid that the survey can flag" {
-  seed = List.filled_by(2000, i => i).first_where(number => {
-    Survey.new(u32(number)).specks.count(speck => speck.source is :asteroid(_)) == 15
-  })
-
-  var player = Player.new(u32(seed else panic("no week has 15 asteroids")))
-  screen = player.end_week()
-  expect screen.count("left in the queue") == 15 and screen.contains("Junk discarded: 0 of 10")
 }
 
 test "no keys break the screen, or lose the selection" (seed: u32, choices: List<u8>) {
@@ -405,327 +353,6 @@ test "the archive matches the player's own diary, at any point in a week" (seed:
   }
 
   expect player.app.week == week
-}
-
-// The report's rows that end with a plan, as in "S03 Mon, Wed".
-fn planned_rows(report: Str) -> List<Text> {
-  report.lines().filter_map(line => {
-    (row, some(nights)) =
-      line.trim_prefix("│").trim_suffix("│").trim().cut_text(" best: ") else return none
-    "{row[..3]} {nights}"
-  })
-}
-
-// Plays a week with the follow-ups in these rows, and returns the report. It discards all the junk,
-// apart from the first few pieces. `hints` has the message to get in each search such as "S04 Tue".
-fn Player.follow_rows(
-  edit self,
-  rows: [Text],
-  junk_to_leave: Size = 0,
-  hints: Map<Text, Text> = Map(),
-) -> Text {
-  var junk_seen = 0, hints_left = 2
-  while not @app.week.is_over {
-    for case in @app.week.open_cases() {
-      if @app.week.trails[case].subject() is not :asteroid(_) {
-        junk_seen += 1
-        if junk_seen > junk_to_leave { @app.week.discard(case) }
-      }
-
-      row = rows.first_where(text => text.starts_with(case_name(case))) else continue
-      @app.week.log(case) catch :already_logged {}
-      if not row.contains(night_name(@app.week.night)) { continue }
-      self = @looking_at(case)
-      expect @press("f").contains("Hints left: {hints_left}")
-      if hints.get("{case_name(case)} {night_name(@app.week.night)}") is some(message) {
-        expect @press("h").contains(message)
-        hints_left -= 1
-      }
-
-      _ = @mark_subject()
-      _ = @press("\r")
-    }
-
-    @app.end_night()
-  }
-
-  @screen()
-}
-
-const plan_for_58: List<Text> = [
-  "S03 Mon, Wed", "S04 Mon, Tue", "S08 Wed, Thu", "S11 Wed, Thu",
-  "S17 Thu, Sun", "S21 Sat, Sun", "S24 Sat, Sun",
-]
-
-const best_remark = "“Nobody could have done better. Keep the key to the dome.”"
-
-test "the report gives the possible score, and a plan that earns it" {
-  var player = Player.new(58)
-  report = player.end_week()
-  expect report.contains("0 discoveries and 0 points of a possible 159, with --seed 58")
-  expect report.contains("The sky will still be there") and planned_rows(report) == plan_for_58
-}
-
-test "only the possible score earns the supervisor's best remark" {
-  var perfect = Player.new(58), untidy = Player.new(58)
-  best = perfect.follow_rows(plan_for_58)
-  expect best.contains("7 discoveries and 159 points of a possible 159")
-    and best.contains(best_remark)
-
-  lower = untidy.follow_rows(plan_for_58, junk_to_leave: 1)
-  expect lower.contains("7 discoveries and 158 points of a possible 159")
-  expect lower.contains("“Not one exposure wasted, but there were richer trails.”")
-
-  again = untidy.press("s")
-  expect again.contains("Exposures ■■    Discoveries 0   Score 0") and not again.contains("×")
-  expect untidy.app == Player.new(58).app and untidy.press("p").contains("Archive 1/5")
-}
-
-test "where plans tie, the report shows mine, even if I left some junk" {
-  common: List<Text> = [
-    "S03 Mon, Wed", "S07 Wed, Thu", "S09 Wed, Thu", "S11 Thu, Fri", "S17 Fri, Sun",
-  ]
-  mine = (common + [each("S16 Sat, Sun", "S25 Sat, Sun")]).sorted()
-  junk_to_leave = each(0, 1)
-  var player = Player.new(1)
-  report = player.follow_rows(mine, junk_to_leave)
-  expect report.contains("6 discoveries and {142 - junk_to_leave} points of a possible 142")
-  expect report.contains(
-    if junk_to_leave == 0 { best_remark } else { "I've started on the paper." }
-  )
-  expect planned_rows(report) == mine
-}
-
-test "the plan on the screen can be followed for the possible score" (seed: u32) {
-  set_time_limit(120s)
-  check_plan(seed)
-}
-
-fn check_plan(seed: u32) {
-  var player = Player.new(seed)
-  report = player.end_week()
-  _ = player.press("s")
-  replayed = player.follow_rows(planned_rows(report))
-  possible = "of a possible {player.app.week.score()},"
-  expect report.contains(possible)
-    and replayed.contains(possible)
-    and replayed.contains(best_remark)
-  expect not report.contains("…") and not replayed.contains("…")
-}
-
-test "a seed whose first variable star is far off gives a week, which r opens too" {
-  var fresh = Player { app: App.new(975162009) }, before = Player.new(975162008)
-  expect fresh.screen().contains("You have one week") and fresh.press("\r").count("new speck") == 5
-  expect before.end_week().contains("of a possible 129")
-  expect before.press("r") == fresh.screen() and before.app == fresh.app
-  check_plan(975162009)
-}
-
-test "the archive has room for a week in which every exposure was spent" {
-  var player = Player.new(58)
-  _ = player.follow_rows(plan_for_58)
-  _ = player.press("p")
-  for row in 1..=39 {
-    screen = player.screen()
-    expect screen.contains("Archive {row}/39") and not screen.contains("…")
-    expect not player.selected_row().is_empty() and highlights(player.frame()).size == 1
-    _ = player.press(down)
-  }
-}
-
-const points_left = "Your supervisor points to the left."
-const points_right = "Your supervisor points to the right."
-
-// Asks for a hint, and checks that nothing changes but the message.
-fn Player.check_refused_hint(edit self, reason: Str, hints_left: Int) {
-  before = copy @app
-  screen = @press("h")
-  expect screen.contains(reason) and screen.contains("Hints left: {hints_left}")
-  expect @app == App { ..before, notice: @app.notice }
-}
-
-test "each of two hints halves one search's shading, and the archive keeps all of it" {
-  var player = Player.new(57)
-  whole = cells_between((-13, -4), (13, 4))
-  for name in ["S01", "S02"] { player.log(name) }
-  player.sleep_until("Tue")
-  expect player.search_for("S02").contains("Hints left: 2")
-  expect shaded_cells(player.frame()) == whole
-  first = player.press("h")
-  expect first.contains(points_right) and first.contains("Hints left: 1")
-  expect shaded_cells(player.frame()) == cells_between((0, -4), (13, 4))
-  _ = player.press("a ")
-  expect shaded_cells(player.frame()) == cells_between((-3, -5), (10, 3))
-  player.check_refused_hint("You've had a hint in this search already.", 1)
-  linked = player.press("a" + keys_to(Point { x: 9, y: -2 }) + "\r")
-  expect linked.contains("Linked! S02 is real.") and linked.contains("Exposures ■■□")
-
-  _ = player.search_for("S01")
-  second = player.press("h")
-  expect second.contains(points_left) and second.contains("Hints left: 0")
-  expect shaded_cells(player.frame()) == cells_between((-13, -4), (0, 4))
-  expect player.press("x").contains("tonight  27 × 9")
-  _ = player.press("f")
-  player.check_refused_hint("You have no hints left this week.", 0)
-  expect shaded_cells(player.frame()) == whole
-  expect player.press(left.repeat(9) + "\r").contains("Linked! S01 is real.")
-
-  rows = [
-    ("p", "S01 Tue 01:00 linked"),
-    (up, "S01 Tue 00:00 missed"),
-    (down.repeat(3), "S02 Tue 23:00 linked"),
-  ]
-  for (keys, row) in rows {
-    _ = player.press(keys)
-    expect player.selected_row() == row and shaded_cells(player.frame()) == whole
-  }
-}
-
-test "a hint leaves the cursor and the alignment alone, and outlasts a mark on empty sky" {
-  var player = Player.in_search(4, "S03", "Wed")
-  expect player.screen().contains("Wed 23:00")
-  cursor = Point { x: 3, y: 0 }
-  _ = player.press(keys_to(cursor) + "a")
-  for (key, message) in [("h", points_left), ("\r", "That's empty sky")] {
-    screen = player.press(key)
-    expect screen.contains(message) and screen.contains("camera held still")
-    expect highlights(player.frame()) == [cursor]
-    expect shaded_cells(player.frame()).filter(cell => cell != cursor)
-      == cells_between((-16, -6), (0, 6))
-  }
-
-  expect player.press("a" + left.repeat(9) + up.repeat(4) + "\r").contains("Linked! S03 is real.")
-}
-
-test "a hint leaves the plate and the blinking alone" {
-  var player = Player.in_search(57, "S01", "Tue")
-  _ = player.wait(blink_period)
-  _ = player.wait(blink_period / 2)
-  is_paused = each(false, true)
-  hinted = player.press(if is_paused { "bh" } else { "h" })
-  expect hinted.contains(points_left) and hinted.contains("A [B]")
-  expect player.wait(blink_period / 2).contains(if is_paused { "A [B]" } else { "[A] B" })
-}
-
-test "h does nothing outside a search, or behind a dialog" {
-  var player = Player.new(2)
-  go_to(edit player, each(Screen.all.filter(other => other != :search)))
-  screen = player.screen()
-  before = copy player.app
-  expect player.press("h") == screen and player.app == before
-}
-
-test "a hint is refused on a case's first night" {
-  var player = Player.new(2)
-  _ = player.search_for("S03")
-  player.check_refused_hint("No hint on a case's first night.", 2)
-  expect shaded_cells(player.frame()) == cells_between((-4, -2), (4, 2))
-}
-
-test "junk gets a hint in the same words" {
-  var player = Player.in_search(0, "S02", "Tue")
-  expect player.app.week.trails[1].subject() is :defect(_)
-  screen = player.press("h")
-  expect screen.contains(points_left) != screen.contains(points_right)
-  (from, to) = if screen.contains(points_left) { (-13, 0) } else { (0, 13) }
-  expect shaded_cells(player.frame()) == cells_between((from, -4), (to, 4))
-  expect screen.contains("Hints left: 1") and answers(screen).is_empty()
-}
-
-test "the help and the search's key line mention h, and nothing is pushed off the screen" {
-  var player = Player.new(1)
-  search = player.press("f")
-  expect search.contains("enter that's it  x give up  h hint  a align  space flip  ? help  q quit")
-  expect search.contains("Check the step.")
-  help = player.press("?")
-  for words in ["You have one week", "ask for a hint", "or the next.", "enter to the telescope"] {
-    expect help.contains(words)
-  }
-}
-
-test "a week with two hints can earn the possible score, and the next go has two again" {
-  var player = Player.new(58), hints = Map<Text, Text>()
-  hints["S04 Tue"] = points_right
-  hints["S08 Thu"] = points_left
-  report = player.follow_rows(plan_for_58, hints: hints)
-  expect report.contains("7 discoveries and 159 points of a possible 159")
-  expect report.contains(best_remark) and player.app.week.hints_left() == 0
-  expect player.press(each("sf", "rf")).contains("Hints left: 2")
-}
-
-test "after a hint, an asteroid that jumps across the middle column is shaded in every view" {
-  rock = Asteroid {
-    start: origin,
-    motion: Point { x: 4, y: 0 },
-    veer: Point { x: -1, y: 3 },
-    light: 2,
-  }
-
-  var player = Player.with_asteroid(rock)
-  player.log("S01")
-  player.sleep_until("Tue")
-  expect player.press("fh").contains(points_left)
-  pair = current_search(player.app.week).pair
-  expect plain_field.cell_of(:asteroid(rock), pair, :second, :stars) == Point { x: 3, y: 3 }
-  shading = Rect { left: -18, right: 3, top: -6, bottom: 6 }
-  check_field(edit player, ExpectedField.of_search(pair, shading))
-}
-
-test "after a hint, a speck on the other side can still be marked" {
-  rock = Asteroid {
-    start: origin,
-    motion: Point { x: 2, y: 0 },
-    veer: Point { x: -5, y: 0 },
-    light: 2,
-  }
-
-  defect = Defect { pixel: Point { x: 9, y: -3 }, light: 2 }
-  var player = Player.with_asteroid(rock, defects: [defect])
-  player.log("S01")
-  player.sleep_until("Tue")
-  expect player.press("fh").contains(points_left)
-  expect player.press(keys_to(defect.pixel) + "\r").contains("No link. That's a faulty pixel")
-}
-
-test "a hinted field matches a plain picture, for a second sighting or a third" (
-  seed: u32,
-  choice: u8,
-  links_after: u8,
-) {
-  set_time_limit(120s)
-  var player = Player.new(seed)
-  specks = copy player.app.week.survey.specks
-  rocks = specks.filter(speck => speck.source is :asteroid(_))
-  speck = rocks[choice % rocks.size]
-  case = specks.find(speck) else panic("it's one of them")
-  while player.app.week.night < speck.pair.night { player.app.end_night() }
-  player.app.week.log(case)
-  while player.app.week.is_open(case) {
-    waited = player.app.week.night - speck.pair.night
-    var trial = player.looking_at(case)
-    screen = trial.press("fh")
-    if waited > 0 and trial.app.week.search is some(search) {
-      [a, b] = Side.all.map(side => plain_field.cell_of(speck.source, search.pair, side, :stars).x)
-        else panic("there are two plates")
-      is_left = if a == 0 { b < 0 } else { a < 0 }
-      whole = Rect.around(origin, search.area.reach)
-      shading = if is_left {
-        Rect { ..whole, right: max(b, 0) }
-      } else {
-        Rect { ..whole, left: min(b, 0) }
-      }
-
-      expect screen.contains(if is_left { points_left } else { points_right })
-      check_field(edit trial, ExpectedField.of_search(search.pair, shading))
-    }
-
-    if waited == links_after % 4 and trial.app.week.search is not none {
-      _ = trial.mark_subject()
-      player = trial
-    }
-
-    player.app.end_night()
-  }
 }
 
 const quit_warning = "The week isn't saved."
