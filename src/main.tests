@@ -12,6 +12,9 @@ with Env = FakeEnv.new(),
   Stdout, Console = FakeStdout.new(),
   Terminal = FakeTerminal.new()
 
+// The keys that end all seven nights.
+const end_week: Text = "ny".repeat(7)
+
 test "q quits, and the terminal is put back" {
   // If the q were lost, the program would rightly keep running.
   run_as_written()
@@ -53,12 +56,21 @@ test "the possible score is printed only once the week is over" {
   (keys, points) = each(
     ("qy", "0 points"),
     ("pqy", "0 points"),
-    ("ny".repeat(7) + "q", "0 points of a possible 159"),
-    ("ny".repeat(7) + "pq", "0 points of a possible 159"),
+    (end_week + "q", "0 points of a possible 159"),
+    (end_week + "pq", "0 points of a possible 159"),
   )
   Stdin.after(1s, "\r{keys}")
   expect main() == 0
   expect Stdout.out.ends_with("0 discoveries and {points}, with --seed 58\n")
+}
+
+test "the week after the largest seed's is seed 0's" {
+  run_as_written()
+  Env.arguments = ["--seed", "4294967295"]
+  Stdin.after(1s, "\r{end_week}")
+  Stdin.after(2s, "rqy")
+  expect main() == 0 and Stdout.out.contains("of a possible 140")
+  expect Stdout.out.ends_with("0 discoveries and 0 points, with --seed 0\n")
 }
 
 test "a seed that's out of range is refused" {

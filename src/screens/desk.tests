@@ -1,7 +1,9 @@
 // The desk: its header, the logbook's deadlines, and ending a night.
 import ../app { App, case_name }
 import ../geometry { Point }
-import ./player { Player, left }
+import ../pages
+import ./player { Player, down, escape, keys_to, left, up }
+import ./reading { has_rows, message_on }
 
 test "the header shows the forecast, and counts down every night's exposures" {
   var player = Player.new(1)
@@ -40,6 +42,34 @@ test "the logbook shows a trail's deadline and search area, until it goes cold" 
   player.sleep_until("Tue")  // It's overcast, so n doesn't ask.
   expect player.press("n").contains("S01 ●○○ main belt  tonight!")
   expect player.end_night().contains("Gone cold: S01.")
+}
+
+test "a linked case's details give its nights, and its search area until it would go cold" {
+  var player = Player.new(1)
+  _ = player.search_for("S01")
+  monday = player.press("\r")
+  expect monday.contains("Seen      Mon, Mon")
+  expect has_rows(monday, "tonight  linked", "tomorrow 27 × 9")
+  player.sleep_until("Wed")
+  player.select("S01")
+  expect has_rows(player.screen(), "tonight  45 × 13", "tomorrow cold")
+
+  _ = player.search_for("S01")
+  _ = player.press(keys_to(Point { x: 16, y: 4 }) + "\r\r")
+  report = player.end_week()
+  expect report.contains("1 discovery and 10 points of a possible 142")
+  expect report.contains("That's more than I found in my first week. Don't repeat that.")
+}
+
+test "a logged variable star has no motion, and can still be discarded for its point" {
+  var player = Player.new(1)
+  player.log("S04")
+  player.select("S04")
+  expect player.selected_row() == "S04 ●○○ no motion  by Thu"
+  expect has_rows(player.screen(), "A to B    no motion", "If real   15 points")
+  _ = player.press("dqy")
+  expect player.session.has_quit()
+  expect pages.summary(player.app) == "0 discoveries and 1 point, with --seed 1"
 }
 
 const clouds_refusal = "Clouds would prevent the third sighting"
@@ -116,6 +146,17 @@ test "the clouds rule out junk just as they would an asteroid with its step" {
   expect after.contains("S04 was a faulty pixel") and after.contains("Score 1")
 }
 
+test "on Sunday, a case with one sighting is too late, and costs no exposure" {
+  var player = Player.new(1)
+  player.sleep_until("Sat")
+  player.log("S25")
+  player.sleep_until("Sun")
+  screen = player.press("f")
+  expect message_on(screen) == "That one needs two more sightings, and there's only one night left."
+  expect player.selected_name() == "S25" and player.selected_row().ends_with("too late")
+  expect screen.contains("Exposures ■■■")
+}
+
 test "ending the night asks first only if something would be lost" {
   var player = Player.new(1)
   expect player.press("ln").contains("4 specks still in the queue")
@@ -123,4 +164,32 @@ test "ending the night asks first only if something would be lost" {
   _ = player.press("n")
   expect player.app.week.night == 0
   expect player.press("dddddn").contains("Tue night is overcast")
+}
+
+test "the warning counts one speck and one exposure, and Esc goes back to the same night" {
+  var player = Player.new(1)
+  _ = player.search_for("S01")
+  expect message_on(player.press("x"))
+    == "Nothing linked. Either you missed it, or it never was an asteroid."
+  expect message_on(player.press("l")) == "That's in the logbook already."
+  for name in ["S02", "S03", "S04"] { player.log(name) }
+  before = player.screen()
+  expect has_rows(
+    player.press("n"),
+    "You'll lose 1 speck still in the queue and 1 ",
+    "│  unused exposure. ",
+  )
+  expect player.press(escape) == before and player.app.week.night == 0
+}
+
+test "with no open cases, the desk's keys do nothing, and n doesn't ask" {
+  var player = Player.new(1)
+  empty = player.press("d".repeat(5))
+  expect empty.contains("No open cases. Press n to end the night.") and empty.contains("Score 3\n")
+  before = copy player.app
+  for key in ["d", "l", "f", up, down] {
+    expect player.press(key) == empty and player.app == before
+  }
+
+  expect player.press("n").contains("Exposures none") and player.app.week.night == 1
 }

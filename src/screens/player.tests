@@ -16,7 +16,9 @@ pub const down = "\x1b[B"
 pub const right = "\x1b[C"
 pub const left = "\x1b[D"
 pub const escape = "\x1b"
+pub const shift_down = "\x1b[1;2B"
 pub const shift_right = "\x1b[1;2C"
+pub const shift_left = "\x1b[1;2D"
 
 // The keys that take the cursor from the middle of the field to this cell.
 pub fn keys_to(cell: Point) -> Text {

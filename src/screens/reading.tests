@@ -62,3 +62,10 @@ pub fn message_on(screen: Str) -> Text { screen.lines()[21..23].join(" ").trim()
 pub fn answers(screen: Str) -> List<Str> {
   ["an asteroid", "a faulty pixel", "a variable star"].filter(words => screen.contains(words))
 }
+
+// Whether the screen shows `first` on one row, and `second` on the next.
+pub fn has_rows(screen: Str, first: Str, second: Str) -> Bool {
+  lines = screen.lines()
+  row = lines.find_where(line => line.contains(first)) else return false
+  lines.get(row + 1) is some(next) and next.contains(second)
+}

@@ -7,8 +7,8 @@ import ../geometry { Point, origin }
 import ../plain_field
 import ../sky { Star }
 import ../view { blink_period }
-import ./player { Player, keys_to, shift_right, up }
-import ./reading { cells_between, cells_where, shown_at }
+import ./player { Player, keys_to, shift_down, shift_left, shift_right, up }
+import ./reading { cells_between, cells_where, check_highlight, has_rows, message_on, shown_at }
 
 test "a search shows the step to look for, and giving up leaves the exposure spent" {
   var player = Player.new(1)
@@ -41,6 +41,19 @@ test "the cursor stops at the edge of the field" {
   expect player.focus() == Point { x: 4, y: -1 }
   _ = player.press(shift_right.repeat(9) + up.repeat(20))
   expect player.focus() == Point { x: 24, y: -8 }
+}
+
+test "Shift moves the cursor four cells, as far as the corner, and giving up earns no answer" {
+  var player = Player.new(1)
+  _ = player.search_for("S01")
+  _ = player.press(shift_left + shift_down)
+  check_highlight(player.frame(), Point { x: -4, y: 4 })
+  _ = player.press(shift_left.repeat(6) + shift_down.repeat(2))
+  check_highlight(player.frame(), Point { x: -24, y: 8 })
+  screen = player.press("xp")
+  expect has_rows(screen, "│No answer until this case ", "│is closed. ")
+  expect message_on(screen)
+    == "Here is every pair taken so far. Looking costs nothing. Esc or p goes back."
 }
 
 test "the cursor is drawn where it is, and each search starts afresh" {
