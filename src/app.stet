@@ -69,14 +69,14 @@ pub fn App.slide(self) -> Slide? {
       and slide.pair == search.pair
       and slide.is_follow_up
       and slide.focus == :cursor(@cursor)
-      and slide.area == (@week.hint()?.area else Rect.around(origin, reach))
+      and slide.shading == (@week.hint()?.cells else Rect.around(origin, reach))
       and reach.is_within(field.reach)
   }
 
   // With the stars held still, a real asteroid is in the shading on both plates.
   claim if @week.search is some(search) and result is some(slide) {
     if @week.trails[search.case].subject() is :asteroid(rock) {
-      slide.pair.shows_within(rock, slide.area)
+      slide.pair.shows_within(rock, slide.shading)
     }
   }
 
@@ -91,7 +91,7 @@ pub fn App.slide(self) -> Slide? {
 
   if @week.search is some(search) {
     whole = Slide.of_follow_up(case_name(search.case), search, :cursor(@cursor))
-    return Slide { ..whole, area: @week.hint()?.area else whole.area }
+    return Slide { ..whole, shading: @week.hint()?.cells else whole.shading }
   }
 
   case = try @selected_case()

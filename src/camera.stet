@@ -54,6 +54,11 @@ pub fn Pair.place_shown(self, side: Side, alignment: Alignment, cell: Point) -> 
   }
 }
 
+// The cells of the field that show this area of the sky, with the stars held still.
+pub fn Pair.cells_showing(self, area: Area) -> Rect {
+  Rect.around(area.center.minus(@center), area.reach)
+}
+
 // Anything that can put a speck on a plate.
 pub type Source = asteroid(Asteroid) | star(Star) | defect(Defect)
 

@@ -12,11 +12,11 @@ pub const width = field.width() + 2
 pub const height = field.height() + 2
 
 const night_sky = Color.numbered(16)
-const area_tint = Color.numbered(17)
+const shading_tint = Color.numbered(17)
 const speck_tint = Color.numbered(25)
-const area_color: u8 = 39
+const corner_color: u8 = 39
 const border_style = Style { color: :numbered(67), background: night_sky }
-const pointer_style = Style { color: :numbered(area_color), background: night_sky }
+const pointer_style = Style { color: :numbered(corner_color), background: night_sky }
 const cursor_style = Style { color: :numbered(214), background: night_sky, reverse: true }
 const label_style = Style { color: :numbered(252), background: night_sky }
 
@@ -41,20 +41,25 @@ pub fn Comparator.switch_alignment(edit self) {
 // but an object's highlight goes wherever the object does.
 pub type Focus = nothing | cursor(Point) | cell(Point) | object(Source)
 
-// What to put in the comparator, in the field's cells. `area` is what the first plate shades.
-pub data Slide { title: Text, pair: Pair, area: Rect, focus: Focus, is_follow_up: Bool = false }
+// What to put in the comparator, in the field's cells. `shading` is as the first plate has it.
+pub data Slide { title: Text, pair: Pair, shading: Rect, focus: Focus, is_follow_up: Bool = false }
 
 // A speck, highlighted and with a box around it.
 pub fn Slide.of_speck(name: Str, speck: Speck) -> Slide {
   cell = speck.place().minus(speck.pair.center)
-  area = Rect.around(cell, top_speed)
-  Slide { title: name, pair: speck.pair, area, focus: :cell(cell) }
+  shading = Rect.around(cell, top_speed)
+  Slide { title: name, pair: speck.pair, shading, focus: :cell(cell) }
 }
 
 // A follow-up exposure, with its search area shaded.
 pub fn Slide.of_follow_up(name: Str, search: Search, focus: Focus) -> Slide {
-  area = Rect.around(origin, search.area.reach)
-  Slide { title: "{name} follow-up", pair: search.pair, area, focus, is_follow_up: true }
+  Slide {
+    title: "{name} follow-up",
+    pair: search.pair,
+    shading: search.cells,
+    focus,
+    is_follow_up: true,
+  }
 }
 
 // The cell that's picked out in this view of a slide.
@@ -76,17 +81,17 @@ pub fn Comparator.focus(self, slide: Slide) -> Point? {
   }
 }
 
-// The cells that are shaded in this view of a slide. A follow-up's area belongs to the sky, so it
-// shifts with the stars. The box around a speck stays put on the screen.
+// The cells that are shaded in this view of a slide. A follow-up's shading belongs to the sky, so
+// it shifts with the stars. The box around a speck stays put on the screen.
 pub fn Comparator.shading(self, slide: Slide) -> Rect {
-  if not slide.is_follow_up { return slide.area }
+  if not slide.is_follow_up { return slide.shading }
   pan = slide.pair.place_shown(@side, @alignment, origin).minus(slide.pair.center)
-  slide.area.minus(pan)
+  slide.shading.minus(pan)
 }
 
 fn Slide.style_at(self, cell: Point, color: Color, shading: Rect, focus: Point?) -> Style {
   if cell != focus {
-    Style { color, background: if shading.has(cell) { area_tint } else { night_sky } }
+    Style { color, background: if shading.has(cell) { shading_tint } else { night_sky } }
   } else if @focus is :cursor(_) {
     cursor_style
   } else {
@@ -146,7 +151,7 @@ fn Comparator.look_at(self, week: Week, slide: Slide, cell: Point) -> (Str, u8) 
 
   sources = week.sources_shown(slide.pair, @side, @alignment, cell)
   if sources.is_empty() and corner(@shading(slide), cell) is some(mark) {
-    return (mark, area_color)
+    return (mark, corner_color)
   }
 
   look(sources, slide.pair.plate(@side).time, week)
@@ -170,14 +175,14 @@ pub fn Comparator.draw(self, edit frame: Frame, week: Week, slide: Slide) {
   @draw_labels(edit frame, slide.title, slide.pair.plate(@side).time)
 }
 
-fn corner(area: Rect, cell: Point) -> Str? {
-  if cell.x != area.left and cell.x != area.right { return none }
-  if cell.y != area.top and cell.y != area.bottom { return none }
-  if cell.y == area.top {
-    return if cell.x == area.left { "┌" } else { "┐" }
+fn corner(shading: Rect, cell: Point) -> Str? {
+  if cell.x != shading.left and cell.x != shading.right { return none }
+  if cell.y != shading.top and cell.y != shading.bottom { return none }
+  if cell.y == shading.top {
+    return if cell.x == shading.left { "┌" } else { "┐" }
   }
 
-  if cell.x == area.left { "└" } else { "┘" }
+  if cell.x == shading.left { "└" } else { "┘" }
 }
 
 fn draw_border(edit frame: Frame) {

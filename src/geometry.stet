@@ -35,7 +35,8 @@ pub fn Area.points(self) -> List<Point> {
   points
 }
 
-// A rectangle that includes its edges. Unlike an Area, it needn't have a center cell.
+// A rectangle that includes its edges, such as the cells that are shaded. Unlike an Area, it
+// needn't have a center cell.
 pub data Rect { left: Int, right: Int, top: Int, bottom: Int }
 
 pub fn Rect.around(center: Point, reach: Point) -> Rect {

@@ -2,7 +2,7 @@ import ./asteroid { Asteroid }
 import ./calendar { Night, Time }
 import ./camera { Defect, Pair, StartHour }
 import ./fixtures { seen }
-import ./geometry { Point }
+import ./geometry { Point, origin }
 import ./sky { Star }
 import ./survey { Speck }
 
@@ -23,11 +23,11 @@ fn hint_for(speck: Speck, night: Night, seed: u64 = 0, hour: StartHour = 2) -> H
   trail = Trail.new(speck)
   area = trail.search_area(Time { night, hour })
   pair = Pair { night, hour, center: area.center, nudge: Point { x: 0, y: -1 } }
-  Hint.new(trail, Search { case: 0, pair, area }, seed)
+  Hint.new(trail, Search { case: 0, pair, cells: pair.cells_showing(area) }, seed)
 }
 
 fn shaded(direction: Direction, left: Int, right: Int, reach_down: Int) -> Hint {
-  Hint { direction, area: Rect { left, right, top: -reach_down, bottom: reach_down } }
+  Hint { direction, cells: Rect { left, right, top: -reach_down, bottom: reach_down } }
 }
 
 test "a hint shades from the asteroid's edge to the middle column, at full height" {

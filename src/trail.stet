@@ -1,8 +1,8 @@
 // A case: one speck from the survey, and the sightings that have been linked to it since.
-import ./asteroid { Asteroid, Family, family_for, top_speed }
+import ./asteroid { Family, family_for, top_speed }
 import ./calendar { Night, Time }
 import ./camera { Pair, Source, field }
-import ./geometry { Area, Point }
+import ./geometry { Area, Point, Rect }
 import ./survey { Speck }
 
 pub const sightings_needed = 3
@@ -136,35 +136,13 @@ pub proof fn search_area_grows(trail: Trail, earlier: Time, later: Time) {
 }
 
 // However long it's put off, a real asteroid is inside its search area on both plates.
-pub proof fn asteroid_is_in_search_area(trail: Trail, pair: Pair) {
-  require trail.subject() is :asteroid(_) and trail.latest().pair.night <= pair.night
-  claim trail.search_area(pair.start()).has(trail.subject().place_on(pair.plate(:first)))
-  claim trail.search_area(pair.start()).has(trail.subject().place_on(pair.plate(:second)))
+pub proof fn asteroid_is_in_search_area(trail: Trail, pair: Pair, cells: Rect) {
+  require trail.latest().pair.night <= pair.night
+  require cells == pair.cells_showing(trail.search_area(pair.start()))
+  claim if trail.subject() is :asteroid(rock) { pair.shows_within(rock, cells) }
 
   if trail.subject() is :asteroid(rock) {
     nights = pair.night - trail.latest().pair.night
-    prove rock.veer.times(nights).is_within(family_for(rock.motion).spread.times(nights))
-  }
-}
-
-// This works out the asteroid's place by itself, in arithmetic that can't overflow.
-pub spec fn is_in_area(rock: Asteroid, area: Area, night: Int, hour: Int) -> Bool {
-  hours = 24 * night + hour
-  x = rock.start.x + rock.motion.x * hours + rock.veer.x * night - area.center.x
-  y = rock.start.y + rock.motion.y * hours + rock.veer.y * night - area.center.y
-  -area.reach.x <= x <= area.reach.x and -area.reach.y <= y <= area.reach.y
-}
-
-// This is `asteroid_is_in_search_area`, in the form that a claim on a type needs.
-pub proof fn area_holds_asteroid(trail: Trail, time: Time, area: Area) {
-  require trail.latest().pair.night <= time.night and area == trail.search_area(time)
-  claim if trail.subject() is :asteroid(rock) {
-    is_in_area(rock, area, time.night, time.hour)
-      and is_in_area(rock, area, time.night, time.hour + 1)
-  }
-
-  if trail.subject() is :asteroid(rock) {
-    nights = time.night - trail.latest().pair.night
     prove rock.veer.times(nights).is_within(family_for(rock.motion).spread.times(nights))
   }
 }

@@ -1,10 +1,10 @@
 // The rules of the game: one week of nights, and what the player may do in it.
 import ./calendar { Night, Time, first_follow_up_hour, night_count }
 import ./camera { Alignment, Defect, Pair, Plate, Side, Source, field, hides_jump }
-import ./geometry { Area, Point, origin }
+import ./geometry { Point, Rect, origin }
 import ./hint { Hint }
 import ./survey { Speck, Survey, has_clear_path }
-import ./trail { Trail, area_holds_asteroid, can_wait, is_in_area, longest_wait }
+import ./trail { Trail, asteroid_is_in_search_area, can_wait, longest_wait }
 
 // What the player gets for rightly discarding a faulty pixel or a variable star.
 pub const discard_points = 1
@@ -24,8 +24,8 @@ pub table Refusal | message: Str {
   no_hints        | "You have no hints left this week."
 }
 
-// A follow-up exposure of a case, and the area of the sky that the player searches in it.
-pub data Search { case: Size, pair: Pair, area: Area }
+// A follow-up exposure of a case, and the cells of the field that show its search area.
+pub data Search { case: Size, pair: Pair, cells: Rect }
 
 // What came of marking a cell.
 pub type Verdict = empty_sky | linked | wrong(Source)
@@ -95,15 +95,13 @@ pub type Week {
   // field.
   claim if @search is some(search) {
     search.case < @trails.size
-      and search.area.reach == @trails[search.case].reach(@night)
-      and search.area.center == search.pair.center
-      and search.area.reach.is_within(field.reach)
+      and search.cells == Rect.around(origin, @trails[search.case].reach(@night))
+      and @trails[search.case].reach(@night).is_within(field.reach)
   }
   // The asteroid is in that area on both plates.
   claim if @search is some(search) and search.case < @trails.size {
     if @trails[search.case].subject() is :asteroid(rock) {
-      is_in_area(rock, search.area, @night, search.pair.hour)
-        and is_in_area(rock, search.area, @night, search.pair.hour + 1)
+      search.pair.shows_within(rock, search.cells)
     }
   }
   // A week has two hints at most, and none is ever handed back or replaced.
@@ -118,7 +116,7 @@ pub type Week {
   claim if @search is some(search) and search.case < @trails.size {
     if @hints.get(@exposures.size - 1) is some(given)
         and @trails[search.case].subject() is :asteroid(rock) {
-      search.pair.shows_within(rock, given.area)
+      search.pair.shows_within(rock, given.cells)
     }
   }
   // No other asteroid gets in the way of one that's a case.
@@ -253,12 +251,12 @@ pub fn Week.follow_up(edit self, case: Size) {
   // No earlier hint carries over to it.
   claim if succeeds { @hint() is none }
 
-  // The whole search area is in the field.
-  claim if succeeds {
-    @search is some(search)
-      and search.area == (old @trails)[case].search_area(search.pair.start())
-      and search.area.center == search.pair.center
-      and search.area.reach.is_within(field.reach)
+  // It's centered on the search area, all of which is in the field.
+  claim if succeeds and @search is some(search) {
+    area = (old @trails)[case].search_area(search.pair.start())
+    search.pair.center == area.center
+      and search.cells == Rect.around(origin, area.reach)
+      and area.reach.is_within(field.reach)
   }
 
   // What's being looked for can't keep to one pixel, as a faulty pixel would.
@@ -293,9 +291,9 @@ pub fn Week.follow_up(edit self, case: Size) {
   area = @trails[case].search_area(time)
   plate = Plate { time, center: area.center }
   pair = @survey.camera.take_pair(u8(@night + hour), @trails[case].motion(), @survey.sky, plate)
-  proof area_holds_asteroid(@trails[case], time, area)
+  search = Search { case, pair, cells: pair.cells_showing(area) }
+  proof asteroid_is_in_search_area(@trails[case], pair, search.cells)
   @trails[case].log()
-  search = Search { case, pair, area }
   @exposures.push(search)
   @search = search
 }

@@ -142,8 +142,9 @@ test "the week remembers each exposure's case, and the area that it had that nig
   week.follow_up(tuesday_case)
   week.give_up_search()
   find_again(edit week, rock_case)
-  expect week.exposures.map(taken => (taken.case, taken.pair.start().label(), taken.area.width()))
-    == [(rock_case, "Mon 23:00", 9), (tuesday_case, "Tue 23:00", 9), (rock_case, "Tue 00:00", 27)]
+  expect week.exposures.map(
+    taken => (taken.case, taken.pair.start().label(), taken.cells.right - taken.cells.left + 1)
+  ) == [(rock_case, "Mon 23:00", 9), (tuesday_case, "Tue 23:00", 9), (rock_case, "Tue 00:00", 27)]
 }
 
 test "nothing else can be done to a case during a search" {

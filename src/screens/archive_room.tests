@@ -2,7 +2,7 @@
 import random { Rng }
 import ../app { case_name }
 import ../camera { Source }
-import ../geometry { Point, Rect, origin }
+import ../geometry { Point }
 import ../plain_field
 import ../view { blink_period }
 import ./expected_field { ExpectedField, Highlight, check_field }
@@ -226,7 +226,7 @@ fn Player.play_night(edit self, edit diary: List<DiaryNote>, edit rng: Rng) {
     }
 
     week.give_up_search()
-    searched = ExpectedField.of_search(search.pair, Rect.around(origin, search.area.reach))
+    searched = ExpectedField.of_search(search.pair, search.cells)
     unanswered = ExpectedField { ..searched, highlight: :nothing }
     diary.push(DiaryNote { case, unanswered, outcome })
   }

@@ -176,7 +176,7 @@ test "a hinted field matches a plain picture, for a second sighting or a third" 
       [a, b] = Side.all.map(side => plain_field.cell_of(speck.source, search.pair, side, :stars).x)
         else panic("there are two plates")
       is_left = if a == 0 { b < 0 } else { a < 0 }
-      whole = Rect.around(origin, search.area.reach)
+      whole = search.cells
       shading = if is_left {
         Rect { ..whole, right: max(b, 0) }
       } else {
