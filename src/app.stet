@@ -63,25 +63,25 @@ pub fn App.selected_case(self) -> Size? { @week.open_cases().get(@selected) }
 pub fn App.slide(self) -> Slide? {
   // A search shows its own exposure and the cursor, and shades all of tonight's search area until
   // it has had a hint.
-  claim if @week.search is some(search) {
+  claim if @week.search() is some(search) {
     reach = @week.trails[search.case].reach(@week.night)
     result is some(slide)
       and slide.pair == search.pair
       and slide.is_follow_up
       and slide.focus == :cursor(@cursor)
-      and slide.shading == (@week.hint()?.cells else Rect.around(origin, reach))
+      and slide.shading == (search.hint?.cells else Rect.around(origin, reach))
       and reach.is_within(field.reach)
   }
 
   // With the stars held still, a real asteroid is in the shading on both plates.
-  claim if @week.search is some(search) and result is some(slide) {
+  claim if @week.search() is some(search) and result is some(slide) {
     if @week.trails[search.case].subject() is :asteroid(rock) {
       slide.pair.shows_within(rock, slide.shading)
     }
   }
 
   // Whichever plate is up, and whichever is held still, the cell that shows it is shaded.
-  claim if @week.search is some(search) and result is some(slide) {
+  claim if @week.search() is some(search) and result is some(slide) {
     if @week.trails[search.case].subject() is :asteroid(rock) {
       place = rock.place_at(search.pair.plate(@comparator.side).time)
       middle = search.pair.place_shown(@comparator.side, @comparator.alignment, origin)
@@ -89,9 +89,9 @@ pub fn App.slide(self) -> Slide? {
     }
   }
 
-  if @week.search is some(search) {
+  if @week.search() is some(search) {
     whole = Slide.of_follow_up(case_name(search.case), search, :cursor(@cursor))
-    return Slide { ..whole, shading: @week.hint()?.cells else whole.shading }
+    return Slide { ..whole, shading: search.shading() }
   }
 
   case = try @selected_case()
@@ -114,7 +114,7 @@ pub fn App.move_selection(edit self, step: Int) { @select(@selected + step) }
 pub fn App.open_archive(edit self) {
   claim identical(self, App { ..old self, archive: @archive })
 
-  if @week.search is none { @archive = Archive.new(@week, @selected_case(), @comparator) }
+  if @week.search() is none { @archive = Archive.new(@week, @selected_case(), @comparator) }
 }
 
 pub fn App.log(edit self) {
@@ -164,7 +164,7 @@ pub fn App.ask_for_hint(edit self) {
   // The cursor, the plate, what's held still and the blinking all stay as they were.
   claim identical(self, App { ..old self, week: @week, notice: @notice })
 
-  if @week.search is none { return }
+  if @week.search() is none { return }
   hint = @week.take_hint() catch refusal { return @say(:bad, refusal.message) }
   @say(:plain, "Your supervisor points to the {hint.direction.name}.")
 }
@@ -172,13 +172,13 @@ pub fn App.ask_for_hint(edit self) {
 pub fn App.mark(edit self) {
   // It links a sighting exactly when the asteroid shows under the cursor, with the plates aligned
   // as the player has them.
-  claim if old @week.search is some(search) {
+  claim if (old @week).search() is some(search) {
     is_right = (old @week).is_target_at(search, old @comparator.alignment, old @cursor)
     @week.trails[search.case].sightings.size
       == (old @week).trails[search.case].sightings.size + if is_right { 1 } else { 0 }
   }
 
-  case = @week.search?.case else return
+  case = @week.search()?.case else return
   match @week.mark(@comparator.side, @comparator.alignment, @cursor) {
     :empty_sky => return @say(:plain, "That's empty sky, on both plates. Keep looking.")
     :linked => @announce_link(case)

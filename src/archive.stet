@@ -2,7 +2,8 @@
 import ./app { case_name }
 import ./camera { Source }
 import ./comparator { Comparator, Focus, Slide }
-import ./week { Search, Week }
+import ./search { Search }
+import ./week { Week }
 
 // A wrong mark and giving up are both misses.
 pub type Outcome = queue | linked | missed

@@ -4,8 +4,9 @@ import ./asteroid { top_speed }
 import ./calendar { Time }
 import ./camera { Alignment, Pair, Side, Source, field }
 import ./geometry { Point, Rect, origin }
+import ./search { Search }
 import ./survey { Speck }
-import ./week { Search, Week }
+import ./week { Week }
 
 // The field and its border.
 pub const width = field.width() + 2

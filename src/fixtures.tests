@@ -3,10 +3,11 @@ import ./asteroid { Asteroid }
 import ./calendar { Night }
 import ./camera { Alignment, Camera, Defect, Pair, Side, Source, StartHour }
 import ./geometry { Point, origin }
+import ./search { Search }
 import ./sky { Sky }
 import ./survey { Speck, Survey }
 import ./weather { Forecast }
-import ./week { Search, Week }
+import ./week { Week }
 
 // A speck on plates that are centered on the origin. By default, it's in Monday's queue.
 pub fn seen(
@@ -40,7 +41,7 @@ pub fn week_of(
   Week.new(Survey { sky, camera, forecast, specks })
 }
 
-pub fn current_search(week: Week) -> Search { week.search else panic("there's no search") }
+pub fn current_search(week: Week) -> Search { week.search() else panic("there's no search") }
 
 // The cell at which the search under way shows this source.
 pub fn cell_in_search(

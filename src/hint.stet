@@ -1,8 +1,8 @@
 // Which way the supervisor points in a search, and what that leaves shaded.
 import random
 import ./geometry { Rect }
+import ./search { Search }
 import ./trail { Trail }
-import ./week { Search }
 
 pub type Direction = left | right
 

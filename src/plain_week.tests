@@ -146,10 +146,10 @@ fn play_move(edit week: Week, edit model: Model, edit rng: Rng) {
     else => expect refusal_of(() => week.follow_up(index)) == model.follow_up(index)
   }
 
-  search = week.search else return
+  search = week.search() else return
   for _ in 0..rng.below(3) {
     expect refusal_of(() => { _ = week.take_hint() }) == model.take_hint(index)
-    expect (week.hint() is not none) == model.is_search_hinted
+    expect (week.search()?.hint is not none) == model.is_search_hinted
   }
 
   if rng.chance(0.2) { return week.give_up_search() }

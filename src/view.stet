@@ -101,7 +101,7 @@ fn observatory(edit app: App) {
     })
 
     ui.column(width: :fill, () => {
-      if app.week.search is some(search) {
+      if app.week.search() is some(search) {
         panels.wanted_poster(app.week.trails[search.case])
         panels.search_help(app.week.hints_left())
       } else {
@@ -115,10 +115,10 @@ fn observatory(edit app: App) {
     ui.text(app.notice.text, style: tone_style(app.notice.tone))
   })
 
-  if app.week.search is none { desk_keys(edit app) } else { search_keys(edit app) }
+  if app.week.search() is none { desk_keys(edit app) } else { search_keys(edit app) }
 
   // The desk's key line has no room for the space bar.
-  comparator_keys(edit app.comparator, lists_flip: app.week.search is not none)
+  comparator_keys(edit app.comparator, lists_flip: app.week.search() is not none)
   help_and_quit(edit app)
 }
 

@@ -3,8 +3,10 @@ import ./calendar { Night, Time, first_follow_up_hour, night_count }
 import ./camera { Alignment, Defect, Pair, Plate, Side, Source, field, hides_jump }
 import ./geometry { Point, Rect, origin }
 import ./hint { Hint }
+import ./outlook { Outlook }
+import ./search { Search }
 import ./survey { Speck, Survey, has_clear_path }
-import ./trail { Trail, asteroid_is_in_search_area, can_wait, longest_wait }
+import ./trail { Trail, asteroid_is_in_search_area }
 
 // What the player gets for rightly discarding a faulty pixel or a variable star.
 pub const discard_points = 1
@@ -24,11 +26,10 @@ pub table Refusal | message: Str {
   no_hints        | "You have no hints left this week."
 }
 
-// A follow-up exposure of a case, and the cells of the field that show its search area.
-pub data Search { case: Size, pair: Pair, cells: Rect }
-
 // What came of marking a cell.
 pub type Verdict = empty_sky | linked | wrong(Source)
+
+spec fn hint_count(exposures: [Search]) -> Int { exposures.count(taken => taken.hint is not none) }
 
 // A case is known by its position in `trails`.
 pub type Week {
@@ -38,21 +39,23 @@ pub type Week {
   pub readonly is_over: Bool = false,
   // Every follow-up exposure of the week, from first to last.
   pub readonly exposures: List<Search> = [],
-  // The one that the player is looking through.
-  pub readonly search: Search? = none,
-  // The hints that have been given, by their search's position in `exposures`.
-  pub readonly hints: Map<Int, Hint> = Map(),
+  // Whether the player is still looking through the last of them.
+  is_searching: Bool = false,
   // The faulty pixels that the player has identified.
   pub readonly known_defects: List<Defect> = [],
 }
   // Nothing that the player does changes the sky, the camera or the weather.
   claim every method { @survey == old @survey }
-  // A night that has ended never comes back, and a spent exposure is never refunded or booked to
-  // another night.
+  // A night that has ended never comes back, and no exposure is booked to another night.
   claim every method {
     old @night <= @night
-      and (old @exposures).is_prefix_of(@exposures)
       and every i in old @exposures.size..@exposures.size { @exposures[i].pair.night == old @night }
+  }
+  // No exposure is refunded or changed. It may gain a hint, which is never handed back or replaced.
+  claim every method {
+    old @exposures.size <= @exposures.size and every i, before in old @exposures {
+      before == @exposures[i] or before == Search { ..@exposures[i], hint: none }
+    }
   }
   // No case changes what it is or loses a sighting, so a discovery is never taken away.
   claim every method {
@@ -64,6 +67,8 @@ pub type Week {
   claim every night in 0..night_count {
     @exposures.count(taken => taken.pair.night == night) <= @survey.forecast[night].allowance
   }
+  // A week has two hints at most.
+  claim hint_count(@exposures) <= 2
   // Every linked sighting was paid for with an exposure, and is of an asteroid that's in the sky.
   claim every trail in @trails {
     every i in 1..trail.sightings.size {
@@ -74,54 +79,27 @@ pub type Week {
   }
   // No exposure is linked twice: a night has no more links than exposures that are finished with.
   claim every night in 0..night_count {
-    in_use = if @search is not none and night == @night { 1 } else { 0 }
+    in_use = if @is_searching and night == @night { 1 } else { 0 }
     @trails.count(trail => trail.has_link_from(night)) + in_use
       <= @exposures.count(taken => taken.pair.night == night)
+  }
+  // The search under way is tonight's, can give its case a sighting, and is fair.
+  claim if @is_searching {
+    @exposures.last() is some(search)
+      and search.pair.night == @night
+      and search.case < @trails.size
+      and @trails[search.case].can_use(search.pair)
+      and search.is_fair(@trails[search.case])
   }
   // The cases are the survey's specks.
   claim @trails.size == @survey.specks.size
     and every case in 0..@trails.size { @trails[case].sightings[0] == @survey.specks[case] }
-  // Every case that's an asteroid is in the sky, so a follow-up can show it.
+  // A case that's an asteroid is in the sky, where a follow-up can show it, and no other asteroid
+  // gets in its way.
   claim every trail in @trails {
-    if trail.subject() is :asteroid(rock) { @survey.sky.asteroids.has(rock) }
-  }
-  claim if @search is some(search) {
-    search.case < @trails.size
-      and @trails[search.case].can_use(search.pair)
-      and @exposures.has(search)
-      and search.pair.night == @night
-  }
-  // For as long as a search lasts, its area is the trail's own, and fits in the middle of the
-  // field.
-  claim if @search is some(search) {
-    search.case < @trails.size
-      and search.cells == Rect.around(origin, @trails[search.case].reach(@night))
-      and @trails[search.case].reach(@night).is_within(field.reach)
-  }
-  // The asteroid is in that area on both plates.
-  claim if @search is some(search) and search.case < @trails.size {
-    if @trails[search.case].subject() is :asteroid(rock) {
-      search.pair.shows_within(rock, search.cells)
+    if trail.subject() is :asteroid(rock) {
+      @survey.sky.asteroids.has(rock) and has_clear_path(rock, @survey.sky.asteroids)
     }
-  }
-  // A week has two hints at most, and none is ever handed back or replaced.
-  claim @hints.size <= 2
-  claim every method {
-    every position, given in old @hints { @hints.get(position) == given }
-  }
-  // Each belongs to a search that has begun, and the search under way is the latest.
-  claim every position, _ in @hints { 0 <= position < @exposures.size }
-  claim if @search is not none { @search == @exposures.last() }
-  // A hint never leaves the asteroid unshaded, on either plate.
-  claim if @search is some(search) and search.case < @trails.size {
-    if @hints.get(@exposures.size - 1) is some(given)
-        and @trails[search.case].subject() is :asteroid(rock) {
-      search.pair.shows_within(rock, given.cells)
-    }
-  }
-  // No other asteroid gets in the way of one that's a case.
-  claim every trail in @trails {
-    if trail.subject() is :asteroid(rock) { has_clear_path(rock, @survey.sky.asteroids) }
   }
 
 pub fn Week.new(take survey: Survey) -> Week {
@@ -130,6 +108,11 @@ pub fn Week.new(take survey: Survey) -> Week {
 
   trails = survey.specks.map(speck => Trail.new(speck))
   Week { survey, trails }
+}
+
+// The exposure that the player is looking through.
+pub fn Week.search(self) -> Search? {
+  if @is_searching { @exposures.last() } else { none }
 }
 
 pub fn Week.is_open(self, case: Size) -> Bool { not @is_over and @trails[case].is_open(@night) }
@@ -146,7 +129,7 @@ pub fn Week.open_cases(self) -> List<Size> {
 }
 
 fn Week.refusal_to_handle(self, case: Size) -> Refusal? {
-  if @search is not none { :searching } else if not @is_open(case) { :closed } else { none }
+  if @is_searching { :searching } else if not @is_open(case) { :closed } else { none }
 }
 
 pub fn Week.log(edit self, case: Size) {
@@ -169,72 +152,37 @@ fn is_too_late(trail: Trail, night: Night) -> Bool {
   trail.sightings.size == 1 and night == night_count - 1
 }
 
-// Whether a trail that got its second sighting on this night would have no night for its third.
-fn Week.is_dead_end(self, trail: Trail, night: Night) -> Bool {
-  if trail.sightings.size > 1 { return false }
-  for later in night + 1..night_count {
-    if @survey.forecast[later].allowance > 0 and can_wait(trail.family(), later - night) {
-      return false
-    }
-  }
+fn Week.outlook(self) -> Outlook {
+  // The claims about deadlines call this function too, so they wouldn't notice a slip in it.
+  claim result.forecast == @survey.forecast and result.tonight == @night
+  claim result.spent == @exposures.count(taken => taken.pair.night == @night)
 
-  true
-}
-
-// Whether a follow-up on this night could lead to a discovery, for an asteroid with these sightings
-// and this step. It goes only by what the player can see.
-spec fn Week.could_discover(self, trail: Trail, step: Point, night: Night) -> Bool {
-  waited = night - trail.latest().pair.night
-  spent = if night == @night { @exposures.count(taken => taken.pair.night == @night) } else { 0 }
-  has_exposure = night >= @night and spent < @survey.forecast[night].allowance
-  has_later_night = any later in 0..night_count {
-    0 < later - night <= longest_wait(step) and @survey.forecast[later] != :overcast
-  }
-
-  can_finish = if trail.sightings.size == 1 { has_later_night } else { waited != 0 }
-  has_exposure and waited <= longest_wait(step) and can_finish
+  Outlook { forecast: @survey.forecast, tonight: @night, spent: @exposures_taken() }
 }
 
 // The last night on which a follow-up of an open case could still lead to its discovery.
 pub fn Week.last_chance(self, case: Size) -> Night? {
-  // There's a deadline exactly when a discovery is still possible, and no later night would do.
-  spec step = @trails[case].motion()
-  claim if @is_open(case) and result is some(last) { @could_discover(@trails[case], step, last) }
-  claim every night in 0..night_count {
-    if @is_open(case) and @could_discover(@trails[case], step, night) {
-      result is some(last) and night <= last
-    }
+  claim if @is_open(case) {
+    @outlook().is_deadline(@trails[case], @trails[case].motion(), result)
   }
 
-  trail = @trails[case]
-  for night in reverse @night..night_count {
-    // Every later night has been ruled out.
-    invariant every later in night..night_count {
-      not (@is_open(case) and @could_discover(trail, step, later))
-    }
-
-    left = if night == @night { @exposures_left() } else { @survey.forecast[night].allowance }
-    is_barred = trail.was_linked_on(night) or @is_dead_end(trail, night)
-    if left > 0 and trail.is_warm(night) and not is_barred { return night }
-  }
-
-  none
+  @outlook().last_chance(@trails[case])
 }
 
 pub fn Week.refusal_to_follow_up(self, case: Size) -> Refusal? {
   // An open case can be followed up exactly when that could lead to its discovery.
   claim (result is none)
-    == (@search is none
+    == (@search() is none
       and not @is_over
       and @trails[case].status(@night) is :queued | :logged
-      and @could_discover(@trails[case], @trails[case].motion(), @night))
+      and @outlook().could_discover(@trails[case], @trails[case].motion(), @night))
 
   if @refusal_to_handle(case) is some(refusal) { return refusal }
   trail = @trails[case]
   if trail.was_linked_on(@night) { return :linked_tonight }
   if is_too_late(trail, @night) { return :too_late }
   if @exposures_left() == 0 { return :no_exposures }
-  if @is_dead_end(trail, @night) { :clouded_out } else { none }
+  if @outlook().is_dead_end(trail, @night) { :clouded_out } else { none }
 }
 
 // Spends an exposure on the middle of the case's search area, and logs the case if it's new.
@@ -242,17 +190,17 @@ pub fn Week.follow_up(edit self, case: Size) {
   claim fails == ((old self).refusal_to_follow_up(case) is not none)
   claim if fails { identical(self, old self) }
   claim if succeeds {
-    @search is some(search)
+    @search() is some(search)
       and search.case == case
       and search.pair.night == @night
       and @exposures == old @exposures + [search]
   }
 
   // No earlier hint carries over to it.
-  claim if succeeds { @hint() is none }
+  claim if succeeds and @search() is some(search) { search.hint is none }
 
   // It's centered on the search area, all of which is in the field.
-  claim if succeeds and @search is some(search) {
+  claim if succeeds and @search() is some(search) {
     area = (old @trails)[case].search_area(search.pair.start())
     search.pair.center == area.center
       and search.cells == Rect.around(origin, area.reach)
@@ -260,19 +208,19 @@ pub fn Week.follow_up(edit self, case: Size) {
   }
 
   // What's being looked for can't keep to one pixel, as a faulty pixel would.
-  claim if succeeds and @search is some(search) {
+  claim if succeeds and @search() is some(search) {
     search.pair.nudge != (old @trails)[case].motion()
   }
 
   // Nor can any asteroid in the field. And a faulty pixel can't keep still, as a star would.
-  claim if succeeds and @search is some(search) {
+  claim if succeeds and @search() is some(search) {
     search.pair.nudge != origin and every rock in @survey.sky.asteroids {
       if search.pair.plate(:first).shows(rock) { search.pair.nudge != rock.motion }
     }
   }
 
   // Nor does the nudge slide anything into the cell that an asteroid leaves.
-  claim if succeeds and @search is some(search) {
+  claim if succeeds and @search() is some(search) {
     every rock in @survey.sky.asteroids {
       if search.pair.plate(:first).shows(rock) {
         @survey.camera.shows_jump(@survey.sky, search.pair, rock)
@@ -281,7 +229,7 @@ pub fn Week.follow_up(edit self, case: Size) {
   }
 
   // No other asteroid hides either end of the wanted one's jump.
-  claim if succeeds and @search is some(search) and @trails[case].subject() is :asteroid(rock) {
+  claim if succeeds and @search() is some(search) and @trails[case].subject() is :asteroid(rock) {
     every other in @survey.sky.asteroids { not hides_jump(other, rock, @night, search.pair.hour) }
   }
 
@@ -295,45 +243,47 @@ pub fn Week.follow_up(edit self, case: Size) {
   proof asteroid_is_in_search_area(@trails[case], pair, search.cells)
   @trails[case].log()
   @exposures.push(search)
-  @search = search
+  @is_searching = true
 }
 
-pub fn Week.hints_left(self) -> Int { hints_per_week - @hints.size }
-
-// The hint that the search under way has had.
-pub fn Week.hint(self) -> Hint? {
-  if @search is none { none } else { @hints.get(@exposures.size - 1) }
+pub fn Week.hints_left(self) -> Int {
+  hints_per_week - @exposures.count(taken => taken.hint is not none)
 }
 
 // Asks the supervisor which side of the search area to look in.
 pub fn Week.take_hint(edit self) -> Hint {
-  require @search is not none
+  require @search() is not none
 
   // It's refused on a case's first night, if this search has had one, or if the week has had two.
-  claim if old @search is some(search) {
+  claim if (old self).search() is some(search) {
     fails
       == (@survey.specks[search.case].pair.night == @night
-        or (old self).hint() is not none
-        or old @hints.size == 2)
+        or search.hint is not none
+        or hint_count(old @exposures) == 2)
   }
 
   claim if fails { identical(self, old self) }
-  claim if succeeds { @hint() == result and @hints.size == old @hints.size + 1 }
+  claim if succeeds {
+    @search() is some(search)
+      and search.hint == result
+      and hint_count(@exposures) == hint_count(old @exposures) + 1
+  }
 
   // It costs no exposure and no point, and changes no deadline.
-  claim identical(self, Week { ..old self, hints: @hints })
+  claim identical(self, Week { ..old self, exposures: @exposures })
+    and @exposures.size == old @exposures.size
   claim @exposures_left() == (old self).exposures_left() and @score() == (old self).score()
   claim every case in 0..@trails.size {
     if @is_open(case) { @last_chance(case) == (old self).last_chance(case) }
   }
 
-  search = @search else panic("it's required")
+  search = @search() else panic("it's required")
   trail = @trails[search.case]
   if trail.sightings[0].pair.night == @night { fail Refusal.first_night }
-  if @hint() is not none { fail Refusal.already_hinted }
+  if search.hint is not none { fail Refusal.already_hinted }
   if @hints_left() == 0 { fail Refusal.no_hints }
   given = Hint.new(trail, search, @survey.sky.seed)
-  @hints[@exposures.size - 1] = given
+  @exposures[@exposures.size - 1].hint = given
   given
 }
 
@@ -369,22 +319,22 @@ spec fn rank(source: Source) -> Int {
 // that's showing, but the plates blink, so it may be on either. Marking anything but empty sky ends
 // the search.
 pub fn Week.mark(edit self, side: Side, alignment: Alignment, cell: Point) -> Verdict {
-  require @search is not none
-  claim if old @search is some(search) {
+  require @search() is not none
+  claim if (old self).search() is some(search) {
     (result == :linked) == (old self).is_target_at(search, alignment, cell)
   }
 
-  claim if old @search is some(search) {
+  claim if (old self).search() is some(search) {
     @trails[search.case].sightings.size
       == (old @trails)[search.case].sightings.size + if result == :linked { 1 } else { 0 }
   }
 
-  claim (@search is none) == (result != :empty_sky)
+  claim (@search() is none) == (result != :empty_sky)
   claim if result == :empty_sky { identical(self, old self) }
 
   // A wrong mark names the case's own speck, or else what's on the plate that's showing. It goes by
   // the other plate only if this one's cell is empty.
-  claim if old @search is some(search) {
+  claim if (old self).search() is some(search) {
     on_a = (old self).sources_shown(search.pair, :first, alignment, cell)
     on_b = (old self).sources_shown(search.pair, :second, alignment, cell)
     subject = (old @trails)[search.case].subject()
@@ -404,7 +354,7 @@ pub fn Week.mark(edit self, side: Side, alignment: Alignment, cell: Point) -> Ve
       == ((old @known_defects).has(defect) or result == :wrong(:defect(defect)))
   }
 
-  search = @search else panic("it's required")
+  search = @search() else panic("it's required")
   sources = @sources_shown(search.pair, side, alignment, cell)
     + @sources_shown(search.pair, side.other(), alignment, cell)
   first = sources.first() else return :empty_sky
@@ -412,17 +362,17 @@ pub fn Week.mark(edit self, side: Side, alignment: Alignment, cell: Point) -> Ve
   // If the right speck lies on top of another, the player has the benefit of the doubt.
   subject = @trails[search.case].subject()
   source = if sources.has(subject) { subject } else { first }
-  @search = none
+  @is_searching = false
   if @trails[search.case].link(Speck { source, pair: search.pair }) { return :linked }
   if source is :defect(defect) { @known_defects.push_unique(defect) }
   :wrong(source)
 }
 
 // The exposure stays spent.
-pub fn Week.give_up_search(edit self) { @search = none }
+pub fn Week.give_up_search(edit self) { @is_searching = false }
 
 pub fn Week.end_night(edit self) {
-  @search = none
+  @is_searching = false
   if @night < night_count - 1 { @night += 1 } else { @is_over = true }
 }
 

@@ -108,8 +108,9 @@ test "the asteroid can be marked on either plate, in either alignment" {
 test "empty sky can be marked for free, but a wrong speck ends the search" {
   var week = small_week()
   week.follow_up(rock_case)
-  expect week.mark(:first, :stars, Point { x: 1, y: 0 }) == :empty_sky and week.search is not none
-  expect week.mark(:first, :stars, defect.pixel) == :wrong(:defect(defect)) and week.search is none
+  expect week.mark(:first, :stars, Point { x: 1, y: 0 }) == :empty_sky and week.search() is not none
+  expect week.mark(:first, :stars, defect.pixel) == :wrong(:defect(defect))
+    and week.search() is none
   expect week.exposures_left() == 1 and week.known_defects == [defect]
   find_again(edit week, rock_case)
 }
@@ -162,12 +163,14 @@ test "a hint is refused on a first night, twice in a search and three times in a
   week.end_night()
   for hints_left in [1, 0] {
     week.follow_up(rock_case)
-    expect week.hint() is none
+    expect week.search()?.hint is none
     given = week.take_hint()
     expect week.take_hint() fails :already_hinted
-    expect given.direction == :left and week.hint() == given and week.hints_left() == hints_left
+    expect given.direction == :left
+      and week.search()?.hint == given
+      and week.hints_left() == hints_left
     week.give_up_search()
-    expect week.hint() is none
+    expect week.search()?.hint is none
   }
 
   week.follow_up(tuesday_case)
@@ -409,7 +412,7 @@ fn Week.check_jump(self, pair: Pair, mover: Asteroid) {
 test "no other asteroid hides an end of the wanted one's jump, at any hour" (seed: u64) {
   for first_search in every_search(seed) {
     var week = copy first_search
-    while week.search is some(search) {
+    while week.search() is some(search) {
       week.check_ends(search)
       week.give_up_search()
       week.follow_up(search.case) catch :no_exposures {}
@@ -464,7 +467,7 @@ test "marking a passer-by ends the search, and links nothing" {
   week.follow_up(rock_case)
   expect week.mark(:first, :stars, cell_in_search(week, :asteroid(passer_by)))
     == :wrong(:asteroid(passer_by))
-  expect week.search is none and week.trails[rock_case].sightings.size == 1
+  expect week.search() is none and week.trails[rock_case].sightings.size == 1
   find_again(edit week, rock_case)
 }
 

@@ -217,7 +217,7 @@ fn Player.play_night(edit self, edit diary: List<DiaryNote>, edit rng: Rng) {
       else => week.follow_up(case) catch _ {}
     }
 
-    search = week.search else continue
+    search = week.search() else continue
     cell = plain_field.cell_of(week.survey.specks[case].source, search.pair, :first, :stars)
     outcome = if rng.chance(0.6) and week.mark(:first, :stars, cell) == :linked {
       "linked"

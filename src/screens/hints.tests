@@ -172,7 +172,7 @@ test "a hinted field matches a plain picture, for a second sighting or a third" 
     waited = player.app.week.night - speck.pair.night
     var trial = player.looking_at(case)
     screen = trial.press("fh")
-    if waited > 0 and trial.app.week.search is some(search) {
+    if waited > 0 and trial.app.week.search() is some(search) {
       [a, b] = Side.all.map(side => plain_field.cell_of(speck.source, search.pair, side, :stars).x)
         else panic("there are two plates")
       is_left = if a == 0 { b < 0 } else { a < 0 }
@@ -187,7 +187,7 @@ test "a hinted field matches a plain picture, for a second sighting or a third" 
       check_field(edit trial, ExpectedField.of_search(search.pair, shading))
     }
 
-    if waited == links_after % 4 and trial.app.week.search is not none {
+    if waited == links_after % 4 and trial.app.week.search() is not none {
       _ = trial.mark_subject()
       player = trial
     }

@@ -198,7 +198,7 @@ test "every field matches a plain picture, however long its trail waits" (seed: 
     expect trial.screen().contains(if is_too_late { "It can't be discovered." } else { size })
 
     _ = trial.press("f")
-    if trial.app.week.search is some(search) {
+    if trial.app.week.search() is some(search) {
       expect reach.x <= 24 and reach.y <= 8
       shading = Rect { left: -reach.x, right: reach.x, top: -reach.y, bottom: reach.y }
       check_field(edit trial, ExpectedField.of_search(search.pair, shading), crossed)
