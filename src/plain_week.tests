@@ -71,7 +71,7 @@ fn Model.follow_up(edit self, index: Size) -> Refusal? {
   case = @cases[index]
   if not case.is_open() { return :closed }
   if case.seen_on.size == 2 and case.last_seen() == @night { return :linked_tonight }
-  if case.seen_on.size == 1 and @night == 6 { return :too_late }
+  if case.seen_on.size == 1 and @night == 6 { return :one_night_left }
   if @exposures_left == 0 { return :no_exposures }
   nights_to_third = if @night + 1 == @overcast_night { 2 } else { 1 }
   if case.seen_on.size == 1 and nights_to_third > case.terms().1 { return :clouded_out }

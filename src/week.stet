@@ -18,7 +18,7 @@ pub table Refusal | message: Str {
   searching       | "Finish the search first."
   already_logged  | "That's in the logbook already."
   linked_tonight  | "You've linked that one tonight. Its last sighting has to be on another night."
-  too_late        | "That one needs two more sightings, and there's only one night left."
+  one_night_left  | "That one needs two more sightings, and there's only one night left."
   no_exposures    | "There are no exposures left tonight."
   clouded_out     | "Clouds would prevent the third sighting, so that one can't become a discovery."
   first_night     | "No hint on a case's first night. If it's real, it starts under the cursor."
@@ -148,10 +148,6 @@ fn Week.exposures_taken(self) -> Size { @exposures.count(taken => taken.pair.nig
 
 pub fn Week.exposures_left(self) -> Int { @survey.forecast[@night].allowance - @exposures_taken() }
 
-fn is_too_late(trail: Trail, night: Night) -> Bool {
-  trail.sightings.size == 1 and night == night_count - 1
-}
-
 fn Week.outlook(self) -> Outlook {
   // The claims about deadlines call this function too, so they wouldn't notice a slip in it.
   claim result.forecast == @survey.forecast and result.tonight == @night
@@ -180,9 +176,12 @@ pub fn Week.refusal_to_follow_up(self, case: Size) -> Refusal? {
   if @refusal_to_handle(case) is some(refusal) { return refusal }
   trail = @trails[case]
   if trail.was_linked_on(@night) { return :linked_tonight }
-  if is_too_late(trail, @night) { return :too_late }
+
+  // A dead end is blamed on the end of the week, or on the clouds if there's no other reason.
+  is_dead_end = @outlook().is_dead_end(trail, @night)
+  if is_dead_end and @night == night_count - 1 { return :one_night_left }
   if @exposures_left() == 0 { return :no_exposures }
-  if @outlook().is_dead_end(trail, @night) { :clouded_out } else { none }
+  if is_dead_end { :clouded_out } else { none }
 }
 
 // Spends an exposure on the middle of the case's search area, and logs the case if it's new.

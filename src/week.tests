@@ -192,7 +192,7 @@ test "Sunday's exposures aren't wasted on a trail that can't be finished" {
   for _ in 0..5 { week.end_night() }
   week.log(0)
   week.end_night()
-  expect week.follow_up(0) fails :too_late
+  expect week.follow_up(0) fails :one_night_left
 }
 
 test "the clouds are only blamed if there's no other reason to refuse" {
