@@ -1,7 +1,7 @@
 // What the screen shows, and what each key does.
 import extra/term_ui as ui
-import extra/tui { Key, Run, Style }
-import ./app { App, Dialog, Tone, notice_columns, notice_rows }
+import extra/tui { Frame, Key, Run, Style }
+import ./app { App, Dialog, Notice, Tone, notice_columns, notice_rows }
 import ./archive { Archive }
 import ./comparator { Comparator }
 import ./geometry { Point }
@@ -92,28 +92,36 @@ fn report(edit app: App) {
   ui.key_help()
 }
 
-fn observatory(edit app: App) {
-  panels.header(app.week)
+// The layout that the desk, a search and the archive share.
+fn around_field(week: Week, notice: Notice, draw_field: fn(edit Frame), side_panels: fn()) {
+  panels.header(week)
   ui.row(height: :fixed(comparator.height), () => {
-    ui.canvas(width: :fixed(comparator.width), (edit frame) => match app.slide() {
-      some(slide) => app.comparator.draw(edit frame, app.week, slide)
-      none => comparator.draw_empty(edit frame, "No open cases. Press n to end the night.")
-    })
-
-    ui.column(width: :fill, () => {
-      if app.week.search() is some(search) {
-        panels.wanted_poster(app.week.trails[search.case])
-        panels.search_help(app.week.hints_left())
-      } else {
-        panels.case_list(app.week, app.selected)
-        if app.selected_case() is some(case) { panels.case_details(app.week, case) }
-      }
-    })
+    ui.canvas(width: :fixed(comparator.width), (edit frame) => draw_field(edit frame))
+    ui.column(width: :fill, () => side_panels())
   })
 
   ui.column(width: :fixed(notice_columns), height: :fixed(notice_rows), () => {
-    ui.text(app.notice.text, style: tone_style(app.notice.tone))
+    ui.text(notice.text, style: tone_style(notice.tone))
   })
+}
+
+// The desk, or the search that's under way.
+fn observatory(edit app: App) {
+  around_field(
+    app.week,
+    app.notice,
+    draw_field: (edit frame) => match app.slide() {
+      some(slide) => app.comparator.draw(edit frame, app.week, slide)
+      none => comparator.draw_empty(edit frame, "No open cases. Press n to end the night.")
+    },
+    side_panels: () => if app.week.search() is some(search) {
+      panels.wanted_poster(app.week.trails[search.case])
+      panels.search_help(app.week.hints_left())
+    } else {
+      panels.case_list(app.week, app.selected)
+      if app.selected_case() is some(case) { panels.case_details(app.week, case) }
+    },
+  )
 
   if app.week.search() is none { desk_keys(edit app) } else { search_keys(edit app) }
 
@@ -142,21 +150,15 @@ fn archive_room(edit app: App) {
 fn browse(week: Week, edit visit: Archive) {
   entries = archive.entries(week)
   entry = entries[visit.selected]
-  panels.header(week)
-  ui.row(height: :fixed(comparator.height), () => {
-    ui.canvas(width: :fixed(comparator.width), (edit frame) => {
-      visit.comparator.draw(edit frame, week, entry.slide)
-    })
-
-    ui.column(width: :fill, () => {
+  around_field(
+    week,
+    Notice { text: "Here is every pair taken so far. Looking costs nothing. Esc or p goes back." },
+    draw_field: (edit frame) => visit.comparator.draw(edit frame, week, entry.slide),
+    side_panels: () => {
       panels.archive_list(entries, visit.selected)
       panels.archive_details(entry)
-    })
-  })
-
-  ui.column(height: :fixed(2), () => {
-    ui.text("Here is every pair taken so far. Looking costs nothing. Esc or p goes back.")
-  })
+    },
+  )
 
   if ui.is_pressed(:up) { visit.move_selection(week, -1) }
   if ui.is_pressed(:down) { visit.move_selection(week, 1) }
