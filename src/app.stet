@@ -18,7 +18,7 @@ pub const notice_rows = 2
 // What the game last had to say.
 pub data Notice { text: Text, tone: Tone = :plain }
 
-// A box that takes every key until it's closed.
+// A box over the screen. Until it's closed, q is the only one of that screen's keys that works.
 pub type Dialog = help | discovery(case: Size) | end_night
 
 pub data App {

@@ -16,6 +16,9 @@ const unsaved_warning = "The week isn't saved."
 const columns = 80
 const rows = 24
 
+// The width of every dialog but the help, which covers the game.
+const dialog_columns = 50
+
 table tone_style(tone: Tone) -> Style {
   :plain => Style {}
   :good  => Style { color: :green, bold: true }
@@ -29,36 +32,64 @@ pub fn show(edit app: App) {
     old app.week.is_over or ui.is_pressed(key: :char('y')) returned true
   }
 
-  quit_key(edit app)
   ui.with_size((width, height) => {
     if width < columns or height < rows { return small_window(edit app) }
 
     padding = ((width - columns) / 2, (height - rows) / 2)
     ui.column(height: :fill, padding: padding, () => {
-      ui.column(width: :fixed(columns), height: :fixed(rows), () => {
-        if app.archive is not none {
-          archive_room(edit app)
-        } else if app.week.is_over {
-          report(edit app)
-        } else {
-          observatory(edit app)
-        }
-      })
+      ui.column(width: :fixed(columns), height: :fixed(rows), () => game(edit app))
     })
   })
 }
 
-// Takes q ahead of every screen and dialog, so that it works the same in all of them.
-fn quit_key(edit app: App) {
-  ui.intercept_keys(event => {
-    if event is not :key(:char('q'), :plain) { return false }
-    if app.week.is_over { ui.quit() } else { app.is_quitting = true }
-    true
-  })
+// The screen that the player is on, and then its key line or the dialog that's over it.
+fn game(edit app: App) {
+  // No key in the archive changes the week, or the place that the player goes back to. "End the
+  // night?" is left out, since only the desk asks it, and p doesn't work until it's answered.
+  claim if old app.archive is not none and old app.dialog != :end_night {
+    identical(app, App {
+      ..old app,
+      archive: app.archive,
+      dialog: app.dialog,
+      is_quitting: app.is_quitting,
+    })
+  }
+
+  // Which screen this is, and what q does, go by the week as it was before the key.
+  is_over = app.week.is_over
+  if app.archive is not none {
+    archive_room(edit app)
+  } else if is_over {
+    report(edit app)
+  } else {
+    observatory(edit app)
+  }
+
+  if app.is_quitting {
+    ui.dialog("quit", "Quit?", width: :fixed(dialog_columns), () => {
+      warn(unsaved_warning)
+      quit_keys(edit app, is_over)
+      ui.key_help()
+    })
+  } else if app.dialog is some(dialog) {
+    show_dialog(edit app, dialog, is_over)
+  } else {
+    quit_keys(edit app, is_over, help: "quit")
+    ui.key_help()
+  }
 }
 
-// Puts q in the key line. It's `quit_key` that handles it.
-fn list_quit_key() { _ = ui.is_pressed(:char('q'), help: "quit") }
+// Handles q, and then the answer to "Quit?". Only a dialog's own keys work while it's open, so each
+// `ui.dialog` has to call this too.
+fn quit_keys(edit app: App, is_over: Bool, help: Str = "") {
+  if app.is_quitting {
+    is_yes = yes_or_no() else return
+    app.is_quitting = false
+    if is_yes { ui.quit() }
+  } else if ui.is_pressed(:char('q'), help: help) {
+    if is_over { ui.quit() } else { app.is_quitting = true }
+  }
+}
 
 fn small_window(edit app: App) {
   // No key changes the week, or the screen that comes back with the window.
@@ -66,10 +97,11 @@ fn small_window(edit app: App) {
 
   if app.is_quitting {
     squeezed_text("{unsaved_warning} Quit? y or n")
-    answer_quit(edit app)
   } else {
     ui.text("Please make the terminal at least {columns} by {rows}, or press q to quit.")
   }
+
+  quit_keys(edit app, app.week.is_over)
 }
 
 // Shows as much as fits. Unlike `ui.text`, it fills its last row, and spends no cell on an
@@ -88,8 +120,6 @@ fn report(edit app: App) {
   if ui.is_pressed(:char('p'), help: "archive") { app.open_archive() }
   if ui.is_pressed(:char('s'), help: "same week again") { app.restart_week() }
   if ui.is_pressed(:char('r'), help: "play another week") { app.start_next_week() }
-  list_quit_key()
-  ui.key_help()
 }
 
 // The layout that the desk, a search and the archive share.
@@ -127,24 +157,13 @@ fn observatory(edit app: App) {
 
   // The desk's key line has no room for the space bar.
   comparator_keys(edit app.comparator, lists_flip: app.week.search() is not none)
-  help_and_quit(edit app)
+  help_key(edit app)
 }
 
 fn archive_room(edit app: App) {
-  // No key in the archive changes the week, or the place that the player goes back to. "End the
-  // night?" is left out, since only the desk asks it, and p doesn't work until it's answered.
-  claim if old app.dialog != :end_night {
-    identical(app, App {
-      ..old app,
-      archive: app.archive,
-      dialog: app.dialog,
-      is_quitting: app.is_quitting,
-    })
-  }
-
   if ui.is_pressed(:char('p'), help: "back") or ui.is_pressed(:escape) { app.archive = none }
   if edit app.archive is some(visit) { browse(app.week, edit visit) }
-  help_and_quit(edit app)
+  help_key(edit app)
 }
 
 fn browse(week: Week, edit visit: Archive) {
@@ -165,55 +184,48 @@ fn browse(week: Week, edit visit: Archive) {
   comparator_keys(edit visit.comparator)
 }
 
-// Ends a screen with its key line, or with the dialog that's open.
-fn help_and_quit(edit app: App) {
-  if ui.is_pressed(:char('?'), help: "help") { app.dialog = :help }
-  list_quit_key()
-  if app.is_quitting {
-    ui.dialog("quit", "Quit?", () => {
-      warn(unsaved_warning)
-      answer_quit(edit app)
-      ui.key_help()
-    })
-  } else if app.dialog is some(dialog) {
-    show_dialog(edit app, dialog)
-  } else {
-    ui.key_help()
-  }
+table dialog_title(dialog: Dialog) -> Str {
+  :help         => "Blink and Find It"
+  :discovery(_) => "Discovery!"
+  :end_night    => "End the night?"
 }
 
-fn show_dialog(edit app: App, dialog: Dialog) {
-  match dialog {
-    :help => ui.dialog(
-      "help",
-      "Blink and Find It",
-      width: :fixed(columns),
-      height: :fixed(rows),
-      () => {
+fn show_dialog(edit app: App, dialog: Dialog, is_over: Bool) {
+  title = dialog_title(dialog)
+  (width, height): (ui.Length, ui.Length) = if dialog == :help {
+    (:fixed(columns), :fixed(rows))
+  } else {
+    (:fixed(dialog_columns), :fit)
+  }
+
+  ui.dialog(title, title, width, height, () => {
+    match dialog {
+      :help => {
         pages.help()
         ui.spacer()
         wait_for_enter(edit app)
-      },
-    )
-    :discovery(case) => ui.dialog("discovery", "Discovery!", () => {
-      pages.discovery(app, case)
-      wait_for_enter(edit app)
-    })
-    :end_night => ui.dialog("end night", "End the night?", () => {
-      warn("You'll lose {app.losses_at_dawn().join(" and ")}.")
-      if yes_or_no() is some(is_yes) {
-        app.dialog = none
-        if is_yes { app.end_night() }
       }
+      :discovery(case) => {
+        pages.discovery(app, case)
+        wait_for_enter(edit app)
+      }
+      :end_night => confirm_end_night(edit app)
+    }
 
-      ui.key_help()
-    })
-  }
+    quit_keys(edit app, is_over)
+    ui.key_help()
+  })
 }
 
 fn wait_for_enter(edit app: App) {
   if ui.is_pressed(:enter, help: "to the telescope") or ui.is_pressed(:escape) { app.dialog = none }
-  ui.key_help()
+}
+
+fn confirm_end_night(edit app: App) {
+  warn("You'll lose {app.losses_at_dawn().join(" and ")}.")
+  is_yes = yes_or_no() else return
+  app.dialog = none
+  if is_yes { app.end_night() }
 }
 
 fn warn(warning: Str) { ui.column(padding: (1, 1), () => ui.text(warning)) }
@@ -225,10 +237,8 @@ fn yes_or_no() -> Bool? {
   if is_yes or is_no { is_yes } else { none }
 }
 
-fn answer_quit(edit app: App) {
-  is_yes = yes_or_no() else return
-  app.is_quitting = false
-  if is_yes { ui.quit() }
+fn help_key(edit app: App) {
+  if ui.is_pressed(:char('?'), help: "help") { app.dialog = :help }
 }
 
 fn desk_keys(edit app: App) {
