@@ -9,6 +9,7 @@ pub type Night = Int where 0 <= it < night_count
 pub type Hour = Int where 0 <= it <= 8
 
 // The survey has the telescope first. After that, a follow-up starts each hour, three at most.
+pub const survey_hour = 0
 pub const first_follow_up_hour = 2
 pub const last_follow_up_hour = 4
 

@@ -1,8 +1,15 @@
 // Makes up a week from a seed: the sky, the camera, the weather, and the specks that the automatic
 // survey flags at the start of each night.
+//
+// Careful: players pass seeds to each other, and all of a week's draws come from one generator.
+// Adding, removing or reordering a draw, or changing its range, gives every seed a different week.
+// That includes the draws of a try that's thrown away. The test "seeds keep their weeks" notices,
+// so if it fails, mend the code and not its fingerprint.
 import random { Rng }
 import ./asteroid { Asteroid, Family }
-import ./calendar { Night, Time, first_follow_up_hour, last_follow_up_hour, night_count }
+import ./calendar {
+  Night, Time, first_follow_up_hour, last_follow_up_hour, night_count, survey_hour,
+}
 import ./camera { Camera, Defect, Pair, Plate, Side, Source, field, hides_jump }
 import ./geometry { Point, origin }
 import ./sky { Sky }
@@ -23,8 +30,9 @@ const usual_strip_width = 5000
 // A speck's asteroids all start within this many rows of it.
 const band_reach = 2000
 
-// How near to an asteroid another one passes.
+// How near to an asteroid another one passes, and when: in the middle of the follow-ups.
 const passing_reach = Point { x: 10, y: 3 }
+const passing_hour = (first_follow_up_hour + last_follow_up_hour) / 2
 
 // Something that was seen on a pair of plates.
 pub data Speck { source: Source, pair: Pair }
@@ -34,7 +42,14 @@ pub fn Speck.place(self) -> Point { @source.place_on(@pair.plate(:first)) }
 
 pub data Survey { sky: Sky, camera: Camera, forecast: Forecast, specks: List<Speck> }
 
-type Kind = asteroid(Family) | variable | defect(Defect)
+// A kind is drawn by its position here, so the order matters.
+type Kind = asteroid | variable | defect
+
+// A speck that's been chosen for the queue, and has no place on the sky yet.
+type Unplaced = asteroid(Family) | variable | defect(Defect)
+
+// The places in one row of the sky, from column 0, where a speck may be put.
+type Strip { row: Int, width: Int }
 
 // Whether the asteroids in the queue are all in the sky, where a follow-up can find them again.
 pub spec fn Survey.flags_real_asteroids(self) -> Bool {
@@ -87,8 +102,8 @@ pub fn Survey.new(seed: u64, strip_width: Int = usual_strip_width) -> Survey {
   for night in 0..night_count - 1 {
     if forecast[night] == :overcast { continue }
     can_return = forecast[night + 1] != :overcast
-    for kind in draw_queue(edit rng, edit unused_defects, can_return) {
-      survey.add_speck(edit rng, kind, night, strip_width)
+    for unplaced in draw_queue(edit rng, edit unused_defects, can_return) {
+      survey.add_speck(edit rng, unplaced, night, strip_width)
     }
   }
 
@@ -98,6 +113,8 @@ pub fn Survey.new(seed: u64, strip_width: Int = usual_strip_width) -> Survey {
 fn draw_point(edit rng: Rng, reach: Point) -> Point {
   Point { x: rng.between(-reach.x, reach.x), y: rng.between(-reach.y, reach.y) }
 }
+
+fn Strip.draw_place(self, edit rng: Rng) -> Point { Point { x: rng.below(@width), y: @row } }
 
 // The middle pixel is sound, since that's where an asteroid falls in every follow-up that's taken
 // on the night of its first sighting.
@@ -115,13 +132,18 @@ fn draw_camera(edit rng: Rng) -> Camera {
 }
 
 // A night has two asteroids, a variable star, a faulty pixel, and one more of any kind.
-fn draw_queue(edit rng: Rng, edit unused_defects: List<Defect>, can_return: Bool) -> List<Kind> {
-  var queue = List<Kind>()
-  for roll in [0, 0, 1, 2, rng.below(3)] {
-    queue.push(match roll {
-      0 => :asteroid(draw_family(edit rng, can_return))
-      1 => :variable
-      else => :defect(unused_defects.pop() else panic("five nights use ten defects at most"))
+fn draw_queue(
+  edit rng: Rng,
+  edit unused_defects: List<Defect>,
+  can_return: Bool,
+) -> List<Unplaced> {
+  extra = Kind.all[rng.below(Kind.all.size)]
+  var queue = List<Unplaced>()
+  for kind in [Kind.asteroid, :asteroid, :variable, :defect, extra] {
+    queue.push(match kind {
+      :asteroid => :asteroid(draw_family(edit rng, can_return))
+      :variable => :variable
+      :defect => :defect(unused_defects.pop() else panic("five nights use ten defects at most"))
     })
   }
 
@@ -168,7 +190,7 @@ fn draw_passers_by(edit rng: Rng, rock: Asteroid, first_night: Night) -> List<As
 
   var passers_by = List<Asteroid>()
   for night in first_night + 1..night_count {
-    time = Time { night, hour: 3 }
+    time = Time { night, hour: passing_hour }
     place = rock.place_at(time).plus(draw_point(edit rng, passing_reach))
     family: Family = if rng.chance(0.5) { :trojan } else { :main_belt }
     other = draw_asteroid(edit rng, family, place, time)
@@ -211,8 +233,9 @@ proof fn bands_are_apart() {
   }
 }
 
-// Tries one place on the sky after another, until the speck stands clear of everything else.
-fn Survey.add_speck(edit self, edit rng: Rng, kind: Kind, night: Night, strip_width: Int) {
+// Puts a speck in the next strip of sky. Each kind tries one place after another, until the speck
+// stands clear of everything else.
+fn Survey.add_speck(edit self, edit rng: Rng, unplaced: Unplaced, night: Night, strip_width: Int) {
   claim if (old self).flags_real_asteroids() { @flags_real_asteroids() }
   claim if (old self).has_room() { @has_room() }
   claim if (old self).flags_real_asteroids() and (old self).has_room() {
@@ -222,46 +245,76 @@ fn Survey.add_speck(edit self, edit rng: Rng, kind: Kind, night: Night, strip_wi
   claim @specks.size == old @specks.size + 1 and (old @specks).is_prefix_of(@specks)
   claim @specks[@specks.size - 1].can_be_told_apart(@sky.seed, @camera)
 
-  // Very rarely, a strip has no variable star to find.
-  row = speck_spacing * @specks.size
-  width = if kind is :variable { @sky.widen_to_variable(row, strip_width) } else { strip_width }
-  loop {
-    place = Point { x: rng.below(width), y: row }
-    source: Source = match kind {
-      :asteroid(family) =>
-        :asteroid(draw_asteroid(edit rng, family, place, Time { night, hour: 0 }))
-      :defect(defect) => :defect(defect)
-      :variable => {
-        star = @sky.star_at(place) else continue
-        if star.shine is :steady(_) { continue }
-        :star(star)
-      }
-    }
-
-    var nearby = Sky { seed: @sky.seed }, motion = origin
-    if source is :asteroid(rock) {
-      nearby.asteroids = [rock] + draw_passers_by(edit rng, rock, night)
-      motion = rock.motion
-    }
-
-    pixel = if kind is :defect(defect) { defect.pixel } else { draw_point(edit rng, speck_reach) }
-    plate = Plate { time: Time { night, hour: 0 }, center: place.minus(pixel) }
-    speck = Speck { source, pair: @camera.take_pair(u8(rng.below(256)), motion, nearby, plate) }
-    prove if source is :asteroid(rock) { nearby.asteroids.has(rock) and plate.shows(rock) }
-    prove if source is :asteroid(rock) { @camera.shows_jump(nearby, speck.pair, rock) }
-    if speck.stands_clear(nearby, @camera) {
-      // This comes last, so that it has no effect on which specks a seed gives.
-      if source is :asteroid(rock) {
-        nearby.asteroids.retain(other => not gets_in_the_way(other, rock))
-      }
-
-      prove every other in nearby.asteroids { starts_near(other, place.y, band_reach) }
+  strip = Strip { row: speck_spacing * @specks.size, width: strip_width }
+  time = Time { night, hour: survey_hour }
+  match unplaced {
+    :variable => @specks.push(@place_variable(edit rng, strip, time))
+    :defect(defect) => @specks.push(@place_defect(edit rng, defect, strip, time))
+    :asteroid(family) => {
+      (speck, asteroids) = @place_asteroid(edit rng, family, strip, time)
       proof bands_are_apart()
-      @sky.asteroids.extend(nearby.asteroids)
+      @sky.asteroids.extend(asteroids)
       @specks.push(speck)
-      return
     }
   }
+}
+
+fn Survey.place_variable(self, edit rng: Rng, strip: Strip, time: Time) -> Speck {
+  claim result.source is :star(_) and result.can_be_told_apart(@sky.seed, @camera)
+
+  // Very rarely, a strip has no variable star to find.
+  widened = Strip { ..strip, width: @sky.widen_to_variable(strip.row, strip.width) }
+  stars = Sky { seed: @sky.seed }
+  loop {
+    star = stars.star_at(widened.draw_place(edit rng)) else continue
+    if star.shine is :steady(_) { continue }
+    plate = Plate { time, center: star.place.minus(draw_point(edit rng, speck_reach)) }
+    if photograph(edit rng, :star(star), stars, @camera, plate) is some(speck) { return speck }
+  }
+}
+
+fn Survey.place_defect(self, edit rng: Rng, defect: Defect, strip: Strip, time: Time) -> Speck {
+  claim result.source is :defect(_) and result.can_be_told_apart(@sky.seed, @camera)
+
+  stars = Sky { seed: @sky.seed }
+  loop {
+    plate = Plate { time, center: strip.draw_place(edit rng).minus(defect.pixel) }
+    if photograph(edit rng, :defect(defect), stars, @camera, plate) is some(speck) { return speck }
+  }
+}
+
+// Also returns the asteroids to add to the sky: the speck's own, and those that pass by it.
+fn Survey.place_asteroid(
+  self,
+  edit rng: Rng,
+  family: Family,
+  strip: Strip,
+  time: Time,
+) -> (Speck, List<Asteroid>) {
+  claim result.0.can_be_told_apart(@sky.seed, @camera)
+  claim result.0.source is :asteroid(rock) and result.1.has(rock) and has_clear_path(rock, result.1)
+  claim every rock in result.1 { starts_near(rock, strip.row, band_reach) }
+
+  loop {
+    place = strip.draw_place(edit rng)
+    rock = draw_asteroid(edit rng, family, place, time)
+    passers_by = draw_passers_by(edit rng, rock, time.night)
+    nearby = Sky { seed: @sky.seed, asteroids: [rock] + passers_by }
+    plate = Plate { time, center: place.minus(draw_point(edit rng, speck_reach)) }
+    speck = photograph(edit rng, :asteroid(rock), nearby, @camera, plate) else continue
+    prove nearby.asteroids.has(rock) and plate.shows(rock)
+    prove @camera.shows_jump(nearby, speck.pair, rock)
+
+    // Passers-by are weeded out last, so that this has no effect on which specks a seed gives.
+    return (speck, nearby.asteroids.filter(other => not gets_in_the_way(other, rock)))
+  }
+}
+
+// Takes a pair that starts with this plate. Returns none unless the source stands clear on it.
+fn photograph(edit rng: Rng, source: Source, sky: Sky, camera: Camera, plate: Plate) -> Speck? {
+  motion = if source is :asteroid(rock) { rock.motion } else { origin }
+  speck = Speck { source, pair: camera.take_pair(u8(rng.below(256)), motion, sky, plate) }
+  if speck.stands_clear(sky, camera) { speck } else { none }
 }
 
 // Whether nothing else shines, on either plate, where the speck is or where it goes.

@@ -1,6 +1,6 @@
 // A case: one speck from the survey, and the sightings that have been linked to it since.
 import ./asteroid { Family, family_for, top_speed }
-import ./calendar { Night, Time }
+import ./calendar { Night, Time, survey_hour }
 import ./camera { Pair, Source, field }
 import ./geometry { Area, Point, Rect }
 import ./survey { Speck }
@@ -19,7 +19,7 @@ pub type Status =
   | cold         // Its search area outgrew the field.
 
 pub type Trail { pub readonly sightings: List<Speck>, decision: Decision = :undecided }
-  claim 1 <= @sightings.size <= sightings_needed and @sightings[0].pair.hour == 0
+  claim 1 <= @sightings.size <= sightings_needed and @sightings[0].pair.hour == survey_hour
   // Linked sightings are all of the same asteroid, and each is later than the one before.
   claim every i in 1..@sightings.size {
     @sightings[i].source is :asteroid(_)
@@ -50,7 +50,7 @@ pub spec fn Trail.has_link_from(self, night: Int) -> Bool {
 }
 
 pub fn Trail.new(speck: Speck) -> Trail {
-  require speck.pair.hour == 0
+  require speck.pair.hour == survey_hour
   claim result.sightings == [speck]
 
   Trail { sightings: [speck] }
@@ -115,7 +115,7 @@ pub fn Trail.discard(edit self) { @decision = :discarded }
 
 // Whether a sighting on this pair of plates would count, if it were of the right object.
 pub fn Trail.can_use(self, pair: Pair) -> Bool {
-  @status(pair.night) == :logged and not @was_linked_on(pair.night) and pair.hour > 0
+  @status(pair.night) == :logged and not @was_linked_on(pair.night) and pair.hour > survey_hour
 }
 
 // Returns false, and changes nothing, unless the sighting is of this trail's own asteroid.
