@@ -15,9 +15,9 @@ pub const height = field.height() + 2
 const night_sky = Color.numbered(16)
 const shading_tint = Color.numbered(17)
 const speck_tint = Color.numbered(25)
-const corner_color: u8 = 39
+const marker_color: u8 = 39  // For the shading's corners, and the pointers.
 const border_style = Style { color: :numbered(67), background: night_sky }
-const pointer_style = Style { color: :numbered(corner_color), background: night_sky }
+const pointer_style = Style { color: :numbered(marker_color), background: night_sky }
 const cursor_style = Style { color: :numbered(214), background: night_sky, reverse: true }
 const label_style = Style { color: :numbered(252), background: night_sky }
 
@@ -100,7 +100,8 @@ fn Slide.style_at(self, cell: Point, color: Color, shading: Rect, focus: Point?)
   }
 }
 
-// Only brightness decides how a thing is drawn, so its looks don't say what it is.
+// Apart from a known faulty pixel, a thing is drawn by its brightness alone, so its looks don't say
+// what it is.
 table glyph(light: Int) -> (Str, u8) {
   0    => (" ", 252)
   1    => ("·", 250)
@@ -152,7 +153,7 @@ fn Comparator.look_at(self, week: Week, slide: Slide, cell: Point) -> (Str, u8) 
 
   sources = week.sources_shown(slide.pair, @side, @alignment, cell)
   if sources.is_empty() and corner(@shading(slide), cell) is some(mark) {
-    return (mark, corner_color)
+    return (mark, marker_color)
   }
 
   look(sources, slide.pair.plate(@side).time, week)

@@ -119,10 +119,10 @@ pub fn report(app: App) {
   }
 
   junk = week.trails.filter(trail => trail.subject() is not :asteroid(_))
-  sorted = junk.count(trail => trail.status(week.night) == :discarded)
+  discarded = junk.count(trail => trail.status(week.night) == :discarded)
   points = junk.sum(trail => week.points_for(trail))
   ui.label("")
-  ui.label("{"Junk discarded: {sorted} of {junk.size}".pad_end(44)}+{points}")
+  ui.label("{"Junk discarded: {discarded} of {junk.size}".pad_end(44)}+{points}")
 }
 
 fn result_line(app: App, possible: Int?) -> Text {

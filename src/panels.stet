@@ -1,4 +1,5 @@
-// The text around the comparator: the week so far, the open cases, and the selected one's details.
+// The text around the comparator: the header, and the panels beside the desk, a search and the
+// archive.
 import extra/term_ui as ui
 import extra/tui { Run, Style }
 import ./app { case_name, describe }
@@ -14,7 +15,7 @@ pub const muted = Style { dim: true }
 pub const heading = Style { color: :cyan, bold: true }
 const urgent = Style { color: :yellow, bold: true }
 
-// Rows of the case list, inside its border.
+// Rows of the upper panel, inside its border.
 const list_rows = 9
 
 fn gauge(filled: Int, total: Int, full: Str, empty: Str) -> Text {

@@ -89,10 +89,10 @@ pub fn contents(
   sources.filter(source => cell_of(source, pair, side, alignment) == cell)
 }
 
-// The same picture, with the corners of an area drawn in where the sky is empty.
-pub fn with_corners(lines: [Text], area: Rect) -> List<Text> {
+// The same picture, with the corners of the shading drawn in where the sky is empty.
+pub fn with_corners(lines: [Text], shading: Rect) -> List<Text> {
   var cells = lines.map(line => line.char_list())
-  Rect { left, right, top, bottom } = area
+  Rect { left, right, top, bottom } = shading
   corners = [(left, top, '┌'), (right, top, '┐'), (left, bottom, '└'), (right, bottom, '┘')]
   for (x, y, mark) in corners {
     (column, row) = (x + 24, y + 8)

@@ -98,7 +98,7 @@ pub fn Survey.new(seed: u64, strip_width: Int = usual_strip_width) -> Survey {
   var survey = Survey { sky: Sky { seed }, camera, forecast, specks: [] }
   var unused_defects = copy camera.defects
 
-  // Sunday has no new specks, since it would be too late to confirm one.
+  // The overcast night has no new specks. Nor has Sunday, with only one night left to confirm them.
   for night in 0..night_count - 1 {
     if forecast[night] == :overcast { continue }
     can_return = forecast[night + 1] != :overcast

@@ -56,7 +56,8 @@ pub fn Trail.new(speck: Speck) -> Trail {
   Trail { sightings: [speck] }
 }
 
-// What the speck really is. The player isn't told until the case is closed.
+// What the speck really is. The player is told on marking it in a search, or once the case is
+// closed.
 pub fn Trail.subject(self) -> Source { @sightings[0].source }
 
 pub fn Trail.latest(self) -> Speck { @sightings[@sightings.size - 1] }

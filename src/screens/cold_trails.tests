@@ -31,14 +31,12 @@ test "there's room to name every trail that goes cold" (seed: u32) {
   player.log_whole_week()
 }
 
-test "the report tells a cold trail from one that ran out of time, and q leaves it" {
+test "the report tells a cold trail from one that ran out of time" {
   var player = Player.new(1)
   player.log_whole_week()
   screen = player.screen()
   expect screen.contains("S01  ●○○  main belt   its trail went cold")
   expect screen.contains("the week ran out") and not screen.contains("left in the queue")
-  _ = player.press("q")
-  expect player.session.has_quit()
 }
 
 test "thirteen trails that go cold on the overcast night are all named" {

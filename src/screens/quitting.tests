@@ -51,8 +51,8 @@ test "a small window shows as much of the question as fits" {
   expect Player.new(1).press_at(size, "q").trim_end() == shown
 }
 
-test "once the week is over, q quits at once from the archive's help or a small window" {
-  (screen, width) = each((Screen.report_archive_help, 80), (Screen.report, 79))
+test "once the week is over, q quits at once from the report, the archive's help or a small window" {
+  (screen, width) = each((Screen.report, 80), (Screen.report_archive_help, 80), (Screen.report, 79))
   var player = Player.new(1)
   go_to(edit player, screen)
   _ = player.press_at((width, 24), "q")
