@@ -37,7 +37,7 @@
 
 ### The week
 - Every week has the same weather in a different order: three nights with 3 exposures, two with 2,
-  one with 1 and one that's overcast. Monday has 2 and Sunday has 3. Unused exposures are lost.
+  one with 1 and one that's overcast. Monday has 2 and Sunday has 3.
 - Five specks arrive each night, except on the overcast night and on Sunday. At least two are
   asteroids. A near-Earth asteroid never arrives on the night before the overcast one.
 - "Mon 01:00" means the small hours of Monday night.
@@ -53,9 +53,6 @@
   to refuse it. On Sunday, a case with one sighting is told that there's only one night left.
 
 ### The field
-- On its first night, an asteroid starts under the cursor. That's the reward for acting at once.
-- Marking empty sky is free. Marking a wrong speck ends the search, but the case stays open, and may
-  be followed up again that night.
 - The telescope's move between two plates never slides anything into the cell that an asteroid
   leaves. So a queued asteroid's cell goes dark on plate B, whichever is held still.
 - Other asteroids cross the follow-up fields. They take a different step, and can't be discovered.

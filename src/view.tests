@@ -1,6 +1,7 @@
-// The view as a whole: its help, its size, and random keys. Each screen's tests are in screens/.
+// The view as a whole: its help, README.md's example, its size, and random keys. Each screen's
+// tests are in screens/.
 import ./app { App }
-import ./screens/player { Player }
+import ./screens/player { Player, down, right }
 import ./screens/reading { field_text }
 import ./screens/routes { Screen, go_to }
 
@@ -16,6 +17,17 @@ test "the game opens with all of its help, which ? brings back" {
   expect screen.contains("You have one week") and screen.contains("enter to the telescope")
   expect not player.press("\r").contains("You have one week") and player.app.week.score() == 0
   expect player.press("?").contains("You have one week")
+}
+
+test "the keys in README.md lead from the opening help to a first discovery" {
+  var player = Player { app: App.new(1) }
+  expect player.press("\ra").contains("camera held still")
+  expect player.press("f\r").contains("Linked! S01 is real.")
+  expect player.press("ny").contains("Tue night is overcast")
+  expect player.press("n" + down.repeat(5) + "f").contains("S01 follow-up")
+  discovery = player.press(right.repeat(16) + down.repeat(4) + "\r")
+  expect discovery.contains("Deadline") and discovery.contains("10 points")
+  expect player.press("\r").contains("Discoveries 1   Score 10")
 }
 
 test "no keys break the screen, or lose the selection" (seed: u32, choices: List<u8>) {

@@ -95,6 +95,14 @@ test "the desk's keys do nothing in the archive, and Esc or p goes back to where
   expect player.press(each(escape, "p")) == place and player.app == before
 }
 
+// The claim that the archive changes nothing relies on this.
+test "the archive can't be opened while the game asks whether to end the night" {
+  var player = Player.new(1)
+  question = player.press("n")
+  expect question.contains("End the night?")
+  expect player.press("p") == question and player.app.archive is none
+}
+
 test "the help and the key lines mention the archive" {
   var player = Player.new(1)
   expect player.screen()
