@@ -85,20 +85,30 @@ of its question as fits. Alt with a letter, Enter or Space does nothing. Esc fol
 by one of those counts as Alt too, since a terminal can't tell the difference.
 
 ## What's proved, and what's only tested
-`stet prove` proves these rules for every week and every way of playing it, as long as no arithmetic
-overflows, which is checked as the game runs. `stet test --scripts` tests the rest.
+Unless it says "only tested", each rule below is proved for every week and every way of playing it.
+The proofs assume that no arithmetic overflows, which is checked as the game runs.
 
-| Topic | What's proved | What's only tested |
-|-|-|-|
-| The sky | Nothing that you do changes the sky, the camera or the weather. A cell shows a speck exactly when something is there, and a × never hides a star or an asteroid. | Every seed gives a week, with the right weather and queue, and keeps that week. |
-| Specks | A star keeps its place, a faulty pixel stays with the camera, and your asteroid does neither. A star alone never hides it. | Each queued speck is easy to see, a variable star changes, and no other asteroid in a search takes your step. |
-| Discoveries | A discovery takes three sightings of one real asteroid. The score is the table's points, plus one for each discarded piece of junk. | Cases are logged, discarded and lost when they should be. |
-| Time | You never overspend a night, and a refused follow-up costs nothing. An open case's deadline is right, and you can follow it up exactly when that could lead to a discovery. | Such a follow-up really can be played on to a discovery. |
-| Searches | The area grows each night, and holds your asteroid on both plates. A mark links exactly when it's on that asteroid, and a wrong mark picks something that's really in that cell. | The area is the right size, the asteroid stays on the screen with the camera held still, and the message names what you marked. |
-| Hints | You get no more than the rules allow, and aren't refused otherwise. A hint costs nothing, and never leaves the asteroid unshaded. | The hint that you're given names the right side and shrinks the shading, and junk's hints look like real ones. |
-| The archive | It shows only pairs that were taken. Their answers are true, and come exactly when they're due. Looking changes nothing in your week. | It lists every pair, in order and rightly shaded, and can't be opened while "End the night?" is being asked. |
-| The report | Nobody can beat the possible score, and the plan adds up to it within the waits and exposures. | The game lets you play that plan through, and shows your own in a tie. |
-| Quitting | The game quits an unfinished week only on `y`, though Ctrl-C or a signal ends it at once. The screen for a small window changes nothing in your week. | `q` asks on every screen, and no takes you back. |
+- **The sky.** Nothing that you do changes the sky, the camera or the weather. A star keeps its
+  place, a faulty pixel stays with the camera, and your asteroid does neither. That a seed gives a
+  week at all, with the right weather and with specks that are easy to see, is only tested.
+- **Discoveries.** Each takes three sightings of one real asteroid. Your score is the table's points
+  for those, plus one for each piece of junk that you discard.
+- **Telescope time.** You never overspend a night, and a refused follow-up costs nothing. Deadlines
+  and refusals follow the table's waits and the forecast exactly. That a follow-up which is allowed
+  can then be played on to a discovery is only tested.
+- **Searches.** The area grows each night, and holds your asteroid on both plates. A mark links
+  exactly when it's on that asteroid, and a wrong mark picks something that's really in that cell.
+  The area's size, and that the asteroid stays in view with the camera held still, are only tested.
+- **Hints.** You can have one exactly when the rules above say so. It costs nothing, and never
+  leaves your asteroid unshaded. That the one you're given names the right side and shrinks the
+  shading, and that junk's hints look like real ones, is only tested.
+- **The archive.** It shows only pairs that were taken, and answers them truly, exactly when that's
+  due. Looking changes nothing in your week. That it lists every pair in order, and can't be opened
+  at "End the night?", is only tested.
+- **The report.** Nobody can beat the possible score, and the plan adds up to it within the waits
+  and exposures. Playing that plan through, and getting your own in a tie, are only tested.
+- **Quitting.** The game quits an unfinished week only on `y`, though Ctrl-C or a signal ends it at
+  once. The screen for a window that's too small changes nothing in your week.
 
 The proofs stop short of the keyboard and the screen. That each key does its job, and that the right
 cells and words reach your terminal, is only tested. Most proofs also rely on the game's own

@@ -1,5 +1,4 @@
-// The view as a whole: its help, README.md's example, its size, and random keys. Each screen's
-// tests are in screens/.
+// The view as a whole: its opening, its size, and random keys. Each screen's tests are in screens/.
 import ./app { App }
 import ./screens/player { Player, down, right }
 import ./screens/reading { field_text }
