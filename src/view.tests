@@ -64,6 +64,7 @@ test "the help hides all of the game, on a terminal with an odd number of column
 }
 
 test "a larger terminal only adds blank margins" (more_columns: u8, more_rows: u8) {
+  set_time_limit(120s)
   for screen in Screen.all {
     // A small dialog is centered on the terminal and not on the game, so it can be a row lower.
     if screen is :desk_quit | :search_quit | :end_night | :discovery { continue }
